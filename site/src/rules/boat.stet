@@ -1,0 +1,80 @@
+// One pirogue: where it lies, and how it turns on a rope.
+import ./grid { Area, Square }
+
+pub type Length = Int where 2 <= it <= 4
+pub type End = bow | stern
+
+// The side that a wave pushes toward, as seen on the screen.
+pub type Lean = left | right
+
+pub table Direction | opposite: Direction {
+  shore             | :sea
+  sea               | :shore
+  left              | :right
+  right             | :left
+}
+
+// `heading` is the way that the bow points, and `place` is the column in which it has to land.
+pub data Boat { stern: Square, heading: Direction, length: Length, place: Int }
+
+fn step(from: Square, direction: Direction, distance: Int) -> Square {
+  match direction {
+    :shore => Square { ..from, row: from.row + distance }
+    :sea => Square { ..from, row: from.row - distance }
+    :left => Square { ..from, column: from.column - distance }
+    :right => Square { ..from, column: from.column + distance }
+  }
+}
+
+// The square that's `offset` squares forward of the stern.
+pub fn Boat.square(self, offset: Int) -> Square { step(@stern, @heading, offset) }
+
+pub fn Boat.end(self, end: End) -> Square {
+  match end {
+    :bow => @square(@length - 1)
+    :stern => @stern
+  }
+}
+
+pub fn Boat.area(self) -> Area { Area.between(@stern, @end(:bow)) }
+
+pub fn Boat.is_broadside(self) -> Bool { @heading is :left | :right }
+
+// The same boat, `rows` nearer to the beach. A negative number takes it out to sea.
+pub fn Boat.shifted(self, rows: Int) -> Boat { Boat { ..self, stern: step(@stern, :shore, rows) } }
+
+// The boat after a quarter turn about the end that's held. If it lies broadside, the wave carries
+// its free end toward the beach, and otherwise to the side that the wave leans.
+pub fn Boat.swung(self, held: End, lean: Lean) -> Boat {
+  claim result.end(held) == @end(held)
+  claim result.length == @length and result.place == @place
+  claim result.is_broadside() != @is_broadside()
+
+  free_end: Direction = if @is_broadside() {
+    :shore
+  } else if lean == :left {
+    :left
+  } else {
+    :right
+  }
+
+  match held {
+    :stern => Boat { ..self, heading: free_end }
+    :bow => Boat {
+      ..self,
+      stern: step(@end(:bow), free_end, @length - 1),
+      heading: free_end.opposite,
+    }
+  }
+}
+
+// The block of squares that the hull crosses as it swings. It's as wide as the boat is long, and
+// has the held end in one corner.
+pub fn Boat.sweep(self, held: End, lean: Lean) -> Area {
+  claim every offset in 0..@length {
+    result.has(@square(offset)) and result.has(@swung(held, lean).square(offset))
+  }
+
+  free: End = if held == :bow { :stern } else { :bow }
+  Area.between(@end(free), @swung(held, lean).end(free))
+}
