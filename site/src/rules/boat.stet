@@ -36,7 +36,13 @@ pub fn Boat.end(self, end: End) -> Square {
   }
 }
 
-pub fn Boat.area(self) -> Area { Area.between(@stern, @end(:bow)) }
+pub fn Boat.area(self) -> Area {
+  claim every offset in 0..@length { result.has(@square(offset)) }
+  claim (result.right - result.left) + (result.bottom - result.top) == @length - 1
+  claim if @is_broadside() { result.top == result.bottom } else { result.left == result.right }
+
+  Area.between(@stern, @end(:bow))
+}
 
 pub fn Boat.is_broadside(self) -> Bool { @heading is :left | :right }
 
