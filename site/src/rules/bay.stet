@@ -1,12 +1,11 @@
 // The boats off one beach, and the two ways in which they move: a swing and a drift.
 import ./beach { Beach }
 import ./boat { Boat, End, Lean }
-import ./grid { Area }
+import ./flow { Distance, Flow, has_drifted, is_stopped, keeps_order, travel }
+import ./grid
 
 // `boat` is a position in the bay's list of boats.
 pub data Hold { boat: Size, end: End }
-
-pub type Flow = surge | backwash
 
 // Other files can't write these fields, so only the functions here can move a boat.
 pub type Bay { pub readonly beach: Frozen<Beach>, pub readonly boats: List<Boat> }
@@ -19,19 +18,10 @@ pub type Bay { pub readonly beach: Frozen<Beach>, pub readonly boats: List<Boat>
 // Returns none unless every boat has room.
 pub fn Bay.of(take beach: Beach, take boats: List<Boat>) -> Bay? {
   for i, boat in boats {
-    if not is_clear(beach, boats, boat.area(), i) { return none }
+    if not beach.is_clear(boat.area(), boats, i) { return none }
   }
 
   Bay { beach: Frozen.of(beach), boats }
-}
-
-// Whether the area has nothing in it, apart from the boat that's moving.
-fn is_clear(beach: Beach, boats: [Boat], area: Area, moving: Int) -> Bool {
-  for i, boat in boats {
-    if i != moving and boat.area().overlaps(area) { return false }
-  }
-
-  beach.has_room_for(area)
 }
 
 pub fn Bay.is_all_home(self) -> Bool { @boats.all(boat => @beach.is_home(boat)) }
@@ -41,7 +31,7 @@ pub fn Bay.can_swing(self, hold: Hold, lean: Lean) -> Bool {
   require hold.boat < @boats.size
 
   boat = @boats[hold.boat]
-  not @beach.is_home(boat) and is_clear(@beach, @boats, boat.sweep(hold.end, lean), hold.boat)
+  not @beach.is_home(boat) and @beach.is_clear(boat.sweep(hold.end, lean), @boats, hold.boat)
 }
 
 // Swings the held boat a quarter turn, if there's room.
@@ -62,5 +52,92 @@ pub fn Bay.swung(self, hold: Hold, lean: Lean) -> Bay {
 
   var boats = @boats
   if @can_swing(hold, lean) { boats[hold.boat] = @boats[hold.boat].swung(hold.end, lean) }
+  Bay { beach: @beach, boats }
+}
+
+// Lets the water carry every boat but the held one, until it has gone the distance, grounded or
+// met something.
+pub fn Bay.drifted(self, held: Size, flow: Flow, distance: Distance) -> Bay {
+  claim result.beach == @beach and result.boats.size == @boats.size
+  claim every i, boat in @boats { has_drifted(boat, result.boats[i], flow, distance) }
+  claim every i, boat in @boats {
+    if i == held or @beach.grounds(boat) { result.boats[i] == boat }
+  }
+
+  claim keeps_order(@beach, @boats, result.boats)
+
+  // A boat that's free only stops short if it has grounded, or has no room to go on.
+  claim every i, boat in @boats {
+    i == held
+      or travel(boat, result.boats[i], flow) == distance
+      or is_stopped(@beach, result.boats, result.boats[i], i, flow)
+  }
+
+  // The boats in front go first, to make room for those behind them.
+  var bay = self
+  for rank in 0..grid.rows {
+    invariant is_partly_drifted(self, bay, held, flow, distance, rank, 0)
+
+    for i, boat in @boats {
+      invariant is_partly_drifted(self, bay, held, flow, distance, rank, i)
+
+      if i != held and boat.stern.row == flow.row_ranked(rank) {
+        bay = bay.carrying(i, flow, distance)
+      }
+    }
+  }
+
+  bay
+}
+
+// What's true partway through `drifted`, when it's the turn of boat `next` in this rank.
+spec fn is_partly_drifted(
+  start: Bay,
+  now: Bay,
+  held: Int,
+  flow: Flow,
+  distance: Int,
+  rank: Int,
+  next: Int,
+) -> Bool {
+  now.beach == start.beach
+    and keeps_order(start.beach, start.boats, now.boats)
+    and every i, boat in start.boats {
+      moved = now.boats[i]
+      own_rank = if flow == :surge { grid.rows - 1 - boat.stern.row } else { boat.stern.row }
+      is_waiting = own_rank > rank or (own_rank == rank and i >= next)
+      has_drifted(boat, moved, flow, distance)
+        and if i == held or start.beach.grounds(boat) or is_waiting {
+          moved == boat
+        } else {
+          travel(boat, moved, flow) == distance
+            or is_stopped(start.beach, now.boats, moved, i, flow)
+        }
+    }
+}
+
+// Moves one boat a square at a time, so that it can't jump over anything.
+fn Bay.carrying(self, moving: Size, flow: Flow, distance: Distance) -> Bay {
+  require moving < @boats.size
+  spec start = @boats[moving]
+  claim result.beach == @beach and keeps_order(@beach, @boats, result.boats)
+  claim every i, boat in @boats { i == moving or result.boats[i] == boat }
+  claim has_drifted(start, result.boats[moving], flow, distance)
+  claim if @beach.grounds(start) { result.boats[moving] == start }
+  claim travel(start, result.boats[moving], flow) == distance
+    or is_stopped(@beach, result.boats, result.boats[moving], moving, flow)
+
+  var boat = @boats[moving]
+  for gone in 0..distance {
+    invariant has_drifted(start, boat, flow, gone) and travel(start, boat, flow) == gone
+    invariant @beach.is_clear(start.area().spanning(boat.area()), @boats, moving)
+    invariant if @beach.grounds(start) { gone == 0 }
+
+    if is_stopped(@beach, @boats, boat, moving, flow) { break }
+    boat = boat.shifted(flow.step())
+  }
+
+  var boats = copy @boats
+  boats[moving] = boat
   Bay { beach: @beach, boats }
 }

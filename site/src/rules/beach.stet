@@ -17,6 +17,15 @@ pub fn Beach.has_room_for(self, area: Area) -> Bool {
   area.is_on_grid() and @obstacles.all(obstacle => not obstacle.overlaps(area))
 }
 
+// Whether the area has nothing in it, apart from the boat at position `moving`.
+pub fn Beach.is_clear(self, area: Area, boats: [Boat], moving: Int) -> Bool {
+  for i, boat in boats {
+    if i != moving and boat.area().overlaps(area) { return false }
+  }
+
+  @has_room_for(area)
+}
+
 // How many of the boat's squares rest on dry sand.
 pub fn Beach.dry_squares(self, boat: Boat) -> Int {
   claim result == range_list(0, boat.length).count(offset => @is_dry(boat.square(offset)))

@@ -16,6 +16,8 @@ pub table Direction | opposite: Direction {
 
 // `heading` is the way that the bow points, and `place` is the column in which it has to land.
 pub data Boat { stern: Square, heading: Direction, length: Length, place: Int }
+  // A swing that's only being tried may take the stern off the grid, but never far.
+  where -20 <= stern.column <= 20 and -20 <= stern.row <= 20
 
 fn step(from: Square, direction: Direction, distance: Int) -> Square {
   match direction {

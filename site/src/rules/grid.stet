@@ -18,6 +18,16 @@ pub fn Area.between(a: Square, b: Square) -> Area {
   }
 }
 
+// The smallest area that has both areas in it.
+pub fn Area.spanning(self, other: Area) -> Area {
+  Area {
+    left: min(@left, other.left),
+    top: min(@top, other.top),
+    right: max(@right, other.right),
+    bottom: max(@bottom, other.bottom),
+  }
+}
+
 pub fn Area.has(self, square: Square) -> Bool {
   @left <= square.column <= @right and @top <= square.row <= @bottom
 }

@@ -3,10 +3,10 @@ import ./chart
 import ./grid { Square }
 
 // A bay with the given rows of a chart at the top, open water below them, and a straight beach
-// from row 7 on. The boats' places are in columns 1, 3 and 5.
+// from row 7 on. The boats' places are in columns 1, 3, 5, 7 and 8.
 pub fn bay_with(sea: Str) -> Bay {
   water = "~~~~~~~~~\n".repeat(7 - sea.lines().size)
-  bay_of("{sea}\n{water}{".........\n".repeat(3)}.1.2.3...")
+  bay_of("{sea}\n{water}{".........\n".repeat(3)}.1.2.3.45")
 }
 
 pub fn bay_of(text: Str) -> Bay { chart.read(text) else panic("the chart can't be read") }
