@@ -8,8 +8,9 @@
 // A column's sand begins at its first `.`, `=` or digit, so boats have to be drawn in the water.
 import ./bay { Bay }
 import ./beach { Beach }
-import ./boat { Boat, Direction, Length }
+import ./boat { Boat, Direction, Lean, Length }
 import ./grid { Area, Square }
+import ./wave { Strength, Wave }
 
 // Returns none if the chart isn't well formed.
 pub fn read(chart: Str) -> Bay? {
@@ -65,4 +66,22 @@ fn read_obstacles(lines: [Str]) -> List<Area> {
   }
 
   obstacles
+}
+
+// Reads waves such as "3> 1< 4>", each of which is a strength and the way that it leans.
+pub fn read_tide(text: Str) -> List<Wave>? {
+  var tide = List<Wave>()
+  for word in text.words() {
+    [digit, arrow] = word.bytes else return none
+    strength = try Strength.of(try digit.to_digit(10))
+    lean: Lean = match arrow {
+      '<' => :left
+      '>' => :right
+      else => return none
+    }
+
+    tide.push(Wave { strength, lean })
+  }
+
+  tide
 }

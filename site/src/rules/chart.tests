@@ -31,3 +31,9 @@ test "a chart is refused if it's the wrong size, or a boat is broken or has no p
   expect read(sample.replace("~aaA~", "~aaa~")) is none
   expect read(sample.replace(".1.", "...")) is none
 }
+
+test "a tide is a strength and a lean for each wave" {
+  expect read_tide("3> 1<")
+    == [Wave { strength: 3, lean: :right }, Wave { strength: 1, lean: :left }]
+  expect read_tide(each("5>", "0<", "3", "3^")) is none
+}
