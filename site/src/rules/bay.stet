@@ -26,6 +26,16 @@ pub fn Bay.of(take beach: Beach, take boats: List<Boat>) -> Bay? {
 
 pub fn Bay.is_all_home(self) -> Bool { @boats.all(boat => @beach.is_home(boat)) }
 
+// Every end that the crew could hold.
+pub fn Bay.holds(self) -> List<Hold> {
+  var holds = List<Hold>()
+  for boat in 0..@boats.size {
+    for end in End.all { holds.push(Hold { boat, end }) }
+  }
+
+  holds
+}
+
 // A boat that's home has been made fast, so it doesn't swing.
 pub fn Bay.can_swing(self, hold: Hold, lean: Lean) -> Bool {
   require hold.boat < @boats.size
