@@ -1,0 +1,51 @@
+// The puzzles that a player can choose from: a beach on the coast, or one day's tide.
+import time { Date }
+import ./chart
+import ./game { Puzzle }
+import ./generator { Recipe }
+import ./levels { levels }
+
+// A beach is a position in `levels`.
+pub type Stage = beach(Size) | day(Date)
+
+const daily_recipe = Recipe {
+  lengths: [3, 2, 4],
+  rocks: 1,
+  neighbors: 3,
+  lowest_par: 6,
+  highest_par: 8,
+}
+
+pub fn Stage.puzzle(self) -> Puzzle {
+  match self {
+    :beach(number) => {
+      level = levels[number]
+      Puzzle {
+        start: chart.read(level.chart) else panic("a level's chart can't be read"),
+        tide: chart.read_tide(level.tide) else panic("a level's tide can't be read"),
+        par: level.par,
+      }
+    }
+    :day(date) =>
+      generator.generate(daily_recipe, Int(date.year) * 10_000 + Int(date.month) * 100 + date.day)
+  }
+}
+
+// The name under which a stage's progress is saved.
+pub fn Stage.id(self) -> Text {
+  match self {
+    :beach(number) => levels[number].name
+    :day(date) => "{date}"
+  }
+}
+
+pub fn Stage.from_id(id: Str) -> Stage? {
+  if levels.find_where(level => level.name == id) is some(number) { return :beach(number) }
+  :day(try Date.parse(id))
+}
+
+// The next beach to the north, if there is one.
+pub fn Stage.next(self) -> Stage? {
+  :beach(number) = self else return none
+  if number + 1 < levels.size { :beach(number + 1) } else { none }
+}
