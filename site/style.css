@@ -5,15 +5,68 @@
 :root {
   --font-heading: Rockwell, "Roboto Slab", Georgia, "DejaVu Serif", serif;
   --radius: 10px;
+  --ink: #10303f;
+  --soft-ink: #52636a;
+  --paper: #fffaf0;
+  --rope: #ffb52e;
+  --good: #15803d;
+  --bad: #b93a16;
+
+  /* The row of triangles that runs along a pirogue's side. */
+  --bunting:
+    conic-gradient(from -45deg at 50% 100%, #ffc21a 90deg, #0000 0) 0 0 / 20px 10px repeat-x,
+    repeating-linear-gradient(90deg, #d92f27 0 20px, #15803d 0 40px) 10px 0 / 40px 10px repeat-x;
 }
 
 body { background: #f5dfab }
+h1, h2, h3 { margin: 0; font-family: var(--font-heading) }
+p { margin: 0 }
 
+/* On a wide screen the board is as tall as the window allows, with a panel on each side. */
 .game {
   display: grid;
+  grid-template: "about board helm" / minmax(14rem, 19.5rem) minmax(16rem, 70dvh) minmax(15rem, 19.5rem);
   justify-content: center;
-  grid-template-columns: calc(100dvh * 0.7);
-  padding-top: 3dvh;
-  height: 100dvh;
+  align-items: start;
+  gap: clamp(1rem, 2.2vw, 2.5rem);
+  min-height: 100dvh;
+  padding: 3.5dvh 1rem 1rem;
   overflow: clip;
+  color: var(--ink);
+}
+
+.panel {
+  z-index: 1;
+  display: grid;
+  gap: 0.9rem;
+  padding: 1.5rem 1.1rem 1.1rem;
+  border-radius: 4px 4px 14px 14px;
+  background: var(--bunting), var(--paper);
+  box-shadow: 0 6px 24px #04202e59;
+}
+
+.about { grid-area: about }
+.helm { grid-area: helm }
+.masthead { display: grid; gap: 0.6rem }
+
+/* On a tall screen the panels come apart, and their pieces go above and below the board. */
+@media (max-width: 799px), (orientation: portrait) {
+  .game {
+    grid-template: "masthead" "tide" "board" "orders" "notes" 1fr / 100%;
+    gap: 0;
+    padding: 0;
+  }
+
+  .panel { display: contents }
+  .masthead, .tide, .orders, .notes { z-index: 1; padding: 0.4rem max(0.75rem, 50% - 17rem); background: var(--paper) }
+  .masthead { grid-area: masthead; display: flex; justify-content: space-between; align-items: center; padding-bottom: 0 }
+  .tide { grid-area: tide; padding-top: 0.15rem }
+  .orders { grid-area: orders; padding-top: 1.1rem; background: var(--bunting), var(--paper) }
+  .notes { grid-area: notes; align-self: stretch; padding-bottom: 1.5rem }
+
+  .game .board {
+    justify-self: center;
+    width: min(100% - 1.25rem, max(19rem, (100dvh - 20rem) * 9 / 11));
+    margin: 0.9rem 0 min(6.5vw, 3rem);
+  }
 }

@@ -1,8 +1,18 @@
-import ./rules/stage { Stage }
+import ./panels/briefing { Briefing, Heading }
+import ./panels/controls { Controls }
+import ./panels/forecast { Forecast }
 import ./scene/board { Board }
 
 view Page() {
   <main class="game light">
-    <Board bay={Stage.beach(9).puzzle().start}/>
+    <div class="panel about">
+      <header class="masthead"><Heading/></header>
+      <div class="notes"><Briefing/></div>
+    </div>
+    <Board/>
+    <div class="panel helm">
+      <div class="tide"><Forecast/></div>
+      <div class="orders"><Controls/></div>
+    </div>
   </main>
 }

@@ -1,7 +1,61 @@
-import test_tabs { css, open_tab }
+import test_tabs { BrowserTab, css, open_tab }
+import ./helpers { drawn_boats, lying, play }
 
-test "the page draws each boat and its place" with test_tabs {
+with test_tabs
+
+fn coming_strengths(tab: BrowserTab) -> List<Text> {
+  tab.texts(css(".forecast li:not(.spent) text"))
+}
+
+test "the first beach has two boats, their places and the whole tide" {
   tab = open_tab("/")
-  expect tab.texts(css(".place-name")) == ["Teranga", "Jàmm", "Gaïndé", "Fatou"]
-  expect tab.count(css(".pirogue")) == 4
+  expect drawn_boats(tab) == [lying(2, 6, 0), lying(6, 1, 90)]
+  expect tab.texts(css(".place-name")) == ["Teranga", "Jàmm"]
+  expect coming_strengths(tab) == ["3", "4", "3", "4", "3"]
+  expect tab.texts(css(".tally")) == ["0 of 5 waves · par 2"]
+  expect tab.is_disabled("Let the wave come") and tab.is_disabled("Undo")
+}
+
+test "a wave does what the forecast said" {
+  tab = open_tab("/")
+  expect tab.texts(css(".next")) == ["Next: surges 3, leans right, drags back 2"]
+  play(tab, ["Teranga's stern"])
+  expect drawn_boats(tab) == [lying(2, 6, 90), lying(6, 2, 90)]
+  expect tab.texts(css(".condition")) == ["Home", "Afloat"]
+  expect coming_strengths(tab) == ["4", "3", "4", "3"]
+  expect tab.texts(css(".next")) == ["Next: surges 4, leans left, drags back 2"]
+
+  play(tab, ["Jàmm's stern"])
+  expect drawn_boats(tab) == [lying(2, 6, 90), lying(6, 2, 180)]
+  expect tab.texts(css(".tally")) == ["2 of 5 waves · par 2"]
+}
+
+test "a boat that lands stern first is stranded" {
+  tab = open_tab("/")
+  play(tab, ["Teranga's bow"])
+  expect drawn_boats(tab)[0] == lying(4, 8, 270)
+  expect tab.texts(css(".condition")) == ["Stranded", "Afloat"]
+}
+
+test "the player can change their mind, and a second press on an end lets the wave come" {
+  tab = open_tab("/")
+  tab.click("Teranga's bow")
+  tab.click("Teranga's stern")
+  expect tab.texts(css(".tally")) == ["0 of 5 waves · par 2"]
+  tab.click("Teranga's stern")
+  expect drawn_boats(tab)[0] == lying(2, 6, 90)
+}
+
+test "Undo takes back one wave, Restart takes back all, and both drop the rope" {
+  tab = open_tab("/")
+  play(tab, ["Teranga's stern", "Jàmm's stern"])
+  tab.click("Jàmm's bow")
+  tab.click("Undo")
+  expect drawn_boats(tab) == [lying(2, 6, 90), lying(6, 2, 90)]
+  expect tab.is_disabled("Let the wave come")
+
+  play(tab, ["Jàmm's bow"])
+  tab.click("Restart")
+  expect drawn_boats(tab) == [lying(2, 6, 0), lying(6, 1, 90)]
+  expect coming_strengths(tab) == ["3", "4", "3", "4", "3"]
 }

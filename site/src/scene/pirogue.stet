@@ -18,7 +18,7 @@ pub fn outline(length: Int, inset: Int = 0) -> Text {
 pub view Pirogue(number: Size, length: Int, at: Pose) {
   live livery = fleet.livery(number)
 
-  <g class="pirogue" transform={at.transform()}>
+  <g class="pirogue" data-number={number + 1} transform={at.transform()}>
     <Hull length={length} color={@livery.color} trim={@livery.trim}/>
     <Catch length={length}/>
     <g transform="translate({span(length) / 2 - 4} 0) rotate({-at.degrees})">

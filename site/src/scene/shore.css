@@ -7,8 +7,8 @@
 .foam { stroke-width: 26 }
 .sand { fill: #f5dfab; stroke: #e3c58a; stroke-width: 4 }
 
-.grid-line { stroke: #06283a; stroke-opacity: 0.13; stroke-width: 2 }
-.float-line { fill: none; stroke: #fff; stroke-opacity: 0.4; stroke-width: 2 }
+.sea-grid { stroke: #fff; stroke-opacity: 0.24; stroke-width: 2 }
+.sand-grid { stroke: #6b4423; stroke-opacity: 0.13; stroke-width: 2 }
 .floats { fill: none; stroke: #ffb45e; stroke-width: 10; stroke-linecap: round; stroke-dasharray: 3 47.3 }
 
 .lane { stroke-width: 7; stroke-opacity: 0.7; stroke-linecap: round; stroke-dasharray: 0 25 }

@@ -47,22 +47,21 @@ pub view SeaAndSand(shoreline: List<Int>) {
   <rect x={-margin} y={-margin} width={2 * margin} height={2 * margin} fill="url(#depths)"/>
   <rect x={-margin} y={-margin} width={2 * margin} height={2 * margin} fill="url(#ripples)"/>
   <path class="shallows" d={@edge}/>
+  <path class="sea-grid" d={grid_lines()}/>
+  <path class="floats" d="M -8 792 V -8 H 908 V 792"/>
   <path class="lace" d={@edge}/>
   <path class="foam" d={@edge}/>
   <path class="sand" d="{@edge} V {margin} H {-margin} Z"/>
   <path fill="url(#grains)" d="{@edge} V {margin} H {-margin} Z"/>
-  <Squares/>
+  <path class="sand-grid" d={grid_lines()}/>
 }
 
-// The grid, and the line of floats that marks its edge in the water.
-view Squares() {
-  live width = grid.columns * 100
-  live height = grid.rows * 100
-
-  for column in 0..=grid.columns { <path class="grid-line" d="M {column * 100} 0 V {@height}"/> }
-  for row in 0..=grid.rows { <path class="grid-line" d="M 0 {row * 100} H {@width}"/> }
-  <path class="float-line" d="M -8 592 V -8 H {@width + 8} V 592"/>
-  <path class="floats" d="M -8 592 V -8 H {@width + 8} V 592"/>
+// The grid is drawn twice: pale on the water, and then dark on the sand that covers part of that.
+fn grid_lines() -> Text {
+  var path = ""
+  for column in 0..=grid.columns { path.add("M {column * 100} 0 V {grid.rows * 100} ") }
+  for row in 0..=grid.rows { path.add("M 0 {row * 100} H {grid.columns * 100} ") }
+  path
 }
 
 // The strip of sand where one boat belongs, with a faint lane that leads to it through the water.

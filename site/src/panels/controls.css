@@ -1,0 +1,13 @@
+.controls { display: grid; gap: 0.5rem }
+
+/* The room for the words is kept, so that the buttons don't jump as they change. */
+[role="status"] { min-height: 6lh; font-size: 0.95rem; line-height: 1.35 }
+
+.primary { min-height: 3rem; font-size: 1.05rem; font-weight: 700 }
+.buttons { display: flex; gap: 0.4rem }
+.buttons button { flex: 1; padding-inline: 0.4rem }
+
+@media (max-width: 799px), (orientation: portrait) {
+  [role="status"] { order: 1; min-height: 0; color: var(--soft-ink); font-size: 0.9rem }
+  .primary { min-height: 2.75rem }
+}

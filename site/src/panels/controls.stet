@@ -1,0 +1,29 @@
+// What the crew is about to do, and the buttons that make it happen.
+import icons { Icon }
+import ../session
+import ../words
+
+pub view Controls() {
+  live has_begun = session.game.waves_used() > 0
+
+  <section class="controls" aria-label="Controls">
+    <p role="status">
+      if session.chosen is some(hold) {
+        "The crew holds {words.hold(hold)}."
+      } else {
+        "Pick a ring on the bow or stern of a boat."
+      }
+    </p>
+    <button class="primary" disabled={session.chosen is none} on.click={session.let_wave_come()}>
+      <Icon name={icons.waves}/>"Let the wave come"
+    </button>
+    <div class="buttons">
+      <button disabled={not @has_begun} on.click={session.undo()}>
+        <Icon name={icons.undo_2}/>"Undo"
+      </button>
+      <button disabled={not @has_begun} on.click={session.restart()}>
+        <Icon name={icons.rotate_ccw}/>"Restart"
+      </button>
+    </div>
+  </section>
+}

@@ -1,0 +1,25 @@
+.forecast { display: grid; gap: 0.5rem }
+header { display: flex; justify-content: space-between; align-items: baseline; gap: 0.5rem }
+h2 { font-size: 1.1rem }
+.tally, .next { color: var(--soft-ink); font-size: 0.875rem }
+.next b { color: var(--ink) }
+
+ol { display: grid; grid-template-columns: repeat(7, 1fr); gap: 4px; margin: 0; padding: 0; list-style: none }
+li { margin: 0; border-radius: 7px; background: #d3ecea; color: var(--ink); transition: opacity 0.3s }
+li.spare { background: none; box-shadow: inset 0 0 0 1.5px #d9cdb2 }
+li.spent { opacity: 0.25 }
+li[aria-current] { background: var(--ink); color: #fff; box-shadow: none }
+
+svg { display: block; width: 100% }
+.water { fill: #1597ad }
+.crest { fill: #fff; stroke: #1597ad; stroke-width: 1 }
+.lean { fill: none; stroke: currentColor; stroke-width: 2.4; stroke-linecap: round; stroke-linejoin: round }
+text { fill: currentColor; font: 800 19px var(--font-sans); text-anchor: middle }
+
+@media (max-width: 799px), (orientation: portrait) {
+  .forecast { gap: 0.25rem }
+  h2 { font-size: 0.95rem }
+  ol { display: flex; gap: 2px }
+  li { flex: 0 1 28px }
+  .next { display: none }
+}

@@ -1,0 +1,23 @@
+// A button on each end of each boat. They lie over the picture, one square each.
+import ../rules/grid
+import ../session
+import ../words
+
+pub view Ends() {
+  <div class="ends" class.idle={not session.can_choose} role="group" aria-label="Ends to hold">
+    for i, hold in session.bay.holds() key i {
+      square = session.bay.boats[hold.boat].end(hold.end)
+      <button
+        class="plain handle"
+        style.left="{F64(square.column) * 100.0 / F64(grid.columns)}%"
+        style.top="{F64(square.row) * 100.0 / F64(grid.rows)}%"
+        aria-label={words.hold(hold)}
+        aria-pressed={session.chosen == hold}
+        aria-disabled={not session.can_choose}
+        on.click={session.press(hold)}
+      >
+        <span class="ring"></span><span class="tag">{hold.end.name}</span>
+      </button>
+    }
+  </div>
+}
