@@ -1,4 +1,4 @@
-import test_tabs { BrowserTab, css, open_tab }
+import test_tabs { BrowserTab, css, open_tab, wait }
 import ./helpers { drawn_boats, lying, play }
 
 with test_tabs
@@ -43,6 +43,7 @@ test "the player can change their mind, and a second press on an end lets the wa
   tab.click("Teranga's stern")
   expect tab.texts(css(".tally")) == ["0 of 5 waves · par 2"]
   tab.click("Teranga's stern")
+  wait(2s)
   expect drawn_boats(tab)[0] == lying(2, 6, 90)
 }
 
@@ -58,4 +59,47 @@ test "Undo takes back one wave, Restart takes back all, and both drop the rope" 
   tab.click("Restart")
   expect drawn_boats(tab) == [lying(2, 6, 0), lying(6, 1, 90)]
   expect coming_strengths(tab) == ["3", "4", "3", "4", "3"]
+}
+
+test "a boat surges as far as the forecast said before it's dragged back, while the rope holds" {
+  tab = open_tab("/")
+  tab.click("Teranga's stern")
+  tab.click("Let the wave come")
+  wait(1370ms)
+  expect drawn_boats(tab) == [lying(2, 6, 90), lying(6, 4, 90)]
+  expect tab.attribute(css(".knot"), "cx") == "250" and tab.attribute(css(".knot"), "cy") == "650"
+  expect tab.texts(css(".next")) == ["Now: surges 3, leans right, drags back 2"]
+  expect tab.texts(css(".condition")) == ["Afloat", "Afloat"]
+}
+
+test "nothing can be held while a wave is breaking" {
+  tab = open_tab("/")
+  tab.click("Teranga's stern")
+  tab.press("enter")
+  wait(500ms)
+  tab.press("enter")
+  tab.press("enter")
+  wait(3s)
+  expect tab.texts(css(".tally")) == ["1 of 5 waves · par 2"]
+  expect tab.is_disabled("Let the wave come")
+}
+
+test "Undo in the middle of a wave takes back just that wave" {
+  tab = open_tab("/")
+  play(tab, ["Teranga's stern"])
+  tab.click("Jàmm's bow")
+  tab.click("Let the wave come")
+  wait(400ms)
+  tab.click("Undo")
+  expect drawn_boats(tab) == [lying(2, 6, 90), lying(6, 2, 90)] and tab.count(css(".surf")) == 0
+  wait(3s)
+  expect drawn_boats(tab) == [lying(2, 6, 90), lying(6, 2, 90)]
+}
+
+test "someone who asks for less motion gets each wave's result at once" {
+  tab = open_tab("/")
+  tab.set_reduced_motion(true)
+  tab.click("Teranga's stern")
+  tab.click("Let the wave come")
+  expect drawn_boats(tab) == [lying(2, 6, 90), lying(6, 2, 90)]
 }

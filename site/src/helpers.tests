@@ -1,10 +1,11 @@
-import test_tabs { BrowserTab, css }
+import test_tabs { BrowserTab, css, wait }
 
 // Holds each end in turn, and lets a wave come.
 pub fn play(tab: BrowserTab, ends: [Str]) {
   for end in ends {
     tab.click(end)
     tab.click("Let the wave come")
+    wait(2s)
   }
 }
 

@@ -2,6 +2,9 @@
 import ./rules/bay { Hold }
 import ./rules/game { Game }
 import ./rules/stage { Stage }
+import ./rules/wave { Passage }
+
+const wave_ms = 1900.0
 
 pub var stage = Stage.beach(0)
 pub var game = Game(Stage.beach(0).puzzle())
@@ -9,8 +12,15 @@ pub var game = Game(Stage.beach(0).puzzle())
 // The end that the crew has its rope on.
 pub var chosen: Hold? = none
 
-pub live bay = @game.bay()
-pub live can_choose = @game.outcome() == :playing
+// The wave that's being shown, and how much of it has been, from 0 to 1. `game` has already played
+// it, so the showing can be cut short at any moment and nothing is lost.
+pub var breaking: Passage? = none
+pub var progress = 0.0
+
+// The panels don't run ahead of the picture, so they describe the bay as it was before that wave.
+pub live bay = if @breaking is some(passage) { passage.before } else { @game.bay() }
+pub live waves_spent = @game.waves_used() - if @breaking is none { 0 } else { 1 }
+pub live can_choose = @breaking is none and @game.outcome() == :playing
 
 pub fn choose(hold: Hold) {
   if @can_choose { @chosen = hold }
@@ -24,7 +34,23 @@ pub fn press(hold: Hold) {
 pub fn let_wave_come() {
   hold = @chosen else return
   settle()
-  _ = @game.play(hold)
+  if @game.play(hold) and not Window.matches_media("(prefers-reduced-motion: reduce)") {
+    show_wave()
+  }
+}
+
+action show_wave() {
+  restart if running
+
+  @breaking = @game.passages.last()
+  @progress = 0.0
+  began = await Window.next_frame()
+  while @progress < 1.0 {
+    now = await Window.next_frame()
+    @progress = min((now - began) / wave_ms, 1.0)
+  }
+
+  @breaking = none
 }
 
 pub fn undo() {
@@ -38,4 +64,8 @@ pub fn restart() {
 }
 
 // Forgets whatever belonged to the position that's about to change.
-fn settle() { @chosen = none }
+fn settle() {
+  show_wave.stop()
+  @breaking = none
+  @chosen = none
+}

@@ -8,7 +8,9 @@ pub view Controls() {
 
   <section class="controls" aria-label="Controls">
     <p role="status">
-      if session.chosen is some(hold) {
+      if session.breaking is not none {
+        "Hold fast!"
+      } else if session.chosen is some(hold) {
         "The crew holds {words.hold(hold)}."
       } else {
         "Pick a ring on the bow or stern of a boat."

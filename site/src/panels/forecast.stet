@@ -4,7 +4,7 @@ import ../session
 import ../words
 
 pub view Forecast() {
-  live used = session.game.waves_used()
+  live used = session.waves_spent
   live puzzle = session.game.puzzle
 
   <section class="forecast" aria-label="Forecast">
@@ -24,9 +24,10 @@ pub view Forecast() {
         </li>
       }
     </ol>
-    if session.game.forecast().first() is some(next) {
+    if (session.breaking?.wave else session.game.forecast().first()) is some(next) {
       <p class="next">
-        "Next: surges "
+        if session.breaking is none { "Next" } else { "Now" }
+        ": surges "
         <b>"{next.strength}"</b>
         ", leans "
         <b>{next.lean.name}</b>

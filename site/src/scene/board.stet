@@ -1,19 +1,24 @@
 // The whole picture, in layers from the sea bed up.
+import ../rules/boat { Boat }
 import ../session
+import ./crew { Crew }
+import ./motion
+import ./surf { Surf }
 import ./ends { Ends }
 import ./pirogue { Pirogue }
-import ./pose
+import ./pose { Pose }
 import ./shore { Obstacle, Place, SeaAndSand }
 import ./village { Village }
 
-// What moves has a picture of its own, so that the scenery isn't painted again for each frame.
+// What moves has layers of its own, so that the scenery isn't painted again for each frame.
 pub view Board() {
   live start = session.game.puzzle.start
+  live hold = session.breaking?.hold else session.chosen
+  live held_end = @hold.map(held => pose.middle(session.bay.boats[held.boat].end(held.end)))
 
   <div class="board">
     <svg viewBox="0 0 900 1100" aria-hidden="true">
       <SeaAndSand shoreline={@start.beach.shoreline}/>
-      <Village/>
       for number, boat in @start.boats key number {
         <Place
           number={number}
@@ -23,11 +28,23 @@ pub view Board() {
       }
     </svg>
     <svg class="moving" viewBox="0 0 900 1100" aria-hidden="true">
+      if session.breaking is some(passage) { <Surf of={passage.wave} progress={session.progress}/> }
+    </svg>
+    <svg viewBox="0 0 900 1100" aria-hidden="true">
+      <Village/>
       for i, area in @start.beach.obstacles key i { <Obstacle beach={@start.beach} area={area}/> }
+    </svg>
+    <svg class="moving" viewBox="0 0 900 1100" aria-hidden="true">
       for number, boat in session.bay.boats key number {
-        <Pirogue number={number} length={boat.length} at={pose.at_rest(boat)}/>
+        <Pirogue number={number} length={boat.length} at={pose_of(number, boat)}/>
       }
+      <Crew held={@held_end} is_hauling={session.breaking is not none}/>
     </svg>
     <Ends/>
   </div>
+}
+
+fn pose_of(number: Size, boat: Boat) -> Pose {
+  passage = session.breaking else return pose.at_rest(boat)
+  motion.pose_during(passage, number, session.progress)
 }
