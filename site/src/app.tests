@@ -103,3 +103,28 @@ test "someone who asks for less motion gets each wave's result at once" {
   tab.click("Let the wave come")
   expect drawn_boats(tab) == [lying(2, 6, 90), lying(6, 2, 90)]
 }
+
+fn ghost(tab: BrowserTab, number: Int) -> Text? {
+  tab.attribute(css(".ghost-boat[data-number='{number}']"), "transform")
+}
+
+test "pointing at an end previews the wave, and the boats end up where their ghosts were" {
+  tab = open_tab("/")
+  tab.hover("Teranga's bow")
+  expect tab.texts(css(".controls [role=status]"))
+    == ["If you hold Teranga's bow: Teranga's stern swings toward the beach. Teranga is stranded."]
+  expect ghost(tab, 1) == lying(4, 8, 270) and ghost(tab, 2) == lying(6, 2, 90)
+  expect tab.count(css(".verdict")) == 1 and tab.count(css(".verdict.home")) == 0
+  expect tab.attribute(css(".sweep rect"), "x") == "203"
+    and tab.attribute(css(".sweep rect"), "y") == "603"
+
+  play(tab, ["Teranga's bow"])
+  expect drawn_boats(tab) == [lying(4, 8, 270), lying(6, 2, 90)]
+}
+
+test "once the rope is on, the preview stays with it wherever the pointer goes" {
+  tab = open_tab("/")
+  tab.click("Teranga's stern")
+  tab.hover("Jàmm's bow")
+  expect ghost(tab, 1) == lying(2, 6, 90) and tab.count(css(".verdict.home")) == 1
+}

@@ -12,6 +12,9 @@ pub var game = Game(Stage.beach(0).puzzle())
 // The end that the crew has its rope on.
 pub var chosen: Hold? = none
 
+// The end that the pointer is over.
+var pointed: Hold? = none
+
 // The wave that's being shown, and how much of it has been, from 0 to 1. `game` has already played
 // it, so the showing can be cut short at any moment and nothing is lost.
 pub var breaking: Passage? = none
@@ -21,6 +24,15 @@ pub var progress = 0.0
 pub live bay = if @breaking is some(passage) { passage.before } else { @game.bay() }
 pub live waves_spent = @game.waves_used() - if @breaking is none { 0 } else { 1 }
 pub live can_choose = @breaking is none and @game.outcome() == :playing
+
+// Once the rope is on an end, that's what is previewed, since that's what the wave would do.
+pub live preview: Passage? = if @can_choose and (@chosen else @pointed) is some(hold) {
+  @game.preview(hold)
+} else {
+  none
+}
+
+pub fn point_at(hold: Hold?) { @pointed = hold }
 
 pub fn choose(hold: Hold) {
   if @can_choose { @chosen = hold }
@@ -68,4 +80,5 @@ fn settle() {
   show_wave.stop()
   @breaking = none
   @chosen = none
+  @pointed = none
 }

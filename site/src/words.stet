@@ -3,7 +3,7 @@ import ./fleet
 import ./rules/bay { Hold }
 import ./rules/beach { Beach }
 import ./rules/boat { Boat, Direction }
-import ./rules/wave { Wave }
+import ./rules/wave { Passage, Wave }
 
 pub fn hold(hold: Hold) -> Text { "{fleet.name(hold.boat)}'s {hold.end.name}" }
 
@@ -25,4 +25,34 @@ table pointing(heading: Direction) -> Str {
   :sea   => "out to sea"
   :left  => "left"
   :right => "right"
+}
+
+// What a wave would do: first to the held boat, and then to any other that it would ground.
+pub fn outlook(passage: Passage) -> Text {
+  var sentences: List<Text> = [swing(passage)]
+  beach = passage.before.beach
+  for number, boat in passage.after.boats {
+    if boat == passage.before.boats[number] { continue }
+    name = fleet.name(number)
+    if beach.is_home(boat) {
+      sentences.push("{name} comes home.")
+    } else if beach.grounds(boat) {
+      sentences.push("{name} is stranded.")
+    } else if beach.dry_squares(passage.surged.boats[number]) > 0 and number != passage.hold.boat {
+      sentences.push("{name} touches the sand, but doesn't ground.")
+    }
+  }
+
+  sentences.join(" ")
+}
+
+fn swing(passage: Passage) -> Text {
+  boat = passage.before.boats[passage.hold.boat]
+  name = fleet.name(passage.hold.boat)
+  if passage.before.beach.is_home(boat) { return "{name} is made fast, so the crew rests." }
+  if passage.swung == passage.before { return "{name} has no room to swing, and stays put." }
+
+  free_end = if passage.hold.end == :bow { "stern" } else { "bow" }
+  way = if boat.is_broadside() { "toward the beach" } else { "to the {passage.wave.lean.name}" }
+  "{name}'s {free_end} swings {way}."
 }

@@ -10,10 +10,14 @@ pub view Controls() {
     <p role="status">
       if session.breaking is not none {
         "Hold fast!"
-      } else if session.chosen is some(hold) {
-        "The crew holds {words.hold(hold)}."
-      } else {
-        "Pick a ring on the bow or stern of a boat."
+      } else if session.preview is some(passage) {
+        <b>
+          if session.chosen is none { "If you hold " } else { "Holding " }
+          "{words.hold(passage.hold)}: "
+        </b>
+        {words.outlook(passage)}
+      } else if session.can_choose {
+        "Pick the ring on a bow or a stern, to see what the wave will do."
       }
     </p>
     <button class="primary" disabled={session.chosen is none} on.click={session.let_wave_come()}>

@@ -7,6 +7,7 @@ import ./surf { Surf }
 import ./ends { Ends }
 import ./pirogue { Pirogue }
 import ./pose { Pose }
+import ./preview { Ghosts, Sweep }
 import ./shore { Obstacle, Place, SeaAndSand }
 import ./village { Village }
 
@@ -35,9 +36,11 @@ pub view Board() {
       for i, area in @start.beach.obstacles key i { <Obstacle beach={@start.beach} area={area}/> }
     </svg>
     <svg class="moving" viewBox="0 0 900 1100" aria-hidden="true">
+      if session.preview is some(passage) { <Sweep passage={passage}/> }
       for number, boat in session.bay.boats key number {
         <Pirogue number={number} length={boat.length} at={pose_of(number, boat)}/>
       }
+      if session.preview is some(passage) { <Ghosts passage={passage}/> }
       <Crew held={@held_end} is_hauling={session.breaking is not none}/>
     </svg>
     <Ends/>

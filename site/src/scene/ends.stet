@@ -14,6 +14,8 @@ pub view Ends() {
         aria-label={words.hold(hold)}
         aria-pressed={session.chosen == hold}
         aria-disabled={not session.can_choose}
+        on.pointerenter={if not event.touch { session.point_at(hold) }}
+        on.pointerleave={session.point_at(none)}
         on.click={session.press(hold)}
       >
         <span class="ring"></span><span class="tag">{hold.end.name}</span>

@@ -1,0 +1,22 @@
+import ./rules/boat { End }
+import ./rules/wave { Strength }
+import ./rules/helpers { bay_with }
+
+fn outlook_of(sea: Str, end: End, strength: Strength) -> Text {
+  outlook(Wave { strength, lean: :left }.break_on(bay_with(sea), Hold { boat: 0, end }))
+}
+
+test "the outlook says which end swings, and which way" {
+  expect outlook_of("~aaA~~~~~", :bow, 1) == "Teranga's stern swings toward the beach."
+  expect outlook_of("~~~a~~~~~\n~~~A~~~~~", :stern, 1) == "Teranga's bow swings to the left."
+  expect outlook_of("a~~~~~~~~\nA~~~~~~~~", :stern, 1)
+    == "Teranga has no room to swing, and stays put."
+}
+
+test "the outlook tells a landing from a stranding, and both from a touch" {
+  sea = "aA~~~~~~~\n{"~~~~~~~~~\n".repeat(3)}~~~b~~c~~\n~~~b~~c~~\n~~~B~~C~~"
+  swing = "Teranga's bow swings toward the beach."
+  expect outlook_of(sea, :stern, 2) == "{swing} Jàmm comes home. Gaïndé is stranded."
+  expect outlook_of(sea, :stern, 1)
+    == "{swing} Jàmm touches the sand, but doesn't ground. Gaïndé touches the sand, but doesn't ground."
+}
