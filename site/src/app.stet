@@ -1,6 +1,7 @@
 import ./panels/briefing { Briefing, Heading }
 import ./panels/controls { Controls }
 import ./panels/forecast { Forecast }
+import ./panels/result { Result }
 import ./scene/board { Board }
 
 view Page() {
@@ -9,7 +10,7 @@ view Page() {
       <header class="masthead"><Heading/></header>
       <div class="notes"><Briefing/></div>
     </div>
-    <Board/>
+    <Board><Result/></Board>
     <div class="panel helm">
       <div class="tide"><Forecast/></div>
       <div class="orders"><Controls/></div>

@@ -1,13 +1,18 @@
 // The game that's on the screen, and everything that the player can do to it.
+import storage
 import ./rules/bay { Hold }
 import ./rules/game { Game }
+import ./rules/logbook { Bookmark, Logbook }
 import ./rules/stage { Stage }
 import ./rules/wave { Passage }
 
 const wave_ms = 1900.0
 
-pub var stage = Stage.beach(0)
-pub var game = Game(Stage.beach(0).puzzle())
+live records = storage.slot("logbook", Logbook {})
+live bookmark = storage.slot("bookmark", Bookmark {})
+
+pub var stage = @bookmark.value.read_stage()
+pub var game = @bookmark.value.read_game()
 
 // The end that the crew has its rope on.
 pub var chosen: Hold? = none
@@ -46,9 +51,9 @@ pub fn press(hold: Hold) {
 pub fn let_wave_come() {
   hold = @chosen else return
   settle()
-  if @game.play(hold) and not Window.matches_media("(prefers-reduced-motion: reduce)") {
-    show_wave()
-  }
+  if not @game.play(hold) { return }
+  save()
+  if not Window.matches_media("(prefers-reduced-motion: reduce)") { show_wave() }
 }
 
 action show_wave() {
@@ -68,11 +73,28 @@ action show_wave() {
 pub fn undo() {
   settle()
   @game.undo()
+  save()
 }
 
 pub fn restart() {
   settle()
   @game = Game(@game.puzzle)
+  save()
+}
+
+pub fn sail_to(destination: Stage) {
+  settle()
+  @stage = destination
+  @game = Game(destination.puzzle())
+  save()
+}
+
+pub fn best_at(place: Stage) -> Size? { @records.value.bests.get(place.id()) }
+
+fn save() {
+  (id, waves) = (@stage.id(), @game.waves_used())
+  @bookmark.set(Bookmark { stage: id, holds: @game.holds() })
+  if @game.outcome() == :won { @records.change(it => it.record(id, waves)) }
 }
 
 // Forgets whatever belonged to the position that's about to change.

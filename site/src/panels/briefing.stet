@@ -9,7 +9,10 @@ pub view Heading() {
     <h1>"Bringing In the Pirogues"</h1>
     if session.stage is :beach(number) {
       <h2>{levels[number].name}</h2>
-      <p>"Beach {number + 1} of {levels.size}"</p>
+      <p>
+        "Beach {number + 1} of {levels.size}"
+        if session.best_at(session.stage) is some(best) { " · your best is {best} waves" }
+      </p>
     }
   </hgroup>
 }

@@ -1,4 +1,5 @@
 // The boats off one beach, and the two ways in which they move: a swing and a drift.
+import json { Json }
 import ./beach { Beach }
 import ./boat { Boat, End, Lean }
 import ./flow { Distance, Flow, has_drifted, is_stopped, keeps_order, travel }
@@ -6,6 +7,7 @@ import ./grid
 
 // `boat` is a position in the bay's list of boats.
 pub data Hold { boat: Size, end: End }
+Hold is Json
 
 // Other files can't write these fields, so only the functions here can move a boat.
 pub type Bay { pub readonly beach: Frozen<Beach>, pub readonly boats: List<Boat> }

@@ -12,7 +12,7 @@ import ./shore { Obstacle, Place, SeaAndSand }
 import ./village { Village }
 
 // What moves has layers of its own, so that the scenery isn't painted again for each frame.
-pub view Board() {
+pub view Board(children: view()) {
   live start = session.game.puzzle.start
   live hold = session.breaking?.hold else session.chosen
   live held_end = @hold.map(held => pose.middle(session.bay.boats[held.boat].end(held.end)))
@@ -44,6 +44,7 @@ pub view Board() {
       <Crew held={@held_end} is_hauling={session.breaking is not none}/>
     </svg>
     <Ends/>
+    children()
   </div>
 }
 

@@ -1,0 +1,27 @@
+.result {
+  position: absolute;
+  inset: 7% 4% auto;
+  z-index: 2;
+  display: grid;
+  gap: 0.6rem;
+  max-width: 25rem;
+  margin-inline: auto;
+  padding: 1.6rem 1rem 1.2rem;
+  border-radius: 4px 4px 14px 14px;
+  background: var(--bunting), var(--paper);
+  box-shadow: 0 10px 36px #04202e80;
+  text-align: center;
+}
+
+h2 { font-size: 1.45rem }
+.rating { font-size: 2.6rem; line-height: 1 }
+.buttons { display: flex; flex-wrap: wrap; justify-content: center; gap: 0.5rem; margin-top: 0.3rem }
+button { min-height: 2.6rem }
+
+@media (prefers-reduced-motion: no-preference) {
+  .result { animation: float-in 0.35s ease-out }
+  .rating { animation: swell 0.5s 0.15s cubic-bezier(0.3, 1.8, 0.6, 1) backwards }
+}
+
+@keyframes float-in { from { opacity: 0; translate: 0 -1.5rem } }
+@keyframes swell { from { scale: 0.3; opacity: 0 } }

@@ -1,0 +1,44 @@
+// The card that's laid on the sea when a game is over.
+import ../rules/game
+import ../session
+import ./stars { Stars }
+
+pub view Result() {
+  if session.breaking is not none { return }
+  match session.game.outcome() {
+    :playing => {}
+    :won => <section class="result" aria-label="Result"><Won/></section>
+    :out_of_waves => <section class="result" aria-label="Result"><OutOfWaves/></section>
+  }
+}
+
+view Won() {
+  live waves = session.game.waves_used()
+  live par = session.game.puzzle.par
+
+  <div class="rating"><Stars earned={game.stars(@waves, @par)}/></div>
+  <h2>"Jërëjëf! All home."</h2>
+  <p>
+    "You took {@waves} waves. "
+    if @waves == @par { "It can't be done in fewer." } else { "It can be done in {@par}." }
+  </p>
+  <div class="buttons">
+    if session.stage.next() is some(next) {
+      <button class="primary" autofocus on.click={session.sail_to(next)}>
+        "On to {next.id()}"
+      </button>
+    }
+    <button on.click={session.restart()}>"Play again"</button>
+  </div>
+}
+
+view OutOfWaves() {
+  live home = session.bay.boats.count(boat => session.bay.beach.is_home(boat))
+
+  <h2>"The tide has turned"</h2>
+  <p>"No more waves are coming, with {@home} of {session.bay.boats.size} boats home."</p>
+  <div class="buttons">
+    <button class="primary" autofocus on.click={session.restart()}>"Try again"</button>
+    <button on.click={session.undo()}>"Take back a wave"</button>
+  </div>
+}

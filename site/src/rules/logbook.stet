@@ -1,0 +1,31 @@
+// What's kept between visits. Stages are named by their ids.
+import json { Json }
+import ./bay { Hold }
+import ./game { Game }
+import ./stage { Stage }
+
+// The fewest waves in which each stage has been won.
+pub data Logbook { bests: Map<Text, Size> = Map() }
+Logbook is Json
+
+pub fn Logbook.record(edit self, id: Str, waves: Size) {
+  claim @bests.get(id) == some(min(waves, old @bests.get(id) else waves))
+
+  // Playing again never costs the player a result.
+  claim every other, best in old @bests { @bests.get(other) is some(now) and now <= best }
+
+  @bests[id] = min(waves, @bests.get(id) else waves)
+}
+
+// The game in progress. It's saved as its holds and played again, so that what was saved can never
+// put the boats anywhere that the rules wouldn't.
+pub data Bookmark { stage: Text = "", holds: List<Hold> = [] }
+Bookmark is Json
+
+// A newcomer starts at the first beach.
+pub fn Bookmark.read_stage(self) -> Stage { Stage.from_id(@stage) else :beach(0) }
+
+pub fn Bookmark.read_game(self) -> Game {
+  stage = @read_stage()
+  if stage.id() == @stage { Game.replaying(stage.puzzle(), @holds) } else { Game(stage.puzzle()) }
+}
