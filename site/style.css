@@ -48,6 +48,8 @@ p { margin: 0 }
 .about { grid-area: about }
 .helm { grid-area: helm }
 .masthead { display: grid; gap: 0.6rem }
+.masthead nav { display: flex; gap: 0.4rem }
+.masthead button { padding-inline: 0.65rem }
 
 /* On a tall screen the panels come apart, and their pieces go above and below the board. */
 @media (max-width: 799px), (orientation: portrait) {
@@ -60,6 +62,7 @@ p { margin: 0 }
   .panel { display: contents }
   .masthead, .tide, .orders, .notes { z-index: 1; padding: 0.4rem max(0.75rem, 50% - 17rem); background: var(--paper) }
   .masthead { grid-area: masthead; display: flex; justify-content: space-between; align-items: center; padding-bottom: 0 }
+  .masthead .caption { display: none }
   .tide { grid-area: tide; padding-top: 0.15rem }
   .orders { grid-area: orders; padding-top: 1.1rem; background: var(--bunting), var(--paper) }
   .notes { grid-area: notes; align-self: stretch; padding-bottom: 1.5rem }
@@ -70,3 +73,6 @@ p { margin: 0 }
     margin: 0.9rem 0 min(6.5vw, 3rem);
   }
 }
+
+dialog { border: 0; border-radius: 4px 4px 14px 14px; background: var(--bunting), var(--paper); color: var(--ink) }
+:root:has(:modal) { overflow: hidden }

@@ -82,7 +82,9 @@ pub fn restart() {
   save()
 }
 
+// Choosing the stage that's already on the screen leaves its game as it is.
 pub fn sail_to(destination: Stage) {
+  if destination == @stage { return }
   settle()
   @stage = destination
   @game = Game(destination.puzzle())

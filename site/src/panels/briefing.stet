@@ -1,26 +1,40 @@
 // Where the player is, what to look out for there, and how each boat is doing.
+import locale
 import ../fleet
 import ../rules/levels { levels }
 import ../session
 import ../words
 
+const daily_tip = "Each day brings a new tide, and it's the same one for everybody. There's always a way to land them all."
+
 pub view Heading() {
+  live title = match session.stage {
+    :beach(number) => levels[number].name
+    :day(date) => locale.date(date)
+  }
+
+  live kind = if session.stage is :beach(number) {
+    "Beach {number + 1} of {levels.size}"
+  } else {
+    "The day's tide"
+  }
+
   <hgroup>
     <h1>"Bringing In the Pirogues"</h1>
-    if session.stage is :beach(number) {
-      <h2>{levels[number].name}</h2>
-      <p>
-        "Beach {number + 1} of {levels.size}"
-        if session.best_at(session.stage) is some(best) { " · your best is {best} waves" }
-      </p>
-    }
+    <h2>{@title}</h2>
+    <p>
+      {@kind}
+      if session.best_at(session.stage) is some(best) { " · your best is {best} waves" }
+    </p>
   </hgroup>
 }
 
 pub view Briefing() {
   <section class="briefing" aria-label="This beach">
     <p class="goal">"Land every boat bow first in her own place."</p>
-    if session.stage is :beach(number) { <p class="tip">{levels[number].tip}</p> }
+    <p class="tip">
+      if session.stage is :beach(number) { {levels[number].tip} } else { {daily_tip} }
+    </p>
     <ul>
       for number, boat in session.bay.boats key number {
         livery = fleet.livery(number)

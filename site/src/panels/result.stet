@@ -3,16 +3,16 @@ import ../rules/game
 import ../session
 import ./stars { Stars }
 
-pub view Result() {
+pub view Result(on.open_map) {
   if session.breaking is not none { return }
   match session.game.outcome() {
     :playing => {}
-    :won => <section class="result" aria-label="Result"><Won/></section>
+    :won => <section class="result" aria-label="Result"><Won on.open_map={on.open_map()}/></section>
     :out_of_waves => <section class="result" aria-label="Result"><OutOfWaves/></section>
   }
 }
 
-view Won() {
+view Won(on.open_map) {
   live waves = session.game.waves_used()
   live par = session.game.puzzle.par
 
@@ -27,6 +27,8 @@ view Won() {
       <button class="primary" autofocus on.click={session.sail_to(next)}>
         "On to {next.id()}"
       </button>
+    } else {
+      <button class="primary" autofocus on.click={on.open_map()}>"Back to the coast"</button>
     }
     <button on.click={session.restart()}>"Play again"</button>
   </div>

@@ -1,0 +1,91 @@
+import test_tabs { BrowserTab, css, open_blank_tab, open_tab, role, wait }
+import time
+import ../helpers { drawn_boats, lying, play }
+import ../rules/solver
+import ../words
+
+with test_tabs
+
+expect spots.size == levels.size
+
+test "the map shows the stars that each best has earned" {
+  tab = open_blank_tab()
+  tab.store(
+    :local,
+    "logbook",
+    `{"bests":{"Cap Skirring":2,"Kafountine":5,"Joal":7,"2027-01-08":6}}`,
+  )
+  tab.visit("/")
+  tab.click("The coast")
+  expect tab.texts(css(".total")) == ["6 of 36 stars"]
+  for label in ["Cap Skirring, 3", "Kafountine, 2", "Djiffer, 0", "Joal, 1"] {
+    expect tab.is_visible("{label} of 3 stars")
+  }
+}
+
+test "choosing the beach that's being played keeps its game" {
+  tab = open_tab("/")
+  play(tab, ["Teranga's stern"])
+  tab.click("The coast")
+  tab.click("Cap Skirring, 0 of 3 stars")
+  expect tab.texts(css(".tally")) == ["1 of 5 waves · par 2"] and tab.count(css("dialog")) == 0
+}
+
+test "leaving a big fleet in the middle of a wave leaves nothing of it behind" {
+  tab = open_tab("/")
+  tab.click("The coast")
+  tab.click("Guet Ndar, 0 of 3 stars")
+  tab.click("Ndèye's bow")
+  if each(true, false) { tab.click("Let the wave come") }
+  wait(500ms)
+  tab.click("The coast")
+  tab.click("Cap Skirring, 0 of 3 stars")
+  wait(2s)
+  expect drawn_boats(tab) == [lying(2, 6, 0), lying(6, 1, 90)] and tab.count(css(".knot")) == 0
+}
+
+fn play_the_best_way(tab: BrowserTab, stage: Stage) {
+  puzzle = stage.puzzle()
+  holds = solver.solve(puzzle.start, puzzle.tide) else panic("the stage can't be won")
+  for hold in holds { play(tab, [words.hold(hold)]) }
+}
+
+test "the whole coast can be played for every star, with each tide shown as it's written" {
+  set_time_limit(120s)
+  tab = open_tab("/")
+  tab.set_frame_rate(20)
+  for number, level in levels {
+    expect shown_tide(tab) == level.tide
+    play_the_best_way(tab, :beach(number))
+    tab.click(css(".result .primary"))
+  }
+
+  expect tab.texts(css(".total")) == ["36 of 36 stars"]
+}
+
+// The forecast in a level's notation, read from its numbers and the way that its arrows are drawn.
+fn shown_tide(tab: BrowserTab) -> Text {
+  var waves = List<Text>()
+  for i, strength in tab.texts(css(".forecast li text")) {
+    mirror = tab.attribute(css(".forecast li:nth-child({i + 1}) svg > g"), "transform")
+    waves.push("{strength}{if mirror == "scale(-1 1)" { "<" } else { ">" }}")
+  }
+
+  waves.join(" ")
+}
+
+test "today's tide lasts through a reload, can be won, and is different tomorrow" {
+  tab = open_tab("/")
+  tab.click("The coast")
+  tab.click("Today's tide")
+  start = drawn_boats(tab)
+  tab.reload()
+  expect drawn_boats(tab) == start and tab.texts(css("hgroup p")) == ["The day's tide"]
+
+  play_the_best_way(tab, :day(time.date(Clock.now())))
+  expect tab.is_visible(role(:img, "3 of 3 stars"))
+  wait(24h)
+  tab.click("Back to the coast")
+  tab.click("Today's tide")
+  expect drawn_boats(tab) != start and tab.count(css(".result")) == 0
+}
