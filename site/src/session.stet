@@ -1,5 +1,6 @@
 // The game that's on the screen, and everything that the player can do to it.
 import storage
+import ./rules/advice { Advice, advise }
 import ./rules/bay { Hold }
 import ./rules/game { Game }
 import ./rules/logbook { Bookmark, Logbook }
@@ -19,6 +20,8 @@ pub var chosen: Hold? = none
 
 // The end that the pointer is over.
 var pointed: Hold? = none
+
+pub var hint: Advice? = none
 
 // The wave that's being shown, and how much of it has been, from 0 to 1. `game` has already played
 // it, so the showing can be cut short at any moment and nothing is lost.
@@ -40,7 +43,16 @@ pub live preview: Passage? = if @can_choose and (@chosen else @pointed) is some(
 pub fn point_at(hold: Hold?) { @pointed = hold }
 
 pub fn choose(hold: Hold) {
-  if @can_choose { @chosen = hold }
+  if not @can_choose { return }
+  @chosen = hold
+  @hint = none
+}
+
+pub fn ask_for_hint() {
+  if not @can_choose { return }
+  @hint = advise(@game)
+  @chosen = if @hint is some(:hold(first, _)) { first } else { none }
+  @pointed = none
 }
 
 // The first press on an end puts the rope on it, and the second lets the wave come.
@@ -103,6 +115,7 @@ fn save() {
 fn settle() {
   show_wave.stop()
   @breaking = none
+  @hint = none
   @chosen = none
   @pointed = none
 }

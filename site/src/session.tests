@@ -73,3 +73,23 @@ test "two tabs keep their own games, and neither loses the other's best" {
   expect second.texts(css(".result p")) == ["You took 4 waves. It can be done in 2."]
   expect second.texts(css("hgroup p")) == ["Beach 1 of 12 · your best is 2 waves"]
 }
+
+test "a hint puts the rope on the right end, and goes when the player picks another" {
+  tab = open_tab("/")
+  tab.click("Hint")
+  expect tab.attribute("Teranga's stern", "aria-pressed") == "true"
+  expect tab.texts(css(".hint")) == ["This way, you can finish in 2 waves."]
+  tab.click("Jàmm's bow")
+  expect tab.count(css(".hint")) == 0
+}
+
+test "a hint says how far to go back when the game can't be won" {
+  tab = open_tab("/")
+  play(tab, ["Teranga's stern", "Jàmm's stern", "Jàmm's stern", "Jàmm's stern"])
+  tab.click("Jàmm's bow")
+  tab.click("Hint")
+  expect tab.texts(css(".hint")) == ["They can't all be landed from here. Undo 1 wave."]
+  expect tab.is_disabled("Let the wave come")
+  tab.click("Undo")
+  expect tab.count(css(".hint")) == 0
+}

@@ -1,5 +1,6 @@
 // The game's positions and moves, put into words.
 import ./fleet
+import ./rules/advice { Advice }
 import ./rules/bay { Hold }
 import ./rules/beach { Beach }
 import ./rules/boat { Boat, Direction }
@@ -55,4 +56,12 @@ fn swing(passage: Passage) -> Text {
   free_end = if passage.hold.end == :bow { "stern" } else { "bow" }
   way = if boat.is_broadside() { "toward the beach" } else { "to the {passage.wave.lean.name}" }
   "{name}'s {free_end} swings {way}."
+}
+
+pub fn advice(given: Advice) -> Text {
+  match given {
+    :hold(_, waves) => "This way, you can finish in {waves.with_noun("wave", "waves")}."
+    :go_back(waves) =>
+      "They can't all be landed from here. Undo {waves.with_noun("wave", "waves")}."
+  }
 }

@@ -3,6 +3,8 @@
 /* The room for the words is kept, so that the buttons don't jump as they change. */
 [role="status"] { min-height: 6lh; font-size: 0.95rem; line-height: 1.35 }
 
+.hint { display: block; margin-bottom: 0.25rem; padding: 0.2rem 0.5rem; border-radius: 6px; background: #ffe9a8; color: var(--ink) }
+
 .primary { min-height: 3rem; font-size: 1.05rem; font-weight: 700 }
 .buttons { display: flex; gap: 0.4rem }
 .buttons button { flex: 1; padding-inline: 0.4rem }

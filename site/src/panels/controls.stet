@@ -7,19 +7,7 @@ pub view Controls() {
   live has_begun = session.game.waves_used() > 0
 
   <section class="controls" aria-label="Controls">
-    <p role="status">
-      if session.breaking is not none {
-        "Hold fast!"
-      } else if session.preview is some(passage) {
-        <b>
-          if session.chosen is none { "If you hold " } else { "Holding " }
-          "{words.hold(passage.hold)}: "
-        </b>
-        {words.outlook(passage)}
-      } else if session.can_choose {
-        "Pick the ring on a bow or a stern, to see what the wave will do."
-      }
-    </p>
+    <p role="status"><Status/></p>
     <button class="primary" disabled={session.chosen is none} on.click={session.let_wave_come()}>
       <Icon name={icons.waves}/>"Let the wave come"
     </button>
@@ -30,6 +18,22 @@ pub view Controls() {
       <button disabled={not @has_begun} on.click={session.restart()}>
         <Icon name={icons.rotate_ccw}/>"Restart"
       </button>
+      <button disabled={not session.can_choose} on.click={session.ask_for_hint()}>
+        <Icon name={icons.lightbulb}/>"Hint"
+      </button>
     </div>
   </section>
+}
+
+view Status() {
+  if session.hint is some(advice) { <span class="hint">{words.advice(advice)}</span> }
+  if session.breaking is not none {
+    "Hold fast!"
+  } else if session.preview is some(passage) {
+    verb = if session.chosen is none { "If you hold" } else { "Holding" }
+    <b>"{verb} {words.hold(passage.hold)}: "</b>
+    {words.outlook(passage)}
+  } else if session.can_choose and session.hint is none {
+    "Pick the ring on a bow or a stern, to see what the wave will do."
+  }
 }
