@@ -1,31 +1,65 @@
+// The page: the board, a panel on each side of it, and the dialogs.
 import icons { Icon }
+import widgets/shortcuts
+import ./commands { Command, commands }
 import ./panels/briefing { Briefing, Heading }
 import ./panels/coast { CoastMap }
 import ./panels/controls { Controls }
 import ./panels/forecast { Forecast }
+import ./panels/help { Help }
 import ./panels/result { Result }
 import ./scene/board { Board }
+import ./scene/ends
+import ./session
+
+type Overlay = map | help
+
+var overlay: Overlay? = none
+var listener = shortcuts.Listener()
 
 view Page() {
-  var shows_map = false
-
-  <main class="game light">
+  <main
+    class="game light"
+    on.keydown={
+      if @listener.press(event, commands(session.bay.boats.size)) is some(command) { run(command) }
+    }
+  >
     <div class="panel about">
-      <header class="masthead">
-        <Heading/>
-        <nav aria-label="Game">
-          <button aria-label="The coast" on.click={@shows_map = true}>
-            <Icon name={icons.map}/><span class="caption">"The coast"</span>
-          </button>
-        </nav>
-      </header>
+      <header class="masthead"><Heading/><Menu/></header>
       <div class="notes"><Briefing/></div>
     </div>
-    <Board><Result on.open_map={@shows_map = true}/></Board>
+    <Board><Result on.open_map={@overlay = :map}/></Board>
     <div class="panel helm">
       <div class="tide"><Forecast/></div>
       <div class="orders"><Controls/></div>
     </div>
-    if @shows_map { <CoastMap on.close={@shows_map = false}/> }
+    if @overlay == :map { <CoastMap on.close={@overlay = none}/> }
+    if @overlay == :help { <Help on.close={@overlay = none}/> }
   </main>
+}
+
+view Menu() {
+  <nav aria-label="Game">
+    <button aria-label="The coast" on.click={@overlay = :map}>
+      <Icon name={icons.map}/><span class="caption">"The coast"</span>
+    </button>
+    <button aria-label="How to play" on.click={@overlay = :help}>
+      <Icon name={icons.circle_help}/><span class="caption">"How to play"</span>
+    </button>
+  </nav>
+}
+
+fn run(command: Command) {
+  match command {
+    :boat(number) => session.choose_next_end(number)
+    :wave => session.let_wave_come()
+    :undo => session.undo()
+    :restart => session.restart()
+    :hint => session.ask_for_hint()
+    :map => @overlay = :map
+    :help => @overlay = :help
+  }
+
+  // The focus follows the rope, so that Enter lets the wave come.
+  if command is :boat(_) | :hint and session.chosen is some(hold) { Window.focus(ends.id_of(hold)) }
 }

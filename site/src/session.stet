@@ -48,6 +48,12 @@ pub fn choose(hold: Hold) {
   @hint = none
 }
 
+// Chooses the boat's stern, or her bow if the rope is on her stern already.
+pub fn choose_next_end(boat: Size) {
+  stern = Hold { boat, end: :stern }
+  choose(if @chosen == stern { Hold { boat, end: :bow } } else { stern })
+}
+
 pub fn ask_for_hint() {
   if not @can_choose { return }
   @hint = advise(@game)

@@ -1,13 +1,17 @@
 // A button on each end of each boat. They lie over the picture, one square each.
+import ../rules/bay { Hold }
 import ../rules/grid
 import ../session
 import ../words
+
+pub fn id_of(hold: Hold) -> HtmlName { "end-{hold.boat}-{hold.end.name}" }
 
 pub view Ends() {
   <div class="ends" class.idle={not session.can_choose} role="group" aria-label="Ends to hold">
     for i, hold in session.bay.holds() key i {
       square = session.bay.boats[hold.boat].end(hold.end)
       <button
+        id={id_of(hold)}
         class="plain handle"
         style.left="{F64(square.column) * 100.0 / F64(grid.columns)}%"
         style.top="{F64(square.row) * 100.0 / F64(grid.rows)}%"
