@@ -48,8 +48,8 @@ p { margin: 0 }
 .about { grid-area: about }
 .helm { grid-area: helm }
 .masthead { display: grid; gap: 0.6rem }
-.masthead nav { display: flex; gap: 0.4rem }
-.masthead button { padding-inline: 0.65rem }
+.masthead nav { display: flex; flex-wrap: wrap; gap: 0.3rem }
+.masthead button { padding-inline: 0.55rem }
 
 /* On a tall screen the panels come apart, and their pieces go above and below the board. */
 @media (max-width: 799px), (orientation: portrait) {
@@ -62,6 +62,7 @@ p { margin: 0 }
   .panel { display: contents }
   .masthead, .tide, .orders, .notes { z-index: 1; padding: 0.4rem max(0.75rem, 50% - 17rem); background: var(--paper) }
   .masthead { grid-area: masthead; display: flex; justify-content: space-between; align-items: center; padding-bottom: 0 }
+  .masthead nav { flex: none }
   .masthead .caption { display: none }
   .tide { grid-area: tide; padding-top: 0.15rem }
   .orders { grid-area: orders; padding-top: 1.1rem; background: var(--bunting), var(--paper) }

@@ -11,6 +11,7 @@ import ./panels/result { Result }
 import ./scene/board { Board }
 import ./scene/ends
 import ./session
+import ./sound
 
 type Overlay = map | help
 
@@ -45,6 +46,9 @@ view Menu() {
     </button>
     <button aria-label="How to play" on.click={@overlay = :help}>
       <Icon name={icons.circle_help}/><span class="caption">"How to play"</span>
+    </button>
+    <button aria-label="Sound" aria-pressed={sound.is_on} on.click={sound.toggle()}>
+      <Icon name={if sound.is_on { icons.volume_2 } else { icons.volume_x }}/>
     </button>
   </nav>
 }

@@ -6,6 +6,7 @@ import ./rules/game { Game }
 import ./rules/logbook { Bookmark, Logbook }
 import ./rules/stage { Stage }
 import ./rules/wave { Passage }
+import ./sound
 
 const wave_ms = 1900.0
 
@@ -68,16 +69,25 @@ pub fn press(hold: Hold) {
 
 pub fn let_wave_come() {
   hold = @chosen else return
+  passage = @game.preview(hold) else return
   settle()
-  if not @game.play(hold) { return }
+  _ = @game.play(hold)
   save()
-  if not Window.matches_media("(prefers-reduced-motion: reduce)") { show_wave() }
+  show_wave(passage)
 }
 
-action show_wave() {
+action show_wave(passage: Passage) {
   restart if running
 
-  @breaking = @game.passages.last()
+  sound.surf(passage.wave.strength)
+  if not Window.matches_media("(prefers-reduced-motion: reduce)") { await animate(passage) }
+  if passage.after.boats_home() > passage.before.boats_home() {
+    sound.pluck(passage.after.boats_home())
+  }
+}
+
+fn animate(passage: Passage) {
+  @breaking = passage
   @progress = 0.0
   began = await Window.next_frame()
   while @progress < 1.0 {

@@ -35,7 +35,7 @@ view Won(on.open_map) {
 }
 
 view OutOfWaves() {
-  live home = session.bay.boats.count(boat => session.bay.beach.is_home(boat))
+  live home = session.bay.boats_home()
 
   <h2>"The tide has turned"</h2>
   <p>"No more waves are coming, with {@home} of {session.bay.boats.size} boats home."</p>

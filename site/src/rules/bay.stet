@@ -26,6 +26,8 @@ pub fn Bay.of(take beach: Beach, take boats: List<Boat>) -> Bay? {
   Bay { beach: Frozen.of(beach), boats }
 }
 
+pub fn Bay.boats_home(self) -> Size { @boats.count(boat => @beach.is_home(boat)) }
+
 pub fn Bay.is_all_home(self) -> Bool { @boats.all(boat => @beach.is_home(boat)) }
 
 // Every end that the crew could hold.
