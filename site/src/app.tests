@@ -112,7 +112,7 @@ test "pointing at an end previews the wave, and the boats end up where their gho
   tab = open_tab("/")
   tab.hover("Teranga's bow")
   expect tab.texts(css(".controls [role=status]"))
-    == ["If you hold Teranga's bow: Teranga's stern swings toward the beach. Teranga is stranded."]
+    == ["If you hold Teranga's bow: Her stern swings toward the beach. Teranga is stranded."]
   expect ghost(tab, 1) == lying(4, 8, 270) and ghost(tab, 2) == lying(6, 2, 90)
   expect tab.count(css(".verdict")) == 1 and tab.count(css(".verdict.home")) == 0
   expect tab.attribute(css(".sweep rect"), "x") == "203"
@@ -127,4 +127,29 @@ test "once the rope is on, the preview stays with it wherever the pointer goes" 
   tab.click("Teranga's stern")
   tab.hover("Jàmm's bow")
   expect ghost(tab, 1) == lying(2, 6, 90) and tab.count(css(".verdict.home")) == 1
+}
+
+test "each place is drawn in its boat's column, and is ticked once she's home" {
+  tab = open_tab("/")
+  expect tab.attribute(css(".place", showing: "Jàmm"), "transform") == "translate(600 0)"
+  play(tab, ["Teranga's stern"])
+  expect tab.attribute(css(".place.filled"), "transform") == "translate(200 0)"
+}
+
+test "on a phone, the longest tide, the board and the wave's button are all on the first screen" {
+  tab = open_tab("/")
+  tab.resize(375, 740)
+  tab.click("The coast")
+  tab.click("Guet Ndar, 0 of 3 stars")
+  expect not tab.overflows_horizontally(css("html"))
+  last_wave = tab.bounding_box(css(".forecast li:last-child"))
+  button = tab.bounding_box("Let the wave come")
+  expect last_wave.x + last_wave.width <= 375.0 and button.y + button.height <= 740.0
+}
+
+test "pressing things at random never breaks the page" {
+  set_time_limit(120s)
+  tab = open_tab("/")
+  tab.set_frame_rate(10)
+  tab.run_random_steps(80)
 }

@@ -28,7 +28,7 @@ fn speaker() -> AudioContext? {
 pub fn surf(strength: Strength) {
   context = speaker() else return
   now = context.current_time
-  noise = AudioBufferSourceNode(context, buffer: two_seconds_of_noise(context))
+  noise = AudioBufferSourceNode(context, buffer: two_seconds_of_noise())
 
   filter = BiquadFilterNode(context, type: :lowpass, frequency: 250)
   filter.frequency.set_value_at_time(250, now)
@@ -46,7 +46,7 @@ pub fn surf(strength: Strength) {
   noise.start(now)
 }
 
-fn two_seconds_of_noise(context: AudioContext) -> AudioBuffer {
+fn two_seconds_of_noise() -> AudioBuffer {
   var rng = random.new(0)
   buffer = AudioBuffer(length: 44_100, sample_rate: 22_050)
   buffer.copy_to_channel(Float32Array(List.filled_by(44_100, _ => F32(rng.float() * 2.0 - 1.0))), 0)

@@ -49,13 +49,12 @@ pub fn outlook(passage: Passage) -> Text {
 
 fn swing(passage: Passage) -> Text {
   boat = passage.before.boats[passage.hold.boat]
-  name = fleet.name(passage.hold.boat)
-  if passage.before.beach.is_home(boat) { return "{name} is made fast, so the crew rests." }
-  if passage.swung == passage.before { return "{name} has no room to swing, and stays put." }
+  if passage.before.beach.is_home(boat) { return "She's made fast, so the crew rests." }
+  if passage.swung == passage.before { return "She has no room to swing, and stays put." }
 
   free_end = if passage.hold.end == :bow { "stern" } else { "bow" }
   way = if boat.is_broadside() { "toward the beach" } else { "to the {passage.wave.lean.name}" }
-  "{name}'s {free_end} swings {way}."
+  "Her {free_end} swings {way}."
 }
 
 pub fn advice(given: Advice) -> Text {

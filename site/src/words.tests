@@ -7,15 +7,14 @@ fn outlook_of(sea: Str, end: End, strength: Strength) -> Text {
 }
 
 test "the outlook says which end swings, and which way" {
-  expect outlook_of("~aaA~~~~~", :bow, 1) == "Teranga's stern swings toward the beach."
-  expect outlook_of("~~~a~~~~~\n~~~A~~~~~", :stern, 1) == "Teranga's bow swings to the left."
-  expect outlook_of("a~~~~~~~~\nA~~~~~~~~", :stern, 1)
-    == "Teranga has no room to swing, and stays put."
+  expect outlook_of("~aaA~~~~~", :bow, 1) == "Her stern swings toward the beach."
+  expect outlook_of("~~~a~~~~~\n~~~A~~~~~", :stern, 1) == "Her bow swings to the left."
+  expect outlook_of("a~~~~~~~~\nA~~~~~~~~", :stern, 1) == "She has no room to swing, and stays put."
 }
 
 test "the outlook tells a landing from a stranding, and both from a touch" {
   sea = "aA~~~~~~~\n{"~~~~~~~~~\n".repeat(3)}~~~b~~c~~\n~~~b~~c~~\n~~~B~~C~~"
-  swing = "Teranga's bow swings toward the beach."
+  swing = "Her bow swings toward the beach."
   expect outlook_of(sea, :stern, 2) == "{swing} Jàmm comes home. Gaïndé is stranded."
   expect outlook_of(sea, :stern, 1)
     == "{swing} Jàmm touches the sand, but doesn't ground. Gaïndé touches the sand, but doesn't ground."

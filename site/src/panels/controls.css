@@ -9,7 +9,7 @@
 .buttons { display: flex; gap: 0.4rem }
 .buttons button { flex: 1; padding-inline: 0.4rem }
 
-@media (max-width: 799px), (orientation: portrait) {
+@media (max-width: 799px), (orientation: portrait), (max-height: 560px) {
   [role="status"] { order: 1; min-height: 0; color: var(--soft-ink); font-size: 0.9rem }
   .primary { min-height: 2.75rem }
 }

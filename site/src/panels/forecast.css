@@ -1,5 +1,5 @@
 .forecast { display: grid; gap: 0.5rem }
-header { display: flex; justify-content: space-between; align-items: baseline; gap: 0.5rem }
+header { display: flex; flex-wrap: wrap; justify-content: space-between; align-items: baseline; gap: 0 0.5rem }
 h2 { font-size: 1.1rem }
 .tally, .next { color: var(--soft-ink); font-size: 0.875rem }
 .next b { color: var(--ink) }
@@ -21,5 +21,9 @@ text { fill: currentColor; font: 800 19px var(--font-sans); text-anchor: middle 
   h2 { font-size: 0.95rem }
   ol { display: flex; gap: 2px }
   li { flex: 0 1 28px }
+  .next { display: none }
+}
+
+@media (max-height: 560px) {
   .next { display: none }
 }

@@ -37,6 +37,7 @@ pub view Help(on.close) {
       </Rule>
     </ol>
     <p>
+      "Land them all before the tide runs out. To let a wave run, hold a boat that's home. "
       "Par is the fewest waves that it can be done in, and earns three stars. One wave more earns two."
     </p>
     <details>

@@ -13,18 +13,19 @@ import ./village { Village }
 
 // What moves has layers of its own, so that the scenery isn't painted again for each frame.
 pub view Board(children: view()) {
-  live start = session.game.puzzle.start
+  live beach = session.game.puzzle.start.beach
   live hold = session.breaking?.hold else session.chosen
   live held_end = @hold.map(held => pose.middle(session.bay.boats[held.boat].end(held.end)))
 
   <div class="board">
     <svg viewBox="0 0 900 1100" aria-hidden="true">
-      <SeaAndSand shoreline={@start.beach.shoreline}/>
-      for number, boat in @start.boats key number {
+      <SeaAndSand shoreline={@beach.shoreline}/>
+      for number, boat in session.bay.boats key number {
         <Place
           number={number}
           column={boat.place}
-          first_dry_row={@start.beach.shoreline[boat.place]}
+          first_dry_row={@beach.shoreline[boat.place]}
+          is_filled={@beach.is_home(boat)}
         />
       }
     </svg>
@@ -33,12 +34,17 @@ pub view Board(children: view()) {
     </svg>
     <svg viewBox="0 0 900 1100" aria-hidden="true">
       <Village/>
-      for i, area in @start.beach.obstacles key i { <Obstacle beach={@start.beach} area={area}/> }
+      for i, area in @beach.obstacles key i { <Obstacle beach={@beach} area={area}/> }
     </svg>
     <svg class="moving" viewBox="0 0 900 1100" aria-hidden="true">
       if session.preview is some(passage) { <Sweep passage={passage}/> }
       for number, boat in session.bay.boats key number {
-        <Pirogue number={number} length={boat.length} at={pose_of(number, boat)}/>
+        <Pirogue
+          number={number}
+          length={boat.length}
+          at={pose_of(number, boat)}
+          is_bobbing={@hold?.boat != number and not @beach.grounds(boat)}
+        />
       }
       if session.preview is some(passage) { <Ghosts passage={passage}/> }
       <Crew held={@held_end} is_hauling={session.breaking is not none}/>

@@ -19,10 +19,10 @@
 
 .ring {
   position: absolute;
-  inset: 31%;
-  border: 3px solid #fff;
+  inset: 33%;
+  border: 2.5px solid #fff;
   border-radius: 50%;
-  box-shadow: 0 0 0 1.5px var(--ink), inset 0 0 0 1.5px var(--ink);
+  box-shadow: 0 0 0 1.5px var(--ink), 0 0 8px 2px #fff8;
   transition: scale 0.15s, background-color 0.15s;
 }
 
@@ -50,4 +50,14 @@
 @media (hover: hover) {
   .handle:hover .ring { scale: 1.25 }
   .handle:hover .tag { opacity: 1 }
+}
+
+/* Until the first move, the rings beckon. */
+@media (prefers-reduced-motion: no-preference) {
+  .untouched .ring { animation: beckon 1.6s ease-out infinite }
+}
+
+@keyframes beckon {
+  from { outline: 2px solid #ffff; outline-offset: 0 }
+  to { outline: 2px solid #fff0; outline-offset: 12px }
 }

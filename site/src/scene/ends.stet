@@ -7,7 +7,13 @@ import ../words
 pub fn id_of(hold: Hold) -> HtmlName { "end-{hold.boat}-{hold.end.name}" }
 
 pub view Ends() {
-  <div class="ends" class.idle={not session.can_choose} role="group" aria-label="Ends to hold">
+  <div
+    class="ends"
+    class.untouched={session.waves_spent == 0 and session.preview is none}
+    class.idle={not session.can_choose}
+    role="group"
+    aria-label="Ends to hold"
+  >
     for i, hold in session.bay.holds() key i {
       square = session.bay.boats[hold.boat].end(hold.end)
       <button

@@ -13,3 +13,9 @@
 .fish { fill: #dcebf2; stroke: #5d7a8a; stroke-width: 1 }
 .badge-disc { stroke: #fffaf0; stroke-width: 3.5 }
 .badge-number { font: 800 27px var(--font-sans); text-anchor: middle }
+
+@media (prefers-reduced-motion: no-preference) {
+  .bobbing { animation: bob 1.7s ease-in-out infinite alternate }
+}
+
+@keyframes bob { from { translate: 0 -2px; rotate: 0.4deg } to { translate: 0 2px; rotate: -0.4deg } }

@@ -15,12 +15,14 @@ pub fn outline(length: Int, inset: Int = 0) -> Text {
     + " Q {shoulder + 50} {beam} {shoulder} {beam} H {hip} Q -10 {beam} {back} {transom} Z"
 }
 
-pub view Pirogue(number: Size, length: Int, at: Pose) {
+pub view Pirogue(number: Size, length: Int, at: Pose, is_bobbing: Bool = false) {
   live livery = fleet.livery(number)
 
   <g class="pirogue" data-number={number + 1} transform={at.transform()}>
-    <Hull length={length} color={@livery.color} trim={@livery.trim}/>
-    <Catch length={length}/>
+    <g class.bobbing={is_bobbing} style.animation-delay="{number * -700}ms">
+      <Hull length={length} color={@livery.color} trim={@livery.trim}/>
+      <Catch length={length}/>
+    </g>
     <g transform="translate({span(length) / 2 - 4} 0) rotate({-at.degrees})">
       <circle class="badge-disc" r="20" fill={@livery.color}/>
       <text class="badge-number" y="9" fill={@livery.ink}>"{number + 1}"</text>

@@ -65,11 +65,11 @@ fn grid_lines() -> Text {
 }
 
 // The strip of sand where one boat belongs, with a faint lane that leads to it through the water.
-pub view Place(number: Size, column: Int, first_dry_row: Int) {
+pub view Place(number: Size, column: Int, first_dry_row: Int, is_filled: Bool) {
   live livery = fleet.livery(number)
   live top = first_dry_row * 100
 
-  <g class="place" transform="translate({column * 100} 0)">
+  <g class="place" class.filled={is_filled} transform="translate({column * 100} 0)">
     <path class="lane" d="M 50 15 V {@top - 20}" stroke={@livery.color}/>
     <rect
       class="strip"
@@ -86,11 +86,13 @@ pub view Place(number: Size, column: Int, first_dry_row: Int) {
       d="M 32 {@top + 36} l 18 16 l 18 -16 M 32 {@top + 56} l 18 16 l 18 -16"
       stroke={@livery.color}
     />
-    <text class="place-name" transform="translate(41 {(@top + 1160) / 2}) rotate(90)">
-      {@livery.title}
-    </text>
+    <text class="place-name" transform="translate(41 1078) rotate(90)">{@livery.title}</text>
     <path class="pennant" d="M 22 1096 h 56 v 38 l -28 20 l -28 -20 z" fill={@livery.color}/>
-    <text class="place-number" x="50" y="1132" fill={@livery.ink}>"{number + 1}"</text>
+    if is_filled {
+      <path class="tick" d="M 36 1122 l 10 10 l 18 -21" stroke={@livery.ink}/>
+    } else {
+      <text class="place-number" x="50" y="1132" fill={@livery.ink}>"{number + 1}"</text>
+    }
   </g>
 }
 
