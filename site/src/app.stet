@@ -56,6 +56,7 @@ view Menu() {
 fn run(command: Command) {
   match command {
     :boat(number) => session.choose_next_end(number)
+    :let_go => session.let_go()
     :wave => session.let_wave_come()
     :undo => session.undo()
     :restart => session.restart()

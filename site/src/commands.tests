@@ -40,3 +40,11 @@ test "keys don't reach the game while the rules are open" {
   tab.press("escape")
   expect tab.count(css("dialog")) == 0 and tab.count(css(".knot")) == 0
 }
+
+test "Escape takes the rope off" {
+  tab = open_tab("/")
+  tab.press("2")
+  expect tab.count(css(".knot")) == 1
+  tab.press("escape")
+  expect tab.count(css(".knot")) == 0 and tab.is_disabled("Let the wave come")
+}

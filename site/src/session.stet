@@ -55,6 +55,11 @@ pub fn choose_next_end(boat: Size) {
   choose(if @chosen == stern { Hold { boat, end: :bow } } else { stern })
 }
 
+pub fn let_go() {
+  @chosen = none
+  @hint = none
+}
+
 pub fn ask_for_hint() {
   if not @can_choose { return }
   @hint = advise(@game)
@@ -131,7 +136,6 @@ fn save() {
 fn settle() {
   show_wave.stop()
   @breaking = none
-  @hint = none
-  @chosen = none
   @pointed = none
+  let_go()
 }

@@ -139,7 +139,7 @@ pub const levels: List<Level> = [
   },
   Level {
     name: "Ouakam",
-    tip: "A rock stops whatever drifts onto it, and the backwash then pulls that boat further out than the rest.",
+    tip: "A rock stops whatever drifts onto it, but the backwash still drags that boat out. It can buy you time.",
     chart: """
       ~~~~~~~~~
       ~~~~~a~~~
@@ -215,7 +215,7 @@ pub const levels: List<Level> = [
   },
   Level {
     name: "Guet Ndar",
-    tip: "The most crowded beach on the coast, and the whole quarter has come to watch. Bring them all in.",
+    tip: "Five boats, and hardly a gap on the sand. Bring them all in.",
     chart: """
       ~aaA~~B~~
       ~~~dD~b~E

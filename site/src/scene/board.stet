@@ -2,13 +2,13 @@
 import ../rules/boat { Boat }
 import ../session
 import ./crew { Crew }
-import ./motion
-import ./surf { Surf }
 import ./ends { Ends }
+import ./motion
 import ./pirogue { Pirogue }
 import ./pose { Pose }
 import ./preview { Ghosts, Sweep }
 import ./shore { Obstacle, Place, SeaAndSand }
+import ./surf { Surf }
 import ./village { Village }
 
 // What moves has layers of its own, so that the scenery isn't painted again for each frame.
