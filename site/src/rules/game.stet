@@ -36,6 +36,13 @@ pub fn Game.holds(self) -> List<Hold> { @passages.map(passage => passage.hold) }
 pub fn Game.forecast(self) -> [Wave] { @puzzle.tide[@passages.size..] }
 
 pub fn Game.outcome(self) -> Outcome {
+  // A game is won just when every boat is bow first in her own place, and more than half ashore.
+  claim (result == :won) == every boat in @bay().boats {
+    boat.end(:bow).row > boat.end(:stern).row
+      and boat.end(:bow).column == boat.place
+      and 2 * @bay().beach.dry_squares(boat) > boat.length
+  }
+
   if @bay().is_all_home() {
     :won
   } else if @forecast().is_empty() {
