@@ -19,3 +19,8 @@ test "the outlook tells a landing from a stranding, and both from a touch" {
   expect outlook_of(sea, :stern, 1)
     == "{swing} Jàmm touches the sand, but doesn't ground. Gaïndé touches the sand, but doesn't ground."
 }
+
+test "a boat's whereabouts count columns and rows from one" {
+  expect whereabouts(bay_with("~~~~~~~~~\n~~~~Aaa~~").boats[0])
+    == "3 squares long, with her bow in column 5, row 2, pointing left. Her place is column 2."
+}

@@ -50,3 +50,12 @@ test "a swing that has no room is marked as blocked, and its boat gets no ghost"
   expect tab.count(css(".sweep")) == 1 and tab.count(css(".sweep.blocked")) == 0
   expect tab.count(css(".ghost-boat[data-number='3']")) == 1
 }
+
+test "the swing's arrow starts at the free end, and turns the way that it will" {
+  tab = open_tab("/")
+  tab.click("Teranga's stern")
+  expect tab.attribute(css(".sweep > g"), "transform") == "translate(250 650) rotate(0) scale(1 1)"
+  tab.click("Teranga's bow")
+  expect tab.attribute(css(".sweep > g"), "transform")
+    == "translate(450 650) rotate(180) scale(1 -1)"
+}
