@@ -58,7 +58,7 @@ site/src/rules.
   tests read back the boats, places, shoreline, forecast, preview and scores, and play every beach.
 - **The movement between squares.** On generated games, the held end is still and no two hulls
   touch at any of 51 moments in each wave.
-- **Which way a boat swings,** by examples.
+- **Which way a boat swings, and which squares of a chart are dry,** by examples.
 - **Par and hints.** The solver is compared with a search that tries everything, on two boats and
   five waves, and each beach's par is checked against the solver. Each day's puzzle is solved as
   it's made.

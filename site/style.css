@@ -25,7 +25,8 @@ p { margin: 0 }
 /* On a wide screen the board is as tall as the window allows, with a panel on each side. */
 .game {
   display: grid;
-  grid-template: "about board helm" / minmax(14rem, 19.5rem) minmax(16rem, 70dvh) minmax(15rem, 19.5rem);
+  grid-template-areas: "about board helm";
+  grid-template-columns: clamp(13rem, 23vw, 19.5rem) minmax(0, 70dvh) clamp(16.5rem, 24vw, 19.5rem);
   justify-content: center;
   align-items: start;
   gap: clamp(1rem, 2.2vw, 2.5rem);

@@ -78,7 +78,7 @@ test "a hint puts the rope on the right end, and goes when the player picks anot
   tab = open_tab("/")
   tab.click("Hint")
   expect tab.attribute("Teranga's stern", "aria-pressed") == "true"
-  expect tab.texts(css(".hint")) == ["This way, you can finish in 2 waves."]
+  expect tab.texts(css(".hint")) == ["This way, you can finish in 2 more waves."]
   tab.click("Jàmm's bow")
   expect tab.count(css(".hint")) == 0
 }

@@ -59,7 +59,7 @@ fn swing(passage: Passage) -> Text {
 
 pub fn advice(given: Advice) -> Text {
   match given {
-    :hold(_, waves) => "This way, you can finish in {waves.with_noun("wave", "waves")}."
+    :hold(_, waves) => "This way, you can finish in {waves.with_noun("more wave", "more waves")}."
     :go_back(waves) =>
       "They can't all be landed from here. Undo {waves.with_noun("wave", "waves")}."
   }

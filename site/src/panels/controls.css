@@ -7,7 +7,7 @@
 
 .primary { min-height: 3rem; font-size: 1.05rem; font-weight: 700 }
 .buttons { display: flex; gap: 0.4rem }
-.buttons button { flex: 1; padding-inline: 0.4rem }
+.buttons button { flex: auto; gap: 0.3rem; padding-inline: 0.3rem }
 
 @media (max-width: 799px), (orientation: portrait), (max-height: 560px) {
   [role="status"] { order: 1; min-height: 0; color: var(--soft-ink); font-size: 0.9rem }

@@ -16,7 +16,7 @@
 .arrow { fill: none; stroke-width: 7; stroke-linecap: round; stroke-linejoin: round }
 .place-name { font: 700 31px var(--font-heading); letter-spacing: 1px; text-anchor: end; fill: #4a3316 }
 .filled .strip { fill-opacity: 0.45; stroke-dasharray: none }
-.filled .lane { display: none }
+.filled .lane, .filled .place-name { display: none }
 .tick { fill: none; stroke-width: 7; stroke-linecap: round; stroke-linejoin: round }
 .pennant { stroke: #fffaf0; stroke-width: 3.5; stroke-linejoin: round }
 .place-number { font: 800 31px var(--font-sans); text-anchor: middle }
