@@ -10,6 +10,8 @@ pub data Beach {
 } where shoreline.size == grid.columns
 
 pub fn Beach.is_dry(self, square: Square) -> Bool {
+  claim result == (0 <= square.column < grid.columns and square.row >= @shoreline[square.column])
+
   @shoreline.get(square.column) is some(first_dry_row) and square.row >= first_dry_row
 }
 

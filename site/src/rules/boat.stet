@@ -29,9 +29,20 @@ fn step(from: Square, direction: Direction, distance: Int) -> Square {
 }
 
 // The square that's `offset` squares forward of the stern.
-pub fn Boat.square(self, offset: Int) -> Square { step(@stern, @heading, offset) }
+pub fn Boat.square(self, offset: Int) -> Square {
+  claim (result.column - @stern.column, result.row - @stern.row) == match @heading {
+    :shore => (0, offset)
+    :sea => (0, -offset)
+    :left => (-offset, 0)
+    :right => (offset, 0)
+  }
+
+  step(@stern, @heading, offset)
+}
 
 pub fn Boat.end(self, end: End) -> Square {
+  claim result == @square(if end == :bow { @length - 1 } else { 0 })
+
   match end {
     :bow => @square(@length - 1)
     :stern => @stern
@@ -58,6 +69,15 @@ pub fn Boat.swung(self, held: End, lean: Lean) -> Boat {
   claim result.length == @length and result.place == @place
   claim result.is_broadside() != @is_broadside()
 
+  spec pivot = @end(held)
+  spec free = result.end(if held == :bow { :stern } else { :bow })
+  claim (free.column - pivot.column, free.row - pivot.row)
+    == if @end(:bow).row == @stern.row {
+      (0, @length - 1)
+    } else {
+      (if lean == :left { 1 - @length } else { @length - 1 }, 0)
+    }
+
   free_end: Direction = if @is_broadside() {
     :shore
   } else if lean == :left {
@@ -82,6 +102,8 @@ pub fn Boat.sweep(self, held: End, lean: Lean) -> Area {
   claim every offset in 0..@length {
     result.has(@square(offset)) and result.has(@swung(held, lean).square(offset))
   }
+
+  claim result.right - result.left + 1 == @length and result.bottom - result.top + 1 == @length
 
   free: End = if held == :bow { :stern } else { :bow }
   Area.between(@end(free), @swung(held, lean).end(free))

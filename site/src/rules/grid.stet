@@ -55,3 +55,20 @@ pub proof fn overlapping_is_sharing_a_square(a: Area, b: Area, square: Square) {
   claim if a.has(square) and b.has(square) { a.overlaps(b) }
   claim if a.overlaps(b) { a.has(corner) and b.has(corner) }
 }
+
+// The claims that no boat passes another rest on `is_seaward_of`, and would say nothing without it.
+pub proof fn seaward_is_further_out_in_the_same_column(
+  a: Area,
+  b: Area,
+  one: Square,
+  other: Square,
+) {
+  spec column = max(a.left, b.left)
+  claim if a.has(one) and b.has(other) and one.column == other.column and not a.overlaps(b) {
+    a.is_seaward_of(b) == (one.row < other.row)
+  }
+
+  claim if a.is_seaward_of(b) {
+    a.has(Square { column, row: a.bottom }) and b.has(Square { column, row: b.top })
+  }
+}
