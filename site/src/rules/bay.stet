@@ -2,7 +2,7 @@
 import json { Json }
 import ./beach { Beach }
 import ./boat { Boat, End, Lean }
-import ./flow { Distance, Flow, has_drifted, is_stopped, keeps_order, travel }
+import ./flow { Distance, Flow, has_drifted, is_stopped, keeps_order, stops_on_grounding, travel }
 import ./grid
 
 // `boat` is a position in the bay's list of boats.
@@ -19,6 +19,9 @@ pub type Bay { pub readonly beach: Frozen<Beach>, pub readonly boats: List<Boat>
 
 // Returns none unless every boat has room.
 pub fn Bay.of(take beach: Beach, take boats: List<Boat>) -> Bay? {
+  claim (result is not none) == every i, boat in boats { beach.is_clear(boat.area(), boats, i) }
+  claim if result is some(bay) { bay.boats == boats and bay.beach == beach }
+
   for i, boat in boats {
     if not beach.is_clear(boat.area(), boats, i) { return none }
   }
@@ -32,6 +35,8 @@ pub fn Bay.is_all_home(self) -> Bool { @boats.all(boat => @beach.is_home(boat)) 
 
 // Every end that the crew could hold.
 pub fn Bay.holds(self) -> List<Hold> {
+  claim every hold: Hold { result.has(hold) == (hold.boat < @boats.size) }
+
   var holds = List<Hold>()
   for boat in 0..@boats.size {
     for end in End.all { holds.push(Hold { boat, end }) }
@@ -78,6 +83,7 @@ pub fn Bay.drifted(self, held: Size, flow: Flow, distance: Distance) -> Bay {
     if i == held or @beach.grounds(boat) { result.boats[i] == boat }
   }
 
+  claim every i, boat in @boats { stops_on_grounding(@beach, boat, result.boats[i], flow) }
   claim keeps_order(@beach, @boats, result.boats)
 
   // A boat that's free only stops short if it has grounded, or has no room to go on.
@@ -121,6 +127,7 @@ spec fn is_partly_drifted(
       own_rank = if flow == :surge { grid.rows - 1 - boat.stern.row } else { boat.stern.row }
       is_waiting = own_rank > rank or (own_rank == rank and i >= next)
       has_drifted(boat, moved, flow, distance)
+        and stops_on_grounding(start.beach, boat, moved, flow)
         and if i == held or start.beach.grounds(boat) or is_waiting {
           moved == boat
         } else {
@@ -138,6 +145,7 @@ fn Bay.carrying(self, moving: Size, flow: Flow, distance: Distance) -> Bay {
   claim every i, boat in @boats { i == moving or result.boats[i] == boat }
   claim has_drifted(start, result.boats[moving], flow, distance)
   claim if @beach.grounds(start) { result.boats[moving] == start }
+  claim stops_on_grounding(@beach, start, result.boats[moving], flow)
   claim travel(start, result.boats[moving], flow) == distance
     or is_stopped(@beach, result.boats, result.boats[moving], moving, flow)
 
@@ -146,6 +154,7 @@ fn Bay.carrying(self, moving: Size, flow: Flow, distance: Distance) -> Bay {
     invariant has_drifted(start, boat, flow, gone) and travel(start, boat, flow) == gone
     invariant @beach.is_clear(start.area().spanning(boat.area()), @boats, moving)
     invariant if @beach.grounds(start) { gone == 0 }
+    invariant stops_on_grounding(@beach, start, boat, flow)
 
     if is_stopped(@beach, @boats, boat, moving, flow) { break }
     boat = boat.shifted(flow.step())

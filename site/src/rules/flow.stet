@@ -41,6 +41,11 @@ pub spec fn has_drifted(before: Boat, after: Boat, flow: Flow, distance: Int) ->
     and 0 <= travel(before, after, flow) <= distance
 }
 
+// The boat wasn't carried on once she had grounded: a square before the end, she was still afloat.
+pub spec fn stops_on_grounding(beach: Beach, before: Boat, after: Boat, flow: Flow) -> Bool {
+  after == before or not beach.grounds(after.shifted(-flow.step()))
+}
+
 // No boat has got to the other side of a boat or an obstacle that was in its path.
 pub spec fn keeps_order(beach: Beach, before: [Boat], after: [Boat]) -> Bool {
   after.size == before.size and every i, boat in before {

@@ -1,7 +1,7 @@
 // What one wave does to the bay.
 import ./bay { Bay, Hold }
 import ./boat { Lean }
-import ./flow { has_drifted, is_stopped, keeps_order, travel }
+import ./flow { has_drifted, is_stopped, keeps_order, stops_on_grounding, travel }
 
 // How many squares a wave carries a boat toward the beach.
 pub type Strength = Int where 1 <= it <= 4
@@ -37,6 +37,18 @@ pub fn Wave.break_on(self, bay: Bay, hold: Hold) -> Passage {
       or (has_drifted(boat, result.surged.boats[i], :surge, @strength)
         and (travel(boat, result.surged.boats[i], :surge) == @strength
           or is_stopped(bay.beach, result.surged.boats, result.surged.boats[i], i, :surge)))
+  }
+
+  // No wave, however strong, takes a boat past the square on which she grounds.
+  claim every i, boat in result.swung.boats {
+    stops_on_grounding(bay.beach, boat, result.surged.boats[i], :surge)
+  }
+
+  // The water moves neither the held boat nor any that's aground, even in the wrong place.
+  claim every i, boat in result.swung.boats {
+    if i == hold.boat or bay.beach.grounds(boat) {
+      result.surged.boats[i] == boat and result.after.boats[i] == boat
+    }
   }
 
   // A boat with more than half its squares on dry sand stays. Any other that isn't held is
