@@ -62,9 +62,13 @@ pub fn Boat.is_broadside(self) -> Bool { @heading is :left | :right }
 // The same boat, `rows` nearer to the beach. A negative number takes it out to sea.
 pub fn Boat.shifted(self, rows: Int) -> Boat { Boat { ..self, stern: step(@stern, :shore, rows) } }
 
+// A swing moves the stern by three squares at most, so from here it stays within Boat's limits.
+fn Boat.is_near_grid(self) -> Bool { -17 <= @stern.column <= 17 and -17 <= @stern.row <= 17 }
+
 // The boat after a quarter turn about the end that's held. If it lies broadside, the wave carries
 // its free end toward the beach, and otherwise to the side that the wave leans.
 pub fn Boat.swung(self, held: End, lean: Lean) -> Boat {
+  require @is_near_grid()
   claim result.end(held) == @end(held)
   claim result.length == @length and result.place == @place
   claim result.is_broadside() != @is_broadside()
@@ -99,6 +103,7 @@ pub fn Boat.swung(self, held: End, lean: Lean) -> Boat {
 // The block of squares that the hull crosses as it swings. It's as wide as the boat is long, and
 // has the held end in one corner.
 pub fn Boat.sweep(self, held: End, lean: Lean) -> Area {
+  require @is_near_grid()
   claim every offset in 0..@length {
     result.has(@square(offset)) and result.has(@swung(held, lean).square(offset))
   }

@@ -14,6 +14,9 @@ pub fn Logbook.record(edit self, id: Str, waves: Size) {
   // Playing again never costs the player a result.
   claim every other, best in old @bests { @bests.get(other) is some(now) and now <= best }
 
+  // Nor does it earn one anywhere else.
+  claim every other, now in @bests { other == id or old @bests.get(other) == some(now) }
+
   @bests[id] = min(waves, @bests.get(id) else waves)
 }
 
