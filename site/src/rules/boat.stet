@@ -1,5 +1,5 @@
 // One pirogue: where it lies, and how it turns on a rope.
-import ./grid { Area, Square }
+import ./grid { Area, Column, Square }
 
 pub type Length = Int where 2 <= it <= 4
 pub type End = bow | stern
@@ -15,7 +15,7 @@ pub table Direction | opposite: Direction {
 }
 
 // `heading` is the way that the bow points, and `place` is the column in which it has to land.
-pub data Boat { stern: Square, heading: Direction, length: Length, place: Int }
+pub data Boat { stern: Square, heading: Direction, length: Length, place: Column }
   // A swing that's only being tried may take the stern off the grid, but never far.
   where -20 <= stern.column <= 20 and -20 <= stern.row <= 20
 
@@ -30,6 +30,7 @@ fn step(from: Square, direction: Direction, distance: Int) -> Square {
 
 // The square that's `offset` squares forward of the stern.
 pub fn Boat.square(self, offset: Int) -> Square {
+  require 0 <= offset < @length
   claim (result.column - @stern.column, result.row - @stern.row) == match @heading {
     :shore => (0, offset)
     :sea => (0, -offset)

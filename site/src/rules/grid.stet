@@ -3,6 +3,8 @@
 pub const columns = 9
 pub const rows = 11
 
+pub type Column = Int where 0 <= it < columns
+
 pub data Square { column: Int, row: Int }
 
 // A rectangle of squares, which includes all four of its edges.

@@ -4,11 +4,35 @@ import ./boat { Boat, End, Lean }
 import ./grid
 import ./wave { Wave }
 
+part proofs/solver
+
+// Whether these holds, one for each wave in turn, end with every boat home.
+pub spec fn lands_all(bay: Bay, waves: [Wave], holds: [Hold]) -> Bool {
+  hold = holds.first() else return bay.is_all_home()
+  waves.size > 0
+    and hold.boat < bay.boats.size
+    and waves[0].break_on(bay, hold) returns _
+    and lands_all(waves[0].break_on(bay, hold).after, waves[1..], holds[1..])
+}
+
 // Returns none if the boats can't all be landed in these waves.
 pub fn solve(bay: Bay, waves: [Wave]) -> List<Hold>? {
-  for allowed in 0..=waves.size {
+  claim if result is some(holds) { holds.size <= waves.size and lands_all(bay, waves, holds) }
+
+  // No other way is shorter, and it gives up only if there's no way at all.
+  claim every other: List<Hold> {
+    if lands_all(bay, waves, other) { result is some(holds) and holds.size <= other.size }
+  }
+
+  proof every_landing_is_searched_for(bay, waves)
+  for allowed in 0..waves.size + 1 {
+    invariant every fewer in 0..allowed { not can_land(bay, waves[..fewer]) }
+
     var search = Search {}
-    if search.lands(bay, waves[..allowed]) { return search.holds }
+    if search.lands(bay, waves[..allowed]) {
+      proof later_waves_make_no_difference(bay, waves, allowed, search.holds)
+      return search.holds
+    }
   }
 
   none
@@ -18,19 +42,45 @@ pub fn solve(bay: Bay, waves: [Wave]) -> List<Hold>? {
 type Search { holds: List<Hold> = [], tried: Set<Int> = Set() }
 
 fn Search.lands(edit self, bay: Bay, waves: [Wave]) -> Bool {
+  proved require are_dead_ends(@tried, bay, waves)
+  spec depth = old @holds.size
+  claim if result {
+    depth <= @holds.size <= depth + waves.size
+      and @holds[..depth] == old @holds
+      and lands_all(bay, waves, @holds[depth..])
+  }
+
+  claim if not result { @holds == old @holds and not can_land(bay, waves) }
+  claim if not result {
+    are_dead_ends(@tried, bay, waves) and adds_no_earlier(old @tried, @tried, bay, waves.size)
+  }
+
   if bay.is_all_home() { return true }
+  proof too_few_waves_land_nothing(bay, waves)
   if waves.is_empty() or bay.boats.sum(fewest_swings) > waves.size { return false }
 
   key = key_of(bay, waves.size)
   if @tried.has(key) { return false }
   @tried.add(key)
+  spec entered = @tried
+  proof entering(old @tried, @tried, bay, waves)
 
-  for hold in bay.holds() {
+  for at, hold in bay.holds() {
+    invariant @holds == old @holds
+    invariant are_dead_ends(@tried, bay, waves[1..])
+      and adds_no_earlier(entered, @tried, bay, waves.size - 1)
+    invariant every done in bay.holds()[..at] {
+      not can_land(waves[0].break_on(bay, done).after, waves[1..])
+    }
+
     @holds.push(hold)
+    proof a_wave_keeps_the_fleet(bay, waves[0], hold)
     if @lands(waves[0].break_on(bay, hold).after, waves[1..]) { return true }
     _ = @holds.pop()
   }
 
+  prove not can_land(bay, waves)
+  proof leaving(old @tried, entered, @tried, bay, waves)
   false
 }
 
@@ -56,8 +106,12 @@ pub proof fn a_swing_saves_at_most_one(boat: Boat, held: End, lean: Lean) {
 
 // A number that's different for each way that the boats can lie with this many waves left.
 fn key_of(bay: Bay, waves_left: Size) -> Int {
+  claim result == exact_key(bay.boats, waves_left)
+
   var key: Int = waves_left
-  for boat in bay.boats {
+  for at, boat in bay.boats {
+    invariant key == exact_key(bay.boats[..at], waves_left)
+
     key = ((key * grid.columns + boat.stern.column) * grid.rows + boat.stern.row) * 4
       + Int(boat.heading)
   }

@@ -16,6 +16,8 @@ pub data Passage { hold: Hold, wave: Wave, before: Bay, swung: Bay, surged: Bay,
 
 pub fn Wave.break_on(self, bay: Bay, hold: Hold) -> Passage {
   require hold.boat < bay.boats.size
+  claim never panics
+  claim terminates
   claim result.hold == hold and result.wave == self and result.before == bay
   claim every stage in [result.swung, result.surged, result.after] {
     stage.beach == bay.beach and stage.boats.size == bay.boats.size
