@@ -17,6 +17,7 @@ pub type Game { pub readonly puzzle: Puzzle, pub readonly passages: List<Passage
   }
   claim every passage in @passages {
     passage.hold.boat < passage.before.boats.size
+      and passage.wave.break_on(passage.before, passage.hold) returns _
       and passage == passage.wave.break_on(passage.before, passage.hold)
   }
   // No wave is counted against the player once every boat is home.

@@ -1,6 +1,6 @@
 // Makes up puzzles from a seed. It proposes them at random, and the solver picks one that's good.
 import random { Rng }
-import ./bay { Bay }
+import ./bay { Bay, Hold }
 import ./beach { Beach }
 import ./boat { Boat, End, Lean, Length }
 import ./game { Puzzle }
@@ -21,6 +21,10 @@ pub data Recipe {
 
 // The same seed always gives the same puzzle.
 pub fn generate(recipe: Recipe, seed: Int) -> Puzzle {
+  claim recipe.lowest_par <= result.par <= recipe.highest_par
+  claim result.tide.size == result.par + 3
+  claim solver.is_fewest(result.par, result.start, result.tide)
+
   var rng = random.new(seed)
   loop {
     start = propose_bay(recipe, edit rng) else continue
@@ -29,6 +33,16 @@ pub fn generate(recipe: Recipe, seed: Int) -> Puzzle {
 
     holds = solver.solve(start, tide[..recipe.highest_par]) else continue
     if holds.size >= recipe.lowest_par {
+      prove every other: List<Hold> {
+        if other.size <= holds.size {
+          solver.lands_all(start, tide[..holds.size + spare_waves], other)
+            == solver.lands_all(start, tide[..recipe.highest_par], other)
+        }
+      } by {
+        solver.later_waves_make_no_difference(start, tide, recipe.highest_par, other)
+        solver.later_waves_make_no_difference(start, tide, holds.size + spare_waves, other)
+      }
+
       return Puzzle { start, tide: tide[..holds.size + spare_waves], par: holds.size }
     }
   }

@@ -1,6 +1,7 @@
 // Finds the shortest way to land every boat, for hints and for each puzzle's par.
 import ./bay { Bay, Hold }
 import ./boat { Boat, End, Lean }
+import ./game { Game }
 import ./grid
 import ./wave { Wave }
 
@@ -13,6 +14,14 @@ pub spec fn lands_all(bay: Bay, waves: [Wave], holds: [Hold]) -> Bool {
     and hold.boat < bay.boats.size
     and waves[0].break_on(bay, hold) returns _
     and lands_all(waves[0].break_on(bay, hold).after, waves[1..], holds[1..])
+}
+
+// Whether the boats can be landed in this many waves, and in no fewer.
+pub spec fn is_fewest(count: Int, bay: Bay, waves: [Wave]) -> Bool {
+  (any holds: List<Hold> { holds.size == count and lands_all(bay, waves, holds) })
+    and every holds: List<Hold> {
+      if lands_all(bay, waves, holds) { holds.size >= count }
+    }
 }
 
 // Returns none if the boats can't all be landed in these waves.
@@ -117,4 +126,11 @@ fn key_of(bay: Bay, waves_left: Size) -> Int {
   }
 
   key
+}
+
+// What the solver calls a landing is what the player calls a win, so nobody can beat its answer.
+pub proof fn a_won_game_is_a_landing(game: Game) {
+  claim (game.outcome() == :won) == lands_all(game.puzzle.start, game.puzzle.tide, game.holds())
+
+  the_rest_of_a_game_lands(game, 0)
 }

@@ -4,6 +4,7 @@ import ./chart
 import ./game { Puzzle }
 import ./generator { Recipe }
 import ./levels { levels }
+import ./solver
 
 // A beach is a position in `levels`.
 pub type Stage = beach(Size) | day(Date)
@@ -17,6 +18,13 @@ const daily_recipe = Recipe {
 }
 
 pub fn Stage.puzzle(self) -> Puzzle {
+  // Whatever the date, its puzzle can be won, and is neither a giveaway nor a slog.
+  claim if self is :day(_) {
+    6 <= result.par <= 8
+      and result.tide.size == result.par + 3
+      and solver.is_fewest(result.par, result.start, result.tide)
+  }
+
   match self {
     :beach(number) => {
       level = levels[number]

@@ -47,11 +47,13 @@ proof fn a_wave_keeps_the_fleet(bay: Bay, wave: Wave, hold: Hold) {
   claim is_same_fleet(bay, wave.break_on(bay, hold).after)
 }
 
-proof fn later_waves_make_no_difference(bay: Bay, waves: [Wave], count: Size, holds: [Hold]) {
-  require count <= waves.size and lands_all(bay, waves[..count], holds)
-  claim lands_all(bay, waves, holds)
+// The waves after the last hold play no part.
+pub proof fn later_waves_make_no_difference(bay: Bay, waves: [Wave], count: Size, holds: [Hold]) {
+  require count <= waves.size
+  claim lands_all(bay, waves[..count], holds)
+    == (holds.size <= count and lands_all(bay, waves, holds))
 
-  if holds.size > 0 {
+  if holds.size > 0 and count > 0 and holds[0].boat < bay.boats.size {
     prove waves[..count][1..] == waves[1..][..count - 1]
     later_waves_make_no_difference(
       waves[0].break_on(bay, holds[0]).after,
@@ -59,6 +61,21 @@ proof fn later_waves_make_no_difference(bay: Bay, waves: [Wave], count: Size, ho
       count - 1,
       holds[1..],
     )
+  }
+}
+
+proof fn the_rest_of_a_game_lands(game: Game, used: Size) {
+  require used <= game.passages.size
+
+  spec bay = if used == 0 { game.puzzle.start } else { game.passages[used - 1].after }
+  claim game.bay().is_all_home() == lands_all(bay, game.puzzle.tide[used..], game.holds()[used..])
+
+  decreases game.passages.size - used
+
+  if used < game.passages.size {
+    the_rest_of_a_game_lands(game, used + 1)
+    prove game.puzzle.tide[used..][1..] == game.puzzle.tide[used + 1..]
+    prove game.holds()[used..][1..] == game.holds()[used + 1..]
   }
 }
 
