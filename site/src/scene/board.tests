@@ -1,5 +1,9 @@
 import test_tabs { BrowserTab, css, open_tab }
+import ../fleet
 import ../helpers { play }
+import ../rules/levels { levels }
+import ./helpers as picture { drawn_hull, hull_radius, open_stage, read, squares_under }
+import ./pose { Point }
 
 with test_tabs
 
@@ -58,4 +62,88 @@ test "the swing's arrow starts at the free end, and turns the way that it will" 
   tab.click("Teranga's bow")
   expect tab.attribute(css(".sweep > g"), "transform")
     == "translate(450 650) rotate(180) scale(1 -1)"
+}
+
+// The picture as a chart. Each shape marks the squares that it's drawn over.
+fn drawn_chart(tab: BrowserTab) -> Text {
+  var marks = List.filled(11, List.filled(9, u8('~')))
+  sand = picture.trace_path(read(tab, ".sand", "d"))
+  for row in 0..11 {
+    for column in 0..9 {
+      (x, y) = (column * 100 + 50, row * 100 + 50)
+      if picture.is_inside(Point { x: F64(x), y: F64(y) }, sand) { marks[row][column] = '.' }
+    }
+  }
+
+  for row in 0..11 {
+    for column in 0..9 {
+      here = "[transform^='translate({column * 100 + 50} {row * 100 + 50})']"
+      if tab.count(css(".rock{here}")) > 0 { marks[row][column] = '#' }
+      if tab.count(css(".neighbor{here}")) > 0 {
+        for (x, y) in squares_under(drawn_hull(tab, ".neighbor{here}")) { marks[y][x] = '=' }
+      }
+    }
+  }
+
+  for i in 0..tab.count(css(".pirogue")) {
+    boat = ".pirogue[data-number='{i + 1}']"
+    hull = drawn_hull(tab, boat)
+    for (x, y) in squares_under(hull) { marks[y][x] = 'a' + u8(i) }
+
+    // The foredeck's fifth and sixth numbers are its tip.
+    deck = picture.numbers_in(read(tab, "{boat} .foredeck", "d"))
+    tip = picture.placed(Point { x: deck[4], y: deck[5] }, read(tab, boat, "transform"))
+    (bow_column, bow_row) = picture.square_at(tip)
+    marks[bow_row][bow_column] = 'A' + u8(i)
+    marks[10][column_of_place(tab, i)] = '1' + u8(i)
+  }
+
+  marks.map(line => line.utf8_lossy()).join("\n")
+}
+
+// A boat's place is the one that's painted in her color.
+fn place_of(tab: BrowserTab, boat: Int) -> Text {
+  color = read(tab, ".pirogue[data-number='{boat + 1}'] .planking", "fill")
+  ".place:has(.strip[fill='{color}'])"
+}
+
+fn column_of_place(tab: BrowserTab, boat: Int) -> Int {
+  (picture.numbers_in(read(tab, place_of(tab, boat), "transform"))[0] / 100.0).to_int_clamped(-1, 9)
+}
+
+test "each beach's picture, read back a square at a time, is its chart" {
+  level = levels[each(0..12)]
+  expect drawn_chart(open_stage(level.name)) == level.chart
+}
+
+test "each place has its boat's name and number, and covers just the dry squares of its column" {
+  level = levels[each(0..12)]
+  tab = open_stage(level.name)
+  for boat in 0..tab.count(css(".pirogue")) {
+    place = place_of(tab, boat)
+    expect tab.texts(css("{place} text")) == [fleet.name(boat), "{boat + 1}"]
+    expect tab.texts(css(".pirogue[data-number='{boat + 1}'] text")) == ["{boat + 1}"]
+
+    column = column_of_place(tab, boat)
+    first_dry_row =
+      level.chart.lines().find_where(line => line[column] == '.') else panic("no sand")
+    top = read(tab, "{place} .strip", "y").to_int() else panic("the strip has no top")
+    height = read(tab, "{place} .strip", "height").to_int() else panic("the strip has no height")
+    expect top / 100 == first_dry_row and (top + height) / 100 == 10
+  }
+}
+
+test "a hull of each length keeps within the radius that the tests of movement allow it" {
+  // Djiffer has boats of three squares and four, and Kafountine has one of two.
+  (beach, number, length) = each(("Djiffer", 1, 3), ("Djiffer", 2, 4), ("Kafountine", 2, 2))
+  tab = open_stage(beach)
+  boat = ".pirogue[data-number='{number}']"
+  [x, y, width, height] = ["x", "y", "width", "height"].map(
+    name => picture.numbers_in(read(tab, "{boat} .motor", name))[0]
+  ) else panic("no motor")
+  motor = [Point { x, y }, Point { x: x + width, y: y + height }, Point { x, y: y + height }]
+  for point in picture.trace_path(read(tab, "{boat} .planking", "d")) + motor {
+    nearest = Point { x: point.x.clamp(0.0, F64(length - 1) * 100.0), y: 0.0 }
+    expect picture.distance(point, nearest) <= hull_radius
+  }
 }

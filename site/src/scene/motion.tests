@@ -1,13 +1,11 @@
 import ../rules/bay { Hold }
 import ../rules/stage { Stage }
 import ../rules/wave { Wave }
+import ./helpers { distance, hull_radius }
 
 data Turn { boat: u8, end: End, wave: Wave }
 
 const frames = 50
-
-// No part of a hull is further than this from the line between its two ends.
-const hull_radius = 46.0
 
 // The waves of a game on the most crowded beach.
 fn passages(turns: [Turn]) -> List<Passage> {
@@ -30,8 +28,6 @@ fn keel(passage: Passage, number: Size, frame: Int) -> List<Point> {
     y: at.stern.y + 25.0 * F64(i) * at.degrees.to_radians().sin(),
   })
 }
-
-fn distance(a: Point, b: Point) -> F64 { (a.x - b.x).hypot(a.y - b.y) }
 
 test "in every frame the held end is still, and no two hulls touch" (turns: [Turn; 8]) {
   for passage in passages(turns) {
