@@ -1,8 +1,14 @@
-import test_tabs { BrowserTab, css, open_tab }
+import test_tabs { BrowserTab, css, open_tab, wait }
 import ../fleet
-import ../helpers { play }
+import ../helpers { drawn_boats, lying, play }
+import ../rules/bay { Hold }
+import ../rules/game { Game }
 import ../rules/levels { levels }
-import ./helpers as picture { drawn_hull, hull_radius, open_stage, read, squares_under }
+import ../rules/stage { Stage }
+import ../words
+import ./helpers as picture {
+  are_apart, drawn_hull, hull_radius, is_near, keel, open_stage, read, squares_under,
+}
 import ./pose { Point }
 
 with test_tabs
@@ -146,4 +152,71 @@ test "a hull of each length keeps within the radius that the tests of movement a
     nearest = Point { x: point.x.clamp(0.0, F64(length - 1) * 100.0), y: 0.0 }
     expect picture.distance(point, nearest) <= hull_radius
   }
+}
+
+test "halfway through a swing about her bow, a boat lies at 45 degrees with her bow on the rope" {
+  tab = open_tab("/")
+  tab.click("Teranga's bow")
+  tab.click("Let the wave come")
+  wait(475ms)
+  expect drawn_boats(tab) == ["translate(308.6 791.4) rotate(-45.0)", lying(6, 1, 90)]
+}
+
+fn drawn_keels(tab: BrowserTab, boats: [Boat]) -> List<List<Point>> {
+  var keels = List<List<Point>>()
+  for i, transform in drawn_boats(tab) {
+    [x, y, degrees] = picture.numbers_in(transform) else panic("the transform can't be read")
+    keels.push(keel(Pose { stern: Point { x, y }, degrees }, boats[i].length))
+  }
+
+  keels
+}
+
+// Watches the page play the next wave, 40 times a second.
+fn watch_wave(tab: BrowserTab, edit game: Game, hold: Hold) {
+  boats = copy game.bay().boats
+  expect game.play(hold)
+  square = boats[hold.boat].end(hold.end)
+  pivot = Point { x: F64(square.column * 100 + 50), y: F64(square.row * 100 + 50) }
+
+  var before = drawn_keels(tab, boats)
+  tab.click(words.hold(hold))
+  tab.click("Let the wave come")
+  for _ in 0..80 {
+    keels = drawn_keels(tab, boats)
+    for i, one in keels {
+      expect is_near(one, before[i], 35.0)
+      expect keels[..i].all(other => are_apart(one, other))
+    }
+
+    // A transform is rounded to a tenth of a degree, which is a third of a unit at the far end.
+    held = keels[hold.boat]
+    expect picture.distance(held[if hold.end == :stern { 0 } else { held.size - 1 }], pivot) < 0.4
+    if tab.count(css(".surf")) > 0 {
+      expect picture.numbers_in(read(tab, ".line .rope", "d"))[2..] == [pivot.x, pivot.y]
+    }
+
+    before = keels
+    wait(25ms)
+  }
+
+  expect tab.count(css(".surf")) == 0
+  for i, boat in game.bay().boats {
+    expect is_near(before[i], keel(pose.at_rest(boat), boat.length), 0.001)
+  }
+}
+
+test "on the page, no frame of a wave has a jump, a collision or a held end that has moved" {
+  set_time_limit(120s)
+  tab = open_stage("Fass Boye")
+  var game = Game(Stage.beach(10).puzzle())
+
+  // The longest boat has no room, and tugs at the rope. Then Teranga swings on each end.
+  holds = [
+    Hold { boat: 2, end: :stern },
+    Hold { boat: 0, end: :bow },
+    Hold { boat: 0, end: :stern },
+  ]
+  for hold in holds { watch_wave(tab, edit game, hold) }
+  expect game.passages.map(passage => passage.swung != passage.before) == [false, true, true]
 }

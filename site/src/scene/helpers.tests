@@ -1,6 +1,6 @@
 // Reads the picture back from the page's own shapes, without the code that drew them.
 import test_tabs { BrowserTab, css, open_blank_tab }
-import ./pose { Point }
+import ./pose { Point, Pose }
 
 // No part of a hull is further than this from the line between its two ends.
 pub const hull_radius = 46.0
@@ -91,4 +91,25 @@ pub fn is_inside(point: Point, edge: [Point]) -> Bool {
   }
 
   crossings % 2 == 1
+}
+
+// Points a quarter of a square apart, from the middle of the stern's square to that of the bow's.
+pub fn keel(at: Pose, length: Int) -> List<Point> {
+  List.filled_by((length - 1) * 4 + 1, i => Point {
+    x: at.stern.x + 25.0 * F64(i) * at.degrees.to_radians().cos(),
+    y: at.stern.y + 25.0 * F64(i) * at.degrees.to_radians().sin(),
+  })
+}
+
+pub fn are_apart(one: [Point], other: [Point]) -> Bool {
+  one.all(a => other.all(b => distance(a, b) >= 2.0 * hull_radius))
+}
+
+// Whether each point of the keel is within `limit` of where it is in the other.
+pub fn is_near(one: [Point], other: [Point], limit: F64) -> Bool {
+  for i, point in one {
+    if distance(point, other[i]) >= limit { return false }
+  }
+
+  true
 }
