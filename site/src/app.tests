@@ -1,11 +1,7 @@
 import test_tabs { BrowserTab, css, open_tab, wait }
-import ./helpers { drawn_boats, lying, play }
+import ./helpers { coming_strengths, drawn_boats, lying, play }
 
 with test_tabs
-
-fn coming_strengths(tab: BrowserTab) -> List<Text> {
-  tab.texts(css(".forecast li:not(.spent) text"))
-}
 
 test "the first beach has two boats, their places and the whole tide" {
   tab = open_tab("/")

@@ -17,6 +17,24 @@ pub fn drawn_boats(tab: BrowserTab) -> List<Text> {
   })
 }
 
+// The waves that a screen reader is given, by their labels.
+pub fn spoken_waves(tab: BrowserTab) -> List<Text> {
+  var labels = List<Text>()
+  for number in 1..=tab.count(css(".forecast li")) {
+    wave = ".forecast li:nth-child({number})"
+    if tab.attribute(css(wave), "aria-hidden") != "true" {
+      labels.push(tab.name_of(css("{wave} svg")))
+    }
+  }
+
+  labels
+}
+
+// The strengths of the waves that haven't been faded out.
+pub fn coming_strengths(tab: BrowserTab) -> List<Text> {
+  tab.texts(css(".forecast li:not(.spent) text"))
+}
+
 // What `drawn_boats` gives for a boat with its stern in this square.
 pub fn lying(column: Int, row: Int, degrees: Int) -> Text {
   "translate({column * 100 + 50}.0 {row * 100 + 50}.0) rotate({degrees}.0)"

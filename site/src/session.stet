@@ -41,6 +41,10 @@ pub live preview: Passage? = if @can_choose and (@chosen else @pointed) is some(
   none
 }
 
+// The wave on the screen is the one that was just played, and the rope is only ever on a real end.
+tested claim @breaking is none or @breaking == @game.passages.last()
+tested claim if @chosen is some(hold) { @can_choose and hold.boat < @bay.boats.size }
+
 pub fn point_at(hold: Hold?) { @pointed = hold }
 
 pub fn choose(hold: Hold) {

@@ -1,5 +1,10 @@
-import test_tabs { css, open_blank_tab, open_tab, role, wait }
-import ./helpers { drawn_boats, lying, play }
+import random
+import test_tabs { BrowserTab, css, open_blank_tab, open_tab, role, wait }
+import ./helpers { coming_strengths, drawn_boats, lying, play, spoken_waves }
+import ./rules/bay { Bay }
+import ./rules/boat { Boat, End }
+import ./rules/levels { levels }
+import ./words
 
 with test_tabs
 
@@ -92,4 +97,132 @@ test "a hint says how far to go back when the game can't be won" {
   expect tab.is_disabled("Let the wave come")
   tab.click("Undo")
   expect tab.count(css(".hint")) == 0
+}
+
+// A wave is left breaking, so the next step may cut it short.
+type Step = wave(boat: Size, end: End) | watch | undo | restart | reload | sail(beach: Size)
+
+data Model { beach: Size = 0, holds: List<Hold> = [], is_breaking: Bool = false }
+
+// This plays the waves afresh each time, without a Game.
+fn Model.bay_after(self, waves: Size) -> Bay {
+  puzzle = Stage.beach(@beach).puzzle()
+  var now = puzzle.start
+  for i, hold in @holds[..waves] { now = puzzle.tide[i].break_on(now, hold).after }
+  now
+}
+
+fn take_step(tab: BrowserTab, edit model: Model, step: Step) {
+  was_breaking = replace(edit model.is_breaking, false)
+  match step {
+    :wave(boat, end) => {
+      if was_breaking { wait(2s) }
+      now = model.bay_after(model.holds.size)
+      if now.is_all_home() or model.holds.size == levels[model.beach].par + 3 { return }
+      hold = Hold { boat: boat % now.boats.size, end }
+      model.holds.push(hold)
+      tab.click(words.hold(hold))
+      expect_ghosts(tab, now.boats, model.bay_after(model.holds.size).boats)
+      tab.click("Let the wave come")
+      wait(300ms)
+      model.is_breaking = true
+    }
+    :watch => wait(2s)
+    :undo => {
+      tab.press("z")
+      _ = model.holds.pop()
+    }
+    :restart => {
+      tab.press("r")
+      model.holds.clear()
+    }
+    :reload => tab.reload()
+    :sail(number) => {
+      tab.click("The coast")
+      tab.click(css(".coast li:nth-child({number + 1}) button"))
+      if number == model.beach {
+        model.is_breaking = was_breaking
+      } else {
+        model = Model { beach: number }
+      }
+    }
+  }
+}
+
+fn pose_text(boat: Boat) -> Text {
+  degrees = match boat.heading {
+    :right => 0
+    :shore => 90
+    :left => 180
+    :sea => 270
+  }
+
+  lying(boat.stern.column, boat.stern.row, degrees)
+}
+
+// A boat that would move has a ghost of her own shape where she'd end up, and no other has one.
+fn expect_ghosts(tab: BrowserTab, before: [Boat], after: [Boat]) {
+  for i, boat in after {
+    ghost = ".ghost-boat[data-number='{i + 1}']"
+    if boat == before[i] {
+      expect tab.count(css(ghost)) == 0
+    } else {
+      expect tab.attribute(css(ghost), "transform") == pose_text(boat)
+      expect tab.attribute(css("{ghost} .shape"), "d")
+        == tab.attribute(css(".pirogue[data-number='{i + 1}'] .planking"), "d")
+    }
+  }
+}
+
+fn expect_page_to_show(tab: BrowserTab, model: Model) {
+  level = levels[model.beach]
+  spent = model.holds.size - if model.is_breaking { 1 } else { 0 }
+  coming = level.tide.words().list()[spent..]
+  expect coming_strengths(tab) == coming.map(wave => "{Char(wave[0])}")
+  expect spoken_waves(tab) == coming.map(
+    wave => "Strength {Char(wave[0])}, leaning {if wave[1] == '<' { "left" } else { "right" }}"
+  )
+  expect tab.texts(css(".tally")) == ["{spent} of {level.par + 3} waves · par {level.par}"]
+
+  shown = model.bay_after(spent)
+  expect tab.texts(css(".briefing .sr-only")) == shown.boats.map(words.whereabouts)
+  expect tab.texts(css(".condition"))
+    == shown.boats.map(boat => Text(words.condition(shown.beach, boat)))
+  expect tab.count(css(".place.filled")) == shown.boats_home()
+  expect (tab.count(css(".surf")) == 1) == model.is_breaking
+  if not model.is_breaking { expect drawn_boats(tab) == shown.boats.map(pose_text) }
+}
+
+fn follow(steps: [Step]) {
+  tab = open_tab("/")
+  tab.set_frame_rate(4)
+  var model = Model {}
+  for step in steps {
+    take_step(tab, edit model, step)
+    expect_page_to_show(tab, model)
+  }
+}
+
+// A page takes a second or two to open, so this plays a few long sessions and not many short ones.
+test "whatever the player does, the page shows the true tide and the true boats" {
+  set_time_limit(120s)
+  var rng = random.new(each(0..4))
+  var steps: List<Step> = [:sail(rng.below(12))]
+  for _ in 0..24 {
+    steps.push(match rng.below(12) {
+      0 | 1 => :watch
+      2 => :undo
+      3 => :restart
+      4 => :reload
+      5 => :sail(rng.below(12))
+      else => :wave(rng.below(5), End.all[rng.below(2)])
+    })
+  }
+
+  follow(steps)
+}
+
+test "each way of cutting a wave short leaves the true tide and the true boats" {
+  cut = each(Step.undo, Step.restart, Step.reload, Step.sail(4), Step.sail(7))
+  follow([:sail(4), :wave(1, :bow), :wave(2, :stern), cut, :wave(0, :stern), :watch, :reload])
 }

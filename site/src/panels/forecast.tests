@@ -1,5 +1,5 @@
-import test_tabs { css, open_tab }
-import ../helpers { play }
+import test_tabs { css, open_tab, role }
+import ../helpers { play, spoken_waves }
 
 with test_tabs
 
@@ -19,4 +19,22 @@ test "the next wave is marked, and so are the three that are beyond par" {
   expect tab.count(css(".forecast li:nth-child(1)[aria-current]")) == 1
   play(tab, ["Teranga's stern"])
   expect tab.texts(css(".forecast [aria-current] text")) == ["4"]
+}
+
+test "a screen reader gets every wave that's to come, and none that has broken" {
+  tab = open_tab("/")
+  expect tab.count(role(:img, "Strength 3, leaning right")) == 2
+  play(tab, ["Teranga's stern", "Jàmm's stern"])
+  expect spoken_waves(tab)
+    == ["Strength 3, leaning right", "Strength 4, leaning right", "Strength 3, leaning left"]
+  expect tab.count(role(:img, "Strength 3, leaning right")) == 1
+  expect tab.count(role(:img, "Strength 4, leaning left")) == 0
+}
+
+test "the weaker waves are drawn lower" {
+  tab = open_tab("/")
+  tab.click("The coast")
+  tab.click("Joal, 0 of 3 stars")
+  expect tab.attribute(css(".forecast li:first-child svg g g"), "transform") == "scale(1 0.25)"
+  expect tab.attribute(css(".forecast li:last-child svg g g"), "transform") == "scale(1 0.5)"
 }

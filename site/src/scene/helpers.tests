@@ -69,7 +69,10 @@ pub fn drawn_hull(tab: BrowserTab, group: Str, edge: Str = ".planking") -> List<
 
 // The column and row that a point is in.
 pub fn square_at(point: Point) -> (Int, Int) {
-  ((point.x / 100.0).floor().to_int_clamped(-99, 99), (point.y / 100.0).floor().to_int_clamped(-99, 99))
+  (
+    (point.x / 100.0).floor().to_int_clamped(-99, 99),
+    (point.y / 100.0).floor().to_int_clamped(-99, 99),
+  )
 }
 
 pub fn squares_under(points: [Point]) -> List<(Int, Int)> {
@@ -85,7 +88,8 @@ pub fn is_inside(point: Point, edge: [Point]) -> Bool {
   var crossings = 0
   for i, a in edge {
     b = edge[(i + 1) % edge.size]
-    if (a.y > point.y) != (b.y > point.y) and point.x < between(a, b, (point.y - a.y) / (b.y - a.y)).x {
+    if (a.y > point.y) != (b.y > point.y)
+        and point.x < between(a, b, (point.y - a.y) / (b.y - a.y)).x {
       crossings += 1
     }
   }
