@@ -25,7 +25,7 @@ test "a slower landing earns fewer stars, and doesn't replace the best" {
   tab.click("Play again")
   play(tab, ["Teranga's stern", "Jàmm's stern", "Jàmm's stern", "Teranga's bow"])
   expect tab.texts(css(".result p")) == ["You took 4 waves. It can be done in 2."]
-  expect tab.is_visible(role(:img, "1 of 3 stars"))
+  expect tab.is_visible(role(:img, "1 of 3 stars")) and tab.count(css(".result .earned")) == 1
   expect tab.texts(css("hgroup p")) == ["Beach 1 of 12 · your best is 2 waves"]
 }
 

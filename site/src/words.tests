@@ -24,3 +24,12 @@ test "a boat's whereabouts count columns and rows from one" {
   expect whereabouts(bay_with("~~~~~~~~~\n~~~~Aaa~~").boats[0])
     == "3 squares long, with her bow in column 5, row 2, pointing left. Her place is column 2."
 }
+
+test "a boat's whereabouts say which way she points" {
+  (sea, way) = each(
+    ("A~~~~~~~~\na~~~~~~~~", "out to sea"),
+    ("a~~~~~~~~\nA~~~~~~~~", "to the beach"),
+    ("aA~~~~~~~", "right"),
+  )
+  expect whereabouts(bay_with(sea).boats[0]).contains("pointing {way}.")
+}

@@ -16,6 +16,7 @@ test "each wave's label and height agree with its number" {
 test "the next wave is marked, and so are the three that are beyond par" {
   tab = open_tab("/")
   expect tab.count(css(".forecast .spare")) == 3
+  expect tab.count(css(".forecast li:nth-child(n+3).spare")) == 3
   expect tab.count(css(".forecast li:nth-child(1)[aria-current]")) == 1
   play(tab, ["Teranga's stern"])
   expect tab.texts(css(".forecast [aria-current] text")) == ["4"]

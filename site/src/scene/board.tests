@@ -1,4 +1,4 @@
-import test_tabs { BrowserTab, css, open_tab, wait }
+import test_tabs { BoundingBox, BrowserTab, css, open_tab, wait }
 import ../fleet
 import ../helpers { drawn_boats, lying, play }
 import ../rules/bay { Hold }
@@ -182,6 +182,10 @@ fn watch_wave(tab: BrowserTab, edit game: Game, hold: Hold) {
   var before = drawn_keels(tab, boats)
   tab.click(words.hold(hold))
   tab.click("Let the wave come")
+
+  // The surf has a line for each square of the wave's strength.
+  expect tab.count(css(".surf .lip, .surf .streak"))
+    == game.puzzle.tide[game.waves_used() - 1].strength
   for _ in 0..80 {
     keels = drawn_keels(tab, boats)
     for i, one in keels {
@@ -193,6 +197,7 @@ fn watch_wave(tab: BrowserTab, edit game: Game, hold: Hold) {
     held = keels[hold.boat]
     expect picture.distance(held[if hold.end == :stern { 0 } else { held.size - 1 }], pivot) < 0.4
     if tab.count(css(".surf")) > 0 {
+      expect tab.count(css(".knot[cx='{pivot.x}'][cy='{pivot.y}']")) == 1
       expect picture.numbers_in(read(tab, ".line .rope", "d"))[2..] == [pivot.x, pivot.y]
     }
 
@@ -219,4 +224,65 @@ test "on the page, no frame of a wave has a jump, a collision or a held end that
   ]
   for hold in holds { watch_wave(tab, edit game, hold) }
   expect game.passages.map(passage => passage.swung != passage.before) == [false, true, true]
+}
+
+test "the grid's lines are the edges of the squares" {
+  tab = open_tab("/")
+  down = List.filled_by(10, column => "M {column * 100} 0 V 1100 ")
+  across = List.filled_by(12, row => "M 0 {row * 100} H 900 ")
+  expect read(tab, each(".sea-grid", ".sand-grid"), "d") == (down + across).join("")
+}
+
+test "in the browser, each hull fills the squares that she lies on, and so do the rocks" {
+  tab = open_stage("Fass Boye")
+  tab.set_reduced_motion(true)
+  if each(true, false) { tab.resize(375, 740) }
+  board = tab.bounding_box(css(".board"))
+  for i, boat in Stage.beach(10).puzzle().start.boats {
+    area = boat.area()
+    expect squares_of(tab.bounding_box(css(".pirogue[data-number='{i + 1}'] .planking")), board)
+      == ((area.left, area.top), (area.right, area.bottom))
+    expect squares_of(tab.bounding_box(css("{place_of(tab, i)} .strip")), board).1
+      == (Int(boat.place), 10)
+  }
+
+  expect tab.bounding_boxes(css(".rock .basalt")).map(rock => squares_of(rock, board))
+    == [((0, 5), (0, 5)), ((1, 5), (1, 5))]
+}
+
+// The squares under a box's top left and bottom right corners.
+fn squares_of(box: BoundingBox, board: BoundingBox) -> ((Int, Int), (Int, Int)) {
+  scale = 900.0 / board.width
+  (left, top) = ((box.x - board.x) * scale, (box.y - board.y) * scale)
+  (
+    picture.square_at(Point { x: left, y: top }),
+    picture.square_at(Point { x: left + box.width * scale, y: top + box.height * scale }),
+  )
+}
+
+test "the block that a swing needs is as wide as the boat is long" {
+  tab = open_stage("Fass Boye")
+  (end, block) = each(("Teranga's bow", "703 203 194 194"), ("Gaïndé's stern", "203 103 394 394"))
+  tab.click(end)
+  expect ["x", "y", "width", "height"].map(name => read(tab, ".sweep rect", name)).join(" ")
+    == block
+}
+
+test "a ghost that grounds has a tick on her bow if she's home, and a warning if she isn't" {
+  tab = open_tab("/")
+  tab.click("Teranga's stern")
+  expect read(tab, ".verdict", "transform") == "translate(250 850)"
+  expect read(tab, ".verdict path", "d") == "M -10 1 l 7 7 l 13 -15"
+  tab.click("Teranga's bow")
+  expect read(tab, ".verdict", "transform") == "translate(450 650)"
+  expect read(tab, ".verdict path", "d") == "M 0 -11 v 12 m 0 10 v 0.1"
+}
+
+test "a boat that's held or aground doesn't bob" {
+  tab = open_tab("/")
+  expect tab.count(css(".bobbing")) == 2
+  tab.click("Teranga's stern")
+  expect tab.count(css(".bobbing")) == 1 and tab.count(css("[data-number='2'] .bobbing")) == 1
+  play(tab, ["Teranga's bow"])
+  expect tab.count(css(".bobbing")) == 1 and tab.count(css("[data-number='2'] .bobbing")) == 1
 }
