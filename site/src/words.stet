@@ -28,12 +28,15 @@ table pointing(heading: Direction) -> Str {
   :right => "right"
 }
 
-// What a wave would do: first to the held boat, and then to any other that it would ground.
+// What a wave would do: first to the held boat, and then to any other that it would bring to the
+// sand.
 pub fn outlook(passage: Passage) -> Text {
   var sentences: List<Text> = [swing(passage)]
   beach = passage.before.beach
   for number, boat in passage.after.boats {
-    if boat == passage.before.boats[number] { continue }
+    // A boat that ends where she began may still have been carried in and back.
+    start = passage.before.boats[number]
+    if boat == start and passage.surged.boats[number] == start { continue }
     name = fleet.name(number)
     if beach.is_home(boat) {
       sentences.push("{name} comes home.")

@@ -33,3 +33,16 @@ test "a boat's whereabouts say which way she points" {
   )
   expect whereabouts(bay_with(sea).boats[0]).contains("pointing {way}.")
 }
+
+test "the outlook tells of a touch even when the backwash returns her to where she began" {
+  sea = "aA~~~~~~~\n{"~~~~~~~~~\n".repeat(2)}~~~b~~~~~\n~~~b~~~~~\n~~~B~~~~~"
+  expect outlook_of(sea, :stern, 2)
+    == "Her bow swings toward the beach. Jàmm touches the sand, but doesn't ground."
+}
+
+test "the outlook leaves out a boat that's already aground" {
+  sea = "aA~~~~~~~\n{"~~~~~~~~~\n".repeat(3)}~~~b~~c~~\n~~~b~~c~~\n~~~B~~C~~"
+  (wave, hold) = (Wave { strength: 2, lean: :right }, Hold { boat: 0, end: :stern })
+  landed = wave.break_on(bay_with(sea), hold).after
+  expect outlook(wave.break_on(landed, hold)) == "Her bow swings to the right."
+}
