@@ -36,9 +36,10 @@ pub fn advise(current: Game) -> Advice? {
   }
 
   var game = copy current
-  for undone in 0..current.waves_used() + 1 {
-    invariant game.puzzle == current.puzzle
+  for undone in 0..=current.waves_used() {
     invariant game.passages == current.passages[..max(current.passages.size - undone, 0)]
+
+    // This is why the first position that can be won is the fewest waves back.
     invariant every fewer in 0..undone { not can_win(current, fewer) }
 
     if solver.solve(game.bay(), game.forecast()) is some(holds) {

@@ -33,6 +33,7 @@ pub fn generate(recipe: Recipe, seed: Int) -> Puzzle {
 
     holds = solver.solve(start, tide[..recipe.highest_par]) else continue
     if holds.size >= recipe.lowest_par {
+      // Cutting the tide to its final length neither adds a shorter landing nor loses this one.
       prove every other: List<Hold> {
         if other.size <= holds.size {
           solver.lands_all(start, tide[..holds.size + spare_waves], other)
@@ -40,7 +41,6 @@ pub fn generate(recipe: Recipe, seed: Int) -> Puzzle {
         }
       } by {
         solver.later_waves_make_no_difference(start, tide, recipe.highest_par, other)
-        solver.later_waves_make_no_difference(start, tide, holds.size + spare_waves, other)
       }
 
       return Puzzle { start, tide: tide[..holds.size + spare_waves], par: holds.size }

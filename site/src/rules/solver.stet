@@ -34,7 +34,7 @@ pub fn solve(bay: Bay, waves: [Wave]) -> List<Hold>? {
   }
 
   proof every_landing_is_searched_for(bay, waves)
-  for allowed in 0..waves.size + 1 {
+  for allowed in 0..=waves.size {
     invariant every fewer in 0..allowed { not can_land(bay, waves[..fewer]) }
 
     var search = Search {}
@@ -51,6 +51,7 @@ pub fn solve(bay: Bay, waves: [Wave]) -> List<Hold>? {
 type Search { holds: List<Hold> = [], tried: Set<Int> = Set() }
 
 fn Search.lands(edit self, bay: Bay, waves: [Wave]) -> Bool {
+  // A bay is skipped if it has been tried, which is safe because none of those could be won.
   proved require are_dead_ends(@tried, bay, waves)
   spec depth = old @holds.size
   claim if result {
@@ -75,7 +76,6 @@ fn Search.lands(edit self, bay: Bay, waves: [Wave]) -> Bool {
   proof entering(old @tried, @tried, bay, waves)
 
   for at, hold in bay.holds() {
-    invariant @holds == old @holds
     invariant are_dead_ends(@tried, bay, waves[1..])
       and adds_no_earlier(entered, @tried, bay, waves.size - 1)
     invariant every done in bay.holds()[..at] {
@@ -88,7 +88,6 @@ fn Search.lands(edit self, bay: Bay, waves: [Wave]) -> Bool {
     _ = @holds.pop()
   }
 
-  prove not can_land(bay, waves)
   proof leaving(old @tried, entered, @tried, bay, waves)
   false
 }
@@ -118,9 +117,7 @@ fn key_of(bay: Bay, waves_left: Size) -> Int {
   claim result == exact_key(bay.boats, waves_left)
 
   var key: Int = waves_left
-  for at, boat in bay.boats {
-    invariant key == exact_key(bay.boats[..at], waves_left)
-
+  for boat in bay.boats {
     key = ((key * grid.columns + boat.stern.column) * grid.rows + boat.stern.row) * 4
       + Int(boat.heading)
   }

@@ -92,9 +92,6 @@ proof fn clear_is_all_open(beach: Beach, boats: [Boat], moving: Int, area: Area)
   claim beach.is_clear(area, boats, moving) == is_all_open(beach, boats, moving, area)
 
   if is_all_open(beach, boats, moving, area) {
-    prove is_open(beach, boats, moving, area.left, area.top)
-    prove is_open(beach, boats, moving, area.right, area.bottom)
-
     // Two areas that overlap share the top left corner of their overlap.
     prove every other in beach.obstacles { not other.overlaps(area) } by {
       prove if other.overlaps(area) {

@@ -11,27 +11,11 @@ spec fn can_land(bay: Bay, waves: [Wave]) -> Bool {
     })
 }
 
-proof fn a_landing_needs_only_its_own_waves(bay: Bay, waves: [Wave], holds: [Hold]) {
-  require lands_all(bay, waves, holds)
-  claim holds.size <= waves.size and can_land(bay, waves[..holds.size])
-
-  if holds.size > 0 {
-    a_landing_needs_only_its_own_waves(
-      waves[0].break_on(bay, holds[0]).after,
-      waves[1..],
-      holds[1..],
-    )
-    prove waves[..holds.size][1..] == waves[1..][..holds.size - 1]
-  }
-}
-
 proof fn every_landing_is_searched_for(bay: Bay, waves: [Wave]) {
   claim every holds: List<Hold> {
     if lands_all(bay, waves, holds) {
       holds.size <= waves.size and can_land(bay, waves[..holds.size])
     }
-  } by {
-    a_landing_needs_only_its_own_waves(bay, waves, holds)
   }
 }
 
@@ -54,7 +38,6 @@ pub proof fn later_waves_make_no_difference(bay: Bay, waves: [Wave], count: Size
     == (holds.size <= count and lands_all(bay, waves, holds))
 
   if holds.size > 0 and count > 0 and holds[0].boat < bay.boats.size {
-    prove waves[..count][1..] == waves[1..][..count - 1]
     later_waves_make_no_difference(
       waves[0].break_on(bay, holds[0]).after,
       waves[1..],
@@ -72,11 +55,7 @@ proof fn the_rest_of_a_game_lands(game: Game, used: Size) {
 
   decreases game.passages.size - used
 
-  if used < game.passages.size {
-    the_rest_of_a_game_lands(game, used + 1)
-    prove game.puzzle.tide[used..][1..] == game.puzzle.tide[used + 1..]
-    prove game.holds()[used..][1..] == game.holds()[used + 1..]
-  }
+  if used < game.passages.size { the_rest_of_a_game_lands(game, used + 1) }
 }
 
 // Giving up early.
@@ -84,9 +63,7 @@ proof fn the_rest_of_a_game_lands(game: Game, used: Size) {
 proof fn too_few_waves_land_nothing(bay: Bay, waves: [Wave]) {
   claim if can_land(bay, waves) { bay.boats.sum(fewest_swings) <= waves.size }
 
-  if bay.is_all_home() {
-    prove every boat in bay.boats { fewest_swings(boat) == 0 }
-  } else if waves.size > 0 {
+  if not bay.is_all_home() and waves.size > 0 {
     prove every hold: Hold {
       if hold.boat < bay.boats.size
           and waves[0].break_on(bay, hold) returns _
@@ -159,7 +136,6 @@ proof fn keys_are_unique(a: Bay, m: Int, b: Bay, n: Int) {
 
   if exact_key(a.boats, m) == exact_key(b.boats, n) {
     a_key_gives_each_stern_and_heading(a.boats, m, b.boats, n)
-    prove a.boats == b.boats
   }
 }
 
@@ -199,10 +175,10 @@ proof fn entering(before: Set<Int>, entered: Set<Int>, bay: Bay, waves: [Wave]) 
     }
   } by {
     keys_are_unique(bay, waves.size, other, left)
-    prove waves[1..][waves.size - 1 - left..] == waves[waves.size - left..]
   }
 }
 
+// Once its holds have all failed, the bay that was marked is a dead end too.
 proof fn leaving(before: Set<Int>, entered: Set<Int>, after: Set<Int>, bay: Bay, waves: [Wave]) {
   require waves.size > 0 and are_dead_ends(before, bay, waves) and not can_land(bay, waves)
   require every key in entered { before.has(key) or key == exact_key(bay.boats, waves.size) }
@@ -218,9 +194,6 @@ proof fn leaving(before: Set<Int>, entered: Set<Int>, after: Set<Int>, bay: Bay,
     }
   } by {
     keys_are_unique(bay, waves.size, other, left)
-    if left < waves.size {
-      prove waves[1..][waves.size - 1 - left..] == waves[waves.size - left..]
-    }
   }
 
   prove every other: Bay {
