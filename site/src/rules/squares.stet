@@ -88,6 +88,14 @@ pub proof fn a_boat_swings_if_her_block_is_open(bay: Bay, hold: Hold, lean: Lean
   clear_is_all_open(bay.beach, bay.boats, hold.boat, block)
 }
 
+// The claims that a boat is made fast, or that a game is won, rest on `is_home`.
+pub proof fn home_is_bow_first_in_her_place_and_more_than_half_dry(beach: Beach, boat: Boat) {
+  claim beach.is_home(boat)
+    == (boat.end(:bow).row > boat.end(:stern).row
+      and boat.end(:bow).column == boat.place
+      and 2 * beach.dry_squares(boat) > boat.length)
+}
+
 proof fn clear_is_all_open(beach: Beach, boats: [Boat], moving: Int, area: Area) {
   claim beach.is_clear(area, boats, moving) == is_all_open(beach, boats, moving, area)
 
