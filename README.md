@@ -37,32 +37,55 @@ these are the choices that were made:
 
 ## What's proved
 
-These hold for every position, hold and wave, in any call that returns. The claims are in
-site/src/rules.
+These hold for every position, hold and wave. The claims are in site/src/rules, where squares.stet
+says what "room" means, a square at a time.
 
 - **The held end never moves.** It's on the same square after the swing, the surge and the backwash.
 - **Boats never pass through one another.** No boat ever shares a square with another boat or an
   obstacle, or leaves the grid. None swings unless the whole block that she sweeps is clear, and no
   surge or backwash takes one to the other side of something in her path.
-- **Only a boat that's more than half on dry sand stays.** The backwash leaves such a boat where she
-  is, and drags any other that isn't held two squares, or until there's no room.
+- **A boat with room does move.** The held boat swings, the way that the rules say, unless she's
+  home or a square of her block is taken or off the grid. Any other stops short only if she's
+  aground, or a square just ahead of her is taken or off the grid.
+- **Only a boat that's more than half on dry sand stays.** She stops on the square where she
+  grounds, and the water never moves her from it. The backwash drags any other that isn't held two
+  squares, or until there's no room.
 - **The forecast comes true.** The waves break in the order of the tide that the game began with.
-  Each carries every free boat exactly its strength, unless she grounds or is blocked, and does just
-  what its preview worked out.
-- A boat that's home is never moved by a wave, and a game is won just when all of them are home.
-- Recording a result never makes a best result worse.
+  Each finds the boats where the last one left them, carries every free boat exactly its strength
+  unless she grounds or is blocked, and does just what its preview worked out.
+- A boat that's home is never moved by a wave. A game is won just when all of them are home, and
+  lost just when the tide has run out without that. Stars are earned as the rules say.
+- **Replaying a game's holds gives that same game,** which is how a reload works. A damaged list of
+  holds is played up to the first that can't be, and never makes the replay panic.
+- **The solver finds a shortest way home whenever there is one.** So a hint begins a shortest way,
+  or gives the fewest waves to undo. A day's par is the fewest waves possible and is from six to
+  eight, and its tide has three more.
+- Recording a result never makes a best result worse, and changes no other beach's.
+
+The proofs stop at the rules' squares, and are about calls that return. A wave is proved to end
+without a panic, given the memory. That the solver does, and that the search for a day's puzzle ever
+finds one, is only tested.
 
 ## What's only tested
 
-- **All that's drawn or said,** including that the forecast on the screen is the game's own. Page
-  tests read back the boats, places, shoreline, forecast, preview and scores, and play every beach.
-- **The movement between squares.** On generated games, the held end is still and no two hulls
-  touch at any of 51 moments in each wave.
-- **Which way a boat swings, and which squares of a chart are dry,** by examples.
-- **Par and hints.** The solver is compared with a search that tries everything, on two boats and
-  five waves, and each beach's par is checked against the solver. Each day's puzzle is solved as
-  it's made.
+- **All that's drawn or said,** including that the forecast on the screen is the game's own. Each
+  beach's picture is traced back into its chart, and every beach is played. After runs of waves,
+  undos, restarts, reloads and changes of beach, some in mid-wave, the boats and the forecast are
+  compared with a model. That includes the waves that a screen reader gets.
+- **The movement between squares.** On generated games, the held end is still, nothing jumps, and no
+  hull touches another or an obstacle, at any of 51 moments in each wave. The page's own boats are
+  watched through three waves, at 80 moments in each.
+- **What the page passes to the rules:** the end that was picked, the game that's saved, and that
+  only a win is recorded. After each event of a page test, the wave on show has to be the last one
+  played, and the rope has to be on a real end.
+- **Reading a chart,** which decides the squares that are dry.
+- **The twelve beaches' pars,** which are written by hand, and each checked against the solver.
+- **A day's fleet and obstacles.** One day's puzzle is pinned whole, because a save names only the
+  date, and would be spoiled if that day's puzzle changed.
 - **Saving,** with reloads, damaged saves and two tabs.
+
+No test looks at colors or fading. The tests see which waves are marked as spent, but not how the
+style sheet shows that.
 
 The sound is tested to play without an error, but nobody has listened to it, so it starts switched
 off.
@@ -72,6 +95,7 @@ off.
 | In site/src | What it has |
 |-|-|
 | rules/ | The game, with no vars or views. Start at wave.stet. The beaches are in levels.stet |
+| rules/proofs/ | Why the solver misses nothing |
 | session.stet | The game that's on the screen, and what the player can do to it |
 | scene/ | The picture, and how it moves |
 | panels/ | The forecast, the controls, the result, the map and the help |
