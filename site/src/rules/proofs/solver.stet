@@ -194,6 +194,11 @@ proof fn leaving(before: Set<Int>, entered: Set<Int>, after: Set<Int>, bay: Bay,
     }
   } by {
     keys_are_unique(bay, waves.size, other, left)
+
+    // A bay with fewer waves left was dealt with further down, where the first wave had gone.
+    if left < waves.size {
+      prove waves[1..][waves.size - 1 - left..] == waves[waves.size - left..]
+    }
   }
 
   prove every other: Bay {
