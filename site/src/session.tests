@@ -79,6 +79,42 @@ test "two tabs keep their own games, and neither loses the other's best" {
   expect second.texts(css("hgroup p")) == ["Beach 1 of 12 · your best is 2 waves"]
 }
 
+fn sail(tab: BrowserTab, destination: Str) {
+  tab.click("The coast")
+  tab.click(destination)
+}
+
+test "a game that's left for another beach is there on coming back, and can still be undone" {
+  tab = open_tab("/")
+  play(tab, ["Teranga's stern", "Jàmm's stern"])
+  sail(tab, each("Today's tide", "Joal, 0 of 3 stars"))
+  tab.reload()
+  sail(tab, "Cap Skirring, 0 of 3 stars")
+  expect drawn_boats(tab) == [lying(2, 6, 90), lying(6, 2, 180)]
+  tab.click("Undo")
+  expect drawn_boats(tab) == [lying(2, 6, 90), lying(6, 2, 90)]
+}
+
+test "playing another beach in a second tab doesn't erase the first tab's game" {
+  (first, second) = (open_tab("/"), open_tab("/"))
+  sail(second, "Joal, 0 of 3 stars")
+  play(first, ["Teranga's stern", "Jàmm's stern"])
+  play(second, ["Jàmm's bow"])
+  first.reload()
+  sail(first, "Cap Skirring, 0 of 3 stars")
+  expect first.texts(css(".tally")) == ["2 of 5 waves · par 2"]
+  sail(first, "Joal, 0 of 3 stars")
+  expect first.texts(css(".tally")) == ["1 of 7 waves · par 4"]
+}
+
+test "a key with nothing to take back doesn't erase another tab's game" {
+  (first, idle) = (open_tab("/"), open_tab("/"))
+  play(first, ["Teranga's stern", "Jàmm's stern"])
+  idle.press(each("z", "r"))
+  first.reload()
+  expect first.texts(css(".tally")) == ["2 of 5 waves · par 2"]
+}
+
 test "a hint puts the rope on the right end, and goes when the player picks another" {
   tab = open_tab("/")
   tab.click("Hint")
