@@ -131,8 +131,8 @@ pub fn sail_to(destination: Stage) {
 pub fn best_at(place: Stage) -> Size? { @records.value.bests.get(place.id()) }
 
 fn save() {
-  (id, waves) = (@stage.id(), @game.waves_used())
-  @bookmark.set(Bookmark { stage: id, holds: @game.holds() })
+  (id, holds, waves) = (@stage.id(), @game.holds(), @game.waves_used())
+  @bookmark.change(it => it.keep(id, holds))
   if @game.outcome() == :won { @records.change(it => it.record(id, waves)) }
 }
 

@@ -138,7 +138,13 @@ test "a hint says how far to go back when the game can't be won" {
 // A wave is left breaking, so the next step may cut it short.
 type Step = wave(boat: Size, end: End) | watch | undo | restart | reload | sail(beach: Size)
 
-data Model { beach: Size = 0, holds: List<Hold> = [], is_breaking: Bool = false }
+// `left` has the game that each beach was left with.
+data Model {
+  beach: Size = 0,
+  holds: List<Hold> = [],
+  is_breaking: Bool = false,
+  left: Map<Size, List<Hold>> = Map(),
+}
 
 // This plays the waves afresh each time, without a Game.
 fn Model.bay_after(self, waves: Size) -> Bay {
@@ -179,7 +185,10 @@ fn take_step(tab: BrowserTab, edit model: Model, step: Step) {
       if number == model.beach {
         model.is_breaking = was_breaking
       } else {
-        model = Model { beach: number }
+        is_won = model.bay_after(model.holds.size).is_all_home()
+        model.left[model.beach] = if is_won { [] } else { model.holds }
+        model.beach = number
+        model.holds = model.left.get(number) else []
       }
     }
   }
@@ -253,6 +262,19 @@ test "whatever the player does, the page shows the true tide and the true boats"
       5 => :sail(rng.below(12))
       else => :wave(rng.below(5), End.all[rng.below(2)])
     })
+  }
+
+  follow(steps)
+}
+
+test "going to and fro among a few beaches, the player finds each game as it was left" {
+  set_time_limit(120s)
+  var rng = random.new(each(0..2))
+  var steps = List<Step>()
+  for _ in 0..8 {
+    steps.push(:wave(rng.below(5), End.all[rng.below(2)]))
+    steps.push([Step.watch, Step.watch, Step.reload, Step.undo][rng.below(4)])
+    steps.push(:sail(rng.below(3)))
   }
 
   follow(steps)

@@ -25,6 +25,22 @@ pub fn Logbook.record(edit self, id: Str, waves: Size) {
 pub data Bookmark { stage: Text = "", holds: List<Hold> = [] }
 Bookmark is Json
 
+// A stage that has never been played has no holds.
+pub fn Bookmark.holds_at(self, id: Str) -> List<Hold> {
+  if id == @stage { @holds } else { [] }
+}
+
+// Saves this stage's game, and makes it the one to open next time.
+pub fn Bookmark.keep(edit self, id: Str, holds: [Hold]) {
+  claim @stage == id and @holds_at(id) == holds
+
+  // Playing in one place never costs the player a game in another.
+  claim every other: Text { other == id or @holds_at(other) == old @holds_at(other) }
+
+  @stage = id
+  @holds = holds
+}
+
 // A newcomer starts at the first beach.
 pub fn Bookmark.read_stage(self) -> Stage { Stage.from_id(@stage) else :beach(0) }
 
