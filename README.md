@@ -5,7 +5,9 @@ crew to meet them. Land every boat bow first in her own place, in as few waves a
 
 There are twelve beaches, from Cap Skirring north to Guet Ndar, and a new puzzle each day. Pick the
 ring on a bow or a stern to see what the next wave will do, and pick it again to let the wave come.
-Undo and hints are free, and progress stays in the browser. Press `?` for the rules and the keys.
+Undo and hints are free, and progress stays in the browser. Each beach and each day keeps its own
+game, so you can leave one and come back to it. One that was won starts afresh. Press `?` for the
+rules and the keys.
 
 It's written in Stet, and drawn in HTML and SVG. Stet's pages are experimental, and this one has
 only been tried in Chromium.
@@ -60,6 +62,7 @@ says what "room" means, a square at a time.
 - **The solver finds a shortest way home whenever there is one.** So a hint begins a shortest way,
   or gives the fewest waves to undo. A day's par is the fewest waves possible and is from six to
   eight, and its tide has three more.
+- Saving one beach's game, or one day's, leaves every other's as it was.
 - Recording a result never makes a best result worse, and changes no other beach's.
 
 The proofs stop at the rules' squares, and are about calls that return. A wave is proved to end

@@ -33,6 +33,7 @@ pub var progress = 0.0
 pub live bay = if @breaking is some(passage) { passage.before } else { @game.bay() }
 pub live waves_spent = @game.waves_used() - if @breaking is none { 0 } else { 1 }
 pub live can_choose = @breaking is none and @game.outcome() == :playing
+pub live has_begun = @game.waves_used() > 0
 
 // Once the rope is on an end, that's what is previewed, since that's what the wave would do.
 pub live preview: Passage? = if @can_choose and (@chosen else @pointed) is some(hold) {
@@ -107,24 +108,29 @@ fn animate(passage: Passage) {
   @breaking = none
 }
 
+// With nothing to take back, these two save nothing, since another tab may have played on.
 pub fn undo() {
+  if not @has_begun { return }
   settle()
   @game.undo()
   save()
 }
 
 pub fn restart() {
+  if not @has_begun { return }
   settle()
   @game = Game(@game.puzzle)
   save()
 }
 
-// Choosing the stage that's already on the screen leaves its game as it is.
+// Goes back to the game that was left there, unless it was won. Choosing the stage that's already
+// on the screen leaves its game as it is.
 pub fn sail_to(destination: Stage) {
   if destination == @stage { return }
   settle()
   @stage = destination
-  @game = Game(destination.puzzle())
+  left = @bookmark.value.game_at(destination)
+  @game = if left.outcome() == :won { Game(left.puzzle) } else { left }
   save()
 }
 

@@ -95,6 +95,39 @@ test "a game that's left for another beach is there on coming back, and can stil
   expect drawn_boats(tab) == [lying(2, 6, 90), lying(6, 2, 90)]
 }
 
+test "a beach that was won starts afresh on coming back, and one that was lost doesn't" {
+  tab = open_tab("/")
+  play(tab, ["Teranga's stern", "Teranga's bow"])
+  tab.click("On to Kafountine")
+  sail(tab, "Cap Skirring, 3 of 3 stars")
+  expect tab.texts(css(".tally")) == ["0 of 5 waves · par 2"]
+
+  play(tab, ["Teranga's stern", "Jàmm's stern", "Jàmm's stern", "Jàmm's stern", "Jàmm's stern"])
+  sail(tab, "Joal, 0 of 3 stars")
+  sail(tab, "Cap Skirring, 3 of 3 stars")
+  tab.click("Take back a wave")
+  expect tab.texts(css(".tally")) == ["4 of 5 waves · par 2"]
+}
+
+test "a game that was saved by the first release is kept when the player sails away" {
+  tab = open_blank_tab()
+  tab.store(:local, "bookmark", `{"stage":"Joal","holds":[{"boat":1,"end":"bow"}]}`)
+  tab.visit("/")
+  sail(tab, "Mbour, 0 of 3 stars")
+  sail(tab, "Joal, 0 of 3 stars")
+  expect tab.texts(css(".tally")) == ["1 of 7 waves · par 4"]
+}
+
+test "while nothing can be saved, the games last as long as the page does" {
+  tab = open_tab("/")
+  tab.set_storage_full(true)
+  play(tab, ["Teranga's stern"])
+  sail(tab, "Joal, 0 of 3 stars")
+  sail(tab, "Cap Skirring, 0 of 3 stars")
+  expect tab.texts(css(".tally")) == ["1 of 5 waves · par 2"]
+  expect tab.has_text(css("body"), "couldn't be saved")
+}
+
 test "playing another beach in a second tab doesn't erase the first tab's game" {
   (first, second) = (open_tab("/"), open_tab("/"))
   sail(second, "Joal, 0 of 3 stars")

@@ -4,18 +4,16 @@ import ../session
 import ../words
 
 pub view Controls() {
-  live has_begun = session.game.waves_used() > 0
-
   <section class="controls" aria-label="Controls">
     <p role="status"><Status/></p>
     <button class="primary" disabled={session.chosen is none} on.click={session.let_wave_come()}>
       <Icon name={icons.waves}/>"Let the wave come"
     </button>
     <div class="buttons">
-      <button disabled={not @has_begun} on.click={session.undo()}>
+      <button disabled={not session.has_begun} on.click={session.undo()}>
         <Icon name={icons.undo_2}/>"Undo"
       </button>
-      <button disabled={not @has_begun} on.click={session.restart()}>
+      <button disabled={not session.has_begun} on.click={session.restart()}>
         <Icon name={icons.rotate_ccw}/>"Restart"
       </button>
       <button disabled={not session.can_choose} on.click={session.ask_for_hint()}>

@@ -20,14 +20,19 @@ pub fn Logbook.record(edit self, id: Str, waves: Size) {
   @bests[id] = min(waves, @bests.get(id) else waves)
 }
 
-// The game in progress. It's saved as its holds and played again, so that what was saved can never
-// put the boats anywhere that the rules wouldn't.
-pub data Bookmark { stage: Text = "", holds: List<Hold> = [] }
+// The game that was played last, and the one that each other stage was left with. A game is saved
+// as its holds and played again, so that what was saved can never put the boats anywhere that the
+// rules wouldn't.
+pub data Bookmark {
+  stage: Text = "",
+  holds: List<Hold> = [],
+  elsewhere: Map<Text, List<Hold>> = Map(),
+}
 Bookmark is Json
 
 // A stage that has never been played has no holds.
 pub fn Bookmark.holds_at(self, id: Str) -> List<Hold> {
-  if id == @stage { @holds } else { [] }
+  if id == @stage { @holds } else { @elsewhere.get(id) else [] }
 }
 
 // Saves this stage's game, and makes it the one to open next time.
@@ -37,6 +42,8 @@ pub fn Bookmark.keep(edit self, id: Str, holds: [Hold]) {
   // Playing in one place never costs the player a game in another.
   claim every other: Text { other == id or @holds_at(other) == old @holds_at(other) }
 
+  @elsewhere[@stage] = @holds
+  @elsewhere.retain((other, played) => other != id and not played.is_empty())
   @stage = id
   @holds = holds
 }
@@ -44,7 +51,8 @@ pub fn Bookmark.keep(edit self, id: Str, holds: [Hold]) {
 // A newcomer starts at the first beach.
 pub fn Bookmark.read_stage(self) -> Stage { Stage.from_id(@stage) else :beach(0) }
 
-pub fn Bookmark.read_game(self) -> Game {
-  stage = @read_stage()
-  if stage.id() == @stage { Game.replaying(stage.puzzle(), @holds) } else { Game(stage.puzzle()) }
+pub fn Bookmark.read_game(self) -> Game { @game_at(@read_stage()) }
+
+pub fn Bookmark.game_at(self, stage: Stage) -> Game {
+  Game.replaying(stage.puzzle(), @holds_at(stage.id()))
 }
