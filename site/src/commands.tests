@@ -1,4 +1,4 @@
-import test_tabs { css, open_tab, wait }
+import test_tabs { css, open_blank_tab, open_tab, wait }
 import ./helpers { drawn_boats, lying }
 
 with test_tabs
@@ -47,4 +47,18 @@ test "Escape takes the rope off" {
   expect tab.count(css(".knot")) == 1
   tab.press("escape")
   expect tab.count(css(".knot")) == 0 and tab.is_disabled("Let the wave come")
+}
+
+// This is the longest search that's been found, and takes a second or two. The page's clock stands
+// still meanwhile, so it's the test's time limit that would notice a search for each repeat.
+test "holding H down doesn't freeze the page" {
+  set_time_limit(120s)
+  tab = open_blank_tab()
+  holds = `[{"boat":3,"end":"bow"},{"boat":0,"end":"bow"}]`
+  tab.store(:local, "bookmark", "\{\"stage\":\"Guet Ndar\",\"holds\":{holds}}")
+  tab.visit("/")
+  tab.key_down("h")
+  for _ in 0..300 { tab.key_repeat("h") }
+  tab.key_up("h")
+  expect tab.texts(css(".hint")) == ["They can't all be landed from here. Undo 2 waves."]
 }
