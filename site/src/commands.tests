@@ -1,4 +1,4 @@
-import test_tabs { css, open_blank_tab, open_tab, wait }
+import test_tabs { BrowserTab, css, open_blank_tab, open_tab, wait }
 import ./helpers { drawn_boats, lying }
 
 with test_tabs
@@ -49,16 +49,32 @@ test "Escape takes the rope off" {
   expect tab.count(css(".knot")) == 0 and tab.is_disabled("Let the wave come")
 }
 
-// This is the longest search that's been found, and takes a second or two. The page's clock stands
-// still meanwhile, so it's the test's time limit that would notice a search for each repeat.
-test "holding H down doesn't freeze the page" {
-  set_time_limit(120s)
+// A hint from here is the longest search that's been found, and takes a second or two. The page's
+// clock stands still meanwhile, so it's a test's time limit that notices if the work is repeated.
+fn open_a_poor_start() -> BrowserTab {
   tab = open_blank_tab()
   holds = `[{"boat":3,"end":"bow"},{"boat":0,"end":"bow"}]`
   tab.store(:local, "bookmark", "\{\"stage\":\"Guet Ndar\",\"holds\":{holds}}")
   tab.visit("/")
-  tab.key_down("h")
-  for _ in 0..300 { tab.key_repeat("h") }
-  tab.key_up("h")
+  tab
+}
+
+fn hold_down(tab: BrowserTab, key: Str) {
+  tab.key_down(key)
+  for _ in 0..150 { tab.key_repeat(key) }
+  tab.key_up(key)
+}
+
+test "holding H down doesn't freeze the page" {
+  set_time_limit(120s)
+  tab = open_a_poor_start()
+  hold_down(tab, "h")
   expect tab.texts(css(".hint")) == ["They can't all be landed from here. Undo 2 waves."]
+}
+
+test "no key that's held down keeps the page busy, on the hardest beach" {
+  set_time_limit(120s)
+  tab = open_a_poor_start()
+  hold_down(tab, each(commands(1).map(command => Text(command.keys))))
+  expect tab.texts(css("hgroup h2")) == ["Guet Ndar"]
 }
