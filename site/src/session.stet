@@ -46,6 +46,9 @@ pub live preview: Passage? = if @can_choose and (@chosen else @pointed) is some(
 tested claim @breaking is none or @breaking == @game.passages.last()
 tested claim if @chosen is some(hold) { @can_choose and hold.boat < @bay.boats.size }
 
+// A hint says "this way", so it's never on show with the rope on another end.
+tested claim if @hint is some(:hold(first, _)) { @chosen == first }
+
 pub fn point_at(hold: Hold?) { @pointed = hold }
 
 pub fn choose(hold: Hold) {
@@ -66,7 +69,8 @@ pub fn let_go() {
 }
 
 pub fn ask_for_hint() {
-  if not @can_choose { return }
+  // The search can take seconds, and a hint that's still on show is still the answer.
+  if not @can_choose or @hint is not none { return }
   @hint = advise(@game)
   @chosen = if @hint is some(:hold(first, _)) { first } else { none }
   @pointed = none
