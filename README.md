@@ -63,7 +63,8 @@ says what "room" means, a square at a time.
   or gives the fewest waves to undo. A day's par is the fewest waves possible and is from six to
   eight, and its tide has three more.
 - Saving one beach's game, or one day's, leaves every other's as it was.
-- Recording a result never makes a best result worse, and changes no other beach's.
+- Only a win is recorded, with the waves that it took. That never makes a best result worse, and
+  changes no other beach's.
 
 The proofs stop at the rules' squares, and are about calls that return. A wave is proved to end
 without a panic, given the memory. That the solver does, and that the search for a day's puzzle ever
@@ -78,9 +79,9 @@ finds one, is only tested.
 - **The movement between squares.** On generated games, the held end is still, nothing jumps, and no
   hull touches another or an obstacle, at any of 51 moments in each wave. The page's own boats are
   watched through three waves, at 80 moments in each.
-- **What the page passes to the rules:** the end that was picked, the game that's saved, and that
-  only a win is recorded. After each event of a page test, the wave on show has to be the last one
-  played, and the rope has to be on a real end.
+- **What the page passes to the rules:** the end that was picked, and which game is saved under
+  which beach's name. After each event of a page test, the wave on show has to be the last one
+  played, and the rope has to be on a real end, which is the hint's if there is one.
 - **Reading a chart,** which decides the squares that are dry.
 - **The twelve beaches' pars,** which are written by hand, and each checked against the solver.
 - **A day's fleet and obstacles.** One day's puzzle is pinned whole, because a save names only the

@@ -141,9 +141,11 @@ pub fn sail_to(destination: Stage) {
 pub fn best_at(place: Stage) -> Size? { @records.value.bests.get(place.id()) }
 
 fn save() {
-  (id, holds, waves) = (@stage.id(), @game.holds(), @game.waves_used())
-  @bookmark.change(it => it.keep(id, holds))
-  if @game.outcome() == :won { @records.change(it => it.record(id, waves)) }
+  (id, played) = (@stage.id(), @game)
+  @bookmark.change(it => it.keep(id, played.holds()))
+
+  // Other games would change nothing, and needless saves could collide with another tab's.
+  if played.outcome() == :won { @records.change(it => it.record(id, played)) }
 }
 
 // Forgets whatever belonged to the position that's about to change.

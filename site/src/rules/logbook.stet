@@ -8,8 +8,14 @@ import ./stage { Stage }
 pub data Logbook { bests: Map<Text, Size> = Map() }
 Logbook is Json
 
-pub fn Logbook.record(edit self, id: Str, waves: Size) {
-  claim @bests.get(id) == some(min(waves, old @bests.get(id) else waves))
+pub fn Logbook.record(edit self, id: Str, played: Game) {
+  spec used = played.passages.size
+  claim if played.outcome() == :won {
+    @bests.get(id) == some(min(used, old @bests.get(id) else used))
+  }
+
+  // A game that's lost or unfinished earns nothing.
+  claim if played.outcome() != :won { identical(self, old self) }
 
   // Playing again never costs the player a result.
   claim every other, best in old @bests { @bests.get(other) is some(now) and now <= best }
@@ -17,6 +23,8 @@ pub fn Logbook.record(edit self, id: Str, waves: Size) {
   // Nor does it earn one anywhere else.
   claim every other, now in @bests { other == id or old @bests.get(other) == some(now) }
 
+  if played.outcome() != :won { return }
+  waves = played.waves_used()
   @bests[id] = min(waves, @bests.get(id) else waves)
 }
 
