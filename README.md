@@ -17,6 +17,25 @@ only been tried in Chromium.
     stet prove
     stet release        # writes the site to site/dist
 
+## Open questions
+
+The brief doesn't settle these. Each says what the page does today.
+
+- **May a boat rest partly on the sand when the backwash has no room to take her?** She does, and is
+  listed as afloat. To see it at Kayar, hold the bows of Gaïndé, Fatou, Jàmm, Jàmm and Teranga.
+  Jàmm then has a square on the sand, and boats behind her up to the edge of the grid. The
+  alternative is to let the backwash push boats off the grid.
+- **Should Restart be something that can be undone?** It can't, and its key, R, is just below the
+  key for the fourth boat.
+- **Should two tabs on the same beach share one game?** Each plays its own, and the one that moved
+  last is saved. So a move in a forgotten tab replaces a longer game from another.
+- **Should an earlier day's puzzle be on the map?** Only today's is. A player who leaves yesterday's
+  unfinished can't get back to it.
+- **Is a slow hint acceptable at Guet Ndar?** After a poor start, it freezes the page for up to two
+  and a half seconds on a desktop, and a phone will be slower. On the other beaches it's quick.
+- **Should a screen reader be told where the rocks, the neighbors and the sand are?** It's told only
+  of the boats, the waves and the preview.
+
 ## The rules
 
 Each wave has a strength from 1 to 4, and leans left or right. It does three things in turn.
@@ -49,16 +68,16 @@ says what "room" means, a square at a time.
 - **A boat with room does move.** The held boat swings, the way that the rules say, unless she's
   home or a square of her block is taken or off the grid. Any other stops short only if she's
   aground, or a square just ahead of her is taken or off the grid.
-- **Only a boat that's more than half on dry sand stays.** She stops on the square where she
-  grounds, and the water never moves her from it. The backwash drags any other that isn't held two
-  squares, or until there's no room.
+- **A boat grounds just when she's more than half on dry sand.** She stops on that square, and the
+  water never moves her from it. The backwash drags any other two squares, unless she's held or runs
+  out of room, so one of those may be left touching the sand.
 - **The forecast comes true.** The waves break in the order of the tide that the game began with.
   Each finds the boats where the last one left them, carries every free boat exactly its strength
   unless she grounds or is blocked, and does just what its preview worked out.
 - A boat that's home is never moved by a wave. A game is won just when all of them are home, and
   lost just when the tide has run out without that. Stars are earned as the rules say.
-- **Replaying a game's holds gives that same game,** which is how a reload works. A damaged list of
-  holds is played up to the first that can't be, and never makes the replay panic.
+- **Replaying a game's holds gives that same game,** which is how a reload works. A list of holds
+  is played up to the first that can't be, and never makes the replay panic.
 - **The solver finds a shortest way home whenever there is one.** So a hint begins a shortest way,
   or gives the fewest waves to undo. A day's par is the fewest waves possible and is from six to
   eight, and its tide has three more.
@@ -86,7 +105,9 @@ finds one, is only tested.
 - **The twelve beaches' pars,** which are written by hand, and each checked against the solver.
 - **A day's fleet and obstacles.** One day's puzzle is pinned whole, because a save names only the
   date, and would be spoiled if that day's puzzle changed.
-- **Saving,** with reloads, damaged saves and two tabs.
+- **Saving,** with reloads, changes of beach, full storage and two tabs. If the saved games can't be
+  read at all, the page opens at the first beach without them. Best results are saved separately.
+- **That holding a key down doesn't freeze the page.**
 
 No test looks at colors or fading. The tests see which waves are marked as spent, but not how the
 style sheet shows that.
