@@ -36,6 +36,7 @@ pub data Bookmark {
   holds: List<Hold> = [],
   elsewhere: Map<Text, List<Hold>> = Map(),
 }
+
 Bookmark is Json
 
 // A stage that has never been played has no holds.
