@@ -17,25 +17,6 @@ only been tried in Chromium.
     stet prove
     stet release        # writes the site to site/dist
 
-## Open questions
-
-The brief doesn't settle these. Each says what the page does today.
-
-- **May a boat rest partly on the sand when the backwash has no room to take her?** She does, and is
-  listed as afloat. To see it at Kayar, hold the bows of Gaïndé, Fatou, Jàmm, Jàmm and Teranga.
-  Jàmm then has a square on the sand, and boats behind her up to the edge of the grid. The
-  alternative is to let the backwash push boats off the grid.
-- **Should Restart be something that can be undone?** It can't, and its key, R, is just below the
-  key for the fourth boat.
-- **Should two tabs on the same beach share one game?** Each plays its own, and the one that moved
-  last is saved. So a move in a forgotten tab replaces a longer game from another.
-- **Should an earlier day's puzzle be on the map?** Only today's is. A player who leaves yesterday's
-  unfinished can't get back to it.
-- **Is a slow hint acceptable at Guet Ndar?** After a poor start, it freezes the page for up to two
-  and a half seconds on a desktop, and a phone will be slower. On the other beaches it's quick.
-- **Should a screen reader be told where the rocks, the neighbors and the sand are?** It's told only
-  of the boats, the waves and the preview.
-
 ## The rules
 
 Each wave has a strength from 1 to 4, and leans left or right. It does three things in turn.
@@ -51,10 +32,22 @@ these are the choices that were made:
 
 - A boat that grounds bow first in her own column is home for good. Holding her lets a wave run.
 - One that grounds any other way is stranded. Waves don't move her, but she can be held and swung.
-- A boat that's held, or has something behind her, may end a wave with half or less of her on the
-  sand. She isn't ashore, and moves with the next wave that's free to take her.
+- A boat that's held, or has no room behind her, may rest with half or less of her on the sand.
+  She's afloat, and moves with the next wave that's free to take her.
 - Par is the fewest waves possible, and the tide has three more. Par earns three stars, one wave
   over earns two, and any other win earns one.
+
+The page has rules of its own.
+
+- **Restart can be undone.** After Restart, "Try again" or "Play again", Undo or Z brings back the
+  whole game as it stood, and further Undos take back a wave each. The offer lasts until a wave is
+  played, another beach or day is chosen, or the page is reloaded. A second Restart doesn't lose it.
+  The game that comes back is saved like any other, and no best result changes.
+- **A screen reader is told of the beach,** a day's included: each rock's square, the squares that
+  neighbors take, and the row where the sand begins in each column. As for the boats, columns count
+  from 1 at the left, and rows from 1 out at sea.
+- **Of two tabs on one beach, the last to move is saved.** Each plays its own game.
+- **The map offers only today's puzzle.**
 
 ## What's proved
 
