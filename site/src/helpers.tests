@@ -1,4 +1,20 @@
-import test_tabs { BrowserTab, css, wait }
+import json
+import test_tabs { BrowserTab, css, open_blank_tab, wait }
+import ./rules/stage { Stage }
+import ./words
+
+// Opens the page on a saved game, in which each of these ends has been held in turn.
+pub fn open_game(id: Str, ends: [Str], has_touch: Bool = false) -> BrowserTab {
+  place = Stage.from_id(id) else panic("there's no such stage")
+  choices = place.puzzle().start.holds()
+  holds = ends.map(end => choices.first_where(hold => words.hold(hold) == end) else panic("there's no such end"))
+
+  tab = open_blank_tab()
+  if has_touch { tab.add_touch_screen() }
+  tab.store(:local, "bookmark", "\{\"stage\":\"{id}\",\"holds\":{json.encode(holds)}}")
+  tab.visit("/")
+  tab
+}
 
 // Holds each end in turn, and lets a wave come.
 pub fn play(tab: BrowserTab, ends: [Str]) {

@@ -1,6 +1,9 @@
 // What fits on the screen. These run in Chromium.
-import test_tabs { BoundingBox, BrowserTab, css, open_blank_tab, open_tab, wait }
-import ./helpers { play }
+import test_tabs { BoundingBox, BrowserTab, css, open_tab, wait }
+import ./helpers { open_game, play }
+import ./rules/solver
+import ./rules/stage { Stage }
+import ./words
 
 with test_tabs
 
@@ -29,4 +32,71 @@ test "on a small phone, a hint is on the screen and the buttons stay where they 
   expect tab.texts(css(".hint")) == ["They can't all be landed from here. Undo 2 waves."]
   expect_on_screen(tab, ".hint", width, height)
   expect buttons(tab) == before
+}
+
+// The smallest screen, some common ones, and the tightest on each side of a change of layout.
+const screens: List<(Int, Int)> = [
+  (360, 640), (375, 667), (360, 780), (390, 844), (430, 640), (799, 640), (768, 1024), (1024, 1025),
+  (800, 640), (800, 799), (1100, 640), (1180, 640), (1280, 720), (1920, 1080),
+]
+
+fn expect_everything_in_view(tab: BrowserTab, width: Int, height: Int) {
+  parts = ".masthead, .forecast, .board, .controls [role=status], .controls button"
+  expect_on_screen(tab, "{parts}, .pennant", width, height)
+  expect not tab.overflows_horizontally(css("html, .forecast, .controls, .controls button"))
+  boxes = tab.bounding_boxes(css(parts))
+  for i, box in boxes { expect not boxes[..i].any(other => other.overlaps(box)) }
+}
+
+// The longest previews that were found among some millions of positions on the busiest beaches.
+const wordiest: List<(Text, Text, Text)> = [
+  (
+    "Yoff",
+    "Jàmm's bow, Teranga's bow, Teranga's bow, Teranga's stern, Gaïndé's stern, Gaïndé's bow, Gaïndé's bow, Fatou's stern, Gaïndé's stern",
+    "Gaïndé's bow",
+  ),
+  (
+    "Guet Ndar",
+    "Teranga's bow, Gaïndé's stern, Ndèye's bow, Ndèye's bow, Teranga's bow, Fatou's stern, Fatou's bow, Teranga's stern, Fatou's stern, Teranga's bow, Jàmm's bow",
+    "Gaïndé's stern",
+  ),
+]
+
+test "on any screen, the most words fit beside the whole game, and move no ring or button" {
+  set_time_limit(120s)
+  (beach, ends, end) = each(wordiest)
+  tab = open_game(beach, ends.split_text(", ").list(), has_touch: each(true, false))
+  var places = List<List<BoundingBox>>()
+  for (width, height) in screens {
+    tab.resize(width, height)
+    places.push(buttons(tab))
+  }
+
+  tab.press("h")
+  wait(1s)
+  for i, (width, height) in screens {
+    tab.resize(width, height)
+    tab.hover(end)
+    expect tab.texts(css(".controls [role=status]"))[0].size > 260
+    expect_everything_in_view(tab, width, height)
+    expect buttons(tab) == places[i]
+  }
+}
+
+test "the buttons keep still through a whole game, whatever the forecast says" {
+  set_time_limit(120s)
+  puzzle = Stage.beach(11).puzzle()
+  holds = solver.solve(puzzle.start, puzzle.tide) else panic("the beach can't be won")
+  ends = holds.map(words.hold)
+  tab = open_game("Guet Ndar", ends.map(end => end[..]))
+  var places = Map<Int, List<BoundingBox>>()
+  for _ in 0..=holds.size {
+    for i, (width, height) in screens {
+      tab.resize(width, height)
+      now = tab.bounding_boxes(css(".controls button"))
+      expect places.get_or_insert(i, now) == now
+    }
+
+    tab.press("z")
+  }
 }
