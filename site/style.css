@@ -55,6 +55,13 @@ p { margin: 0 }
 /* On a tall screen the panels come apart, and their pieces go above and below the board. */
 @media (max-width: 799px), (orientation: portrait) {
   .game {
+    /* Enough for a hint and the longest preview, with a line to spare for a wider font. */
+    --words-height: 6.5rem;
+
+    /* The board gets what the masthead, the tide, the buttons and the words leave of the screen. */
+    --board-height: calc(100dvh - max(var(--control-height), 2.25rem) - 11.1rem - var(--words-height));
+    --board-width: min(100vw - 1.25rem, max(15rem, var(--board-height) * 9 / 11.6));
+
     grid-template: "masthead" "tide" "board" "orders" "notes" 1fr / 100%;
     gap: 0;
     padding: 0;
@@ -66,14 +73,11 @@ p { margin: 0 }
   .masthead nav { flex: none }
   .masthead .caption { display: none }
   .tide { grid-area: tide; padding-top: 0.15rem }
-  .orders { grid-area: orders; padding-top: 1.1rem; background: var(--bunting), var(--paper) }
+  .orders { grid-area: orders; padding-top: 0.95rem; background: var(--bunting), var(--paper) }
   .notes { grid-area: notes; align-self: stretch; padding-bottom: 1.5rem }
 
-  .game .board {
-    justify-self: center;
-    width: min(100% - 1.25rem, max(19rem, (100dvh - 20rem) * 9 / 11));
-    margin: 0.9rem 0 min(6.5vw, 3rem);
-  }
+  /* The places' pennants hang 0.6 of a square below the grid's 11 rows. */
+  .game .board { justify-self: center; width: var(--board-width); margin: 0.9rem 0 calc(var(--board-width) * 0.6 / 9) }
 }
 
 dialog { border: 0; border-radius: 4px 4px 14px 14px; background: var(--bunting), var(--paper); color: var(--ink) }

@@ -80,17 +80,22 @@ test "on any screen, the most words fit beside the whole game, and move no ring 
     expect tab.texts(css(".controls [role=status]"))[0].size > 260
     expect_everything_in_view(tab, width, height)
     expect buttons(tab) == places[i]
+    tab.point_at(css("main"), 1.0, 1.0)
   }
+}
+
+fn best_way(beach: Size) -> List<Text> {
+  puzzle = Stage.beach(beach).puzzle()
+  holds = solver.solve(puzzle.start, puzzle.tide) else panic("the beach can't be won")
+  holds.map(words.hold)
 }
 
 test "the buttons keep still through a whole game, whatever the forecast says" {
   set_time_limit(120s)
-  puzzle = Stage.beach(11).puzzle()
-  holds = solver.solve(puzzle.start, puzzle.tide) else panic("the beach can't be won")
-  ends = holds.map(words.hold)
+  ends = best_way(11)
   tab = open_game("Guet Ndar", ends.map(end => end[..]))
   var places = Map<Int, List<BoundingBox>>()
-  for _ in 0..=holds.size {
+  for _ in 0..=ends.size {
     for i, (width, height) in screens {
       tab.resize(width, height)
       now = tab.bounding_boxes(css(".controls button"))
@@ -99,4 +104,11 @@ test "the buttons keep still through a whole game, whatever the forecast says" {
 
     tab.press("z")
   }
+}
+
+test "on a small phone, the result covers no button" {
+  // The beach after Bargny has the longest name.
+  tab = open_game("Bargny", best_way(5).map(end => end[..]), has_touch: true)
+  tab.resize(360, 640)
+  expect not tab.bounding_box(css(".result")).overlaps(tab.bounding_box(css(".controls")))
 }

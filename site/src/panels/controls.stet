@@ -5,7 +5,6 @@ import ../words
 
 pub view Controls() {
   <section class="controls" aria-label="Controls">
-    <p role="status"><Status/></p>
     <button class="primary" disabled={session.chosen is none} on.click={session.let_wave_come()}>
       <Icon name={icons.waves}/>"Let the wave come"
     </button>
@@ -20,6 +19,7 @@ pub view Controls() {
         <Icon name={icons.lightbulb}/>"Hint"
       </button>
     </div>
+    <p role="status"><Status/></p>
   </section>
 }
 

@@ -1,7 +1,10 @@
 .forecast { display: grid; gap: 0.5rem }
-header { display: flex; flex-wrap: wrap; justify-content: space-between; align-items: baseline; gap: 0 0.5rem }
-h2 { font-size: 1.1rem }
+header { display: flex; justify-content: space-between; align-items: baseline; gap: 0.25rem; white-space: nowrap }
+h2 { font-size: clamp(1rem, 1.5vw, 1.1rem) }
 .tally, .next { color: var(--soft-ink); font-size: 0.875rem }
+
+/* It may wrap, and the buttons below mustn't move when it does. */
+.next { min-height: 2lh; line-height: 1.2 }
 .next b { color: var(--ink) }
 
 ol { display: grid; grid-template-columns: repeat(7, 1fr); gap: 4px; margin: 0; padding: 0; list-style: none }

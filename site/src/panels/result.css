@@ -18,6 +18,11 @@ h2 { font-size: 1.45rem }
 .buttons { display: flex; flex-wrap: wrap; justify-content: center; gap: 0.5rem; margin-top: 0.3rem }
 button { min-height: 2.6rem }
 
+/* A small phone's board is narrow, and a card that kept within it would run on over the buttons. */
+@media (max-width: 799px), (orientation: portrait) {
+  .result { inset: 3% calc(50% - 50vw + 0.75rem) auto }
+}
+
 @media (prefers-reduced-motion: no-preference) {
   .result { animation: float-in 0.35s ease-out }
   .rating { animation: swell 0.5s 0.15s cubic-bezier(0.3, 1.8, 0.6, 1) backwards }
