@@ -8,10 +8,16 @@ import ./panels/controls { Controls }
 import ./panels/forecast { Forecast }
 import ./panels/help { Help }
 import ./panels/result { Result }
+import ./rules/solver
+import ./rules/stage { Stage }
 import ./scene/board { Board }
 import ./scene/ends
 import ./session
 import ./sound
+
+// A search can take seconds, so none runs on the page's own thread, but for the short ones that make
+// a day's puzzle.
+claim never uses solver.solve except [Stage.puzzle]
 
 type Overlay = map | help
 
