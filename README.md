@@ -41,6 +41,10 @@ The page has rules of its own.
 
 - **The whole game fits on a screen of 360 by 640 or more:** the grid, the tide, the buttons, a hint
   and the preview's sentence. The words cover no boat, and move no ring or button as they change.
+- **A hint is sought in the background,** while the page says "Looking for a way…" and goes on
+  answering. Picking another end, Escape, a wave, Undo, Restart or a change of beach drops a hint,
+  whether it's on show or still being sought. A second press starts no second search. If the search
+  can't be run, the page says so, and Hint tries again.
 - **Restart can be undone.** After Restart, "Try again" or "Play again", Undo or Z brings back the
   whole game as it stood, and further Undos take back a wave each. The offer lasts until a wave is
   played, another beach or day is chosen, or the page is reloaded. A second Restart doesn't lose it.

@@ -15,9 +15,9 @@ import ./scene/ends
 import ./session
 import ./sound
 
-// A search can take seconds, so none runs on the page's own thread, but for the short ones that make
-// a day's puzzle.
-claim never uses solver.solve except [Stage.puzzle]
+// A search can take seconds, so none runs on the page's own thread, but for the short ones that
+// make a day's puzzle.
+claim never uses solver.solve except [session.advise_in_background, Stage.puzzle]
 
 type Overlay = map | help
 
@@ -72,5 +72,13 @@ fn run(command: Command) {
   }
 
   // The focus follows the rope, so that Enter lets the wave come.
-  if command is :boat(_) | :hint and session.chosen is some(hold) { Window.focus(ends.id_of(hold)) }
+  if command is :boat(_) and session.chosen is some(hold) { Window.focus(ends.id_of(hold)) }
+  if command is :hint { follow_hint() }
+}
+
+action follow_hint() {
+  skip if running
+
+  await until not session.is_seeking
+  if session.hint is some(:hold(first, _)) { Window.focus(ends.id_of(first)) }
 }

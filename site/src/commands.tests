@@ -1,5 +1,5 @@
-import test_tabs { BrowserTab, css, open_blank_tab, open_tab, wait }
-import ./helpers { drawn_boats, lying }
+import test_tabs { BrowserTab, css, open_tab, wait }
+import ./helpers { drawn_boats, lying, open_game }
 
 with test_tabs
 
@@ -16,6 +16,7 @@ test "a beach can be played from the keyboard" {
   tab.press("z")
   for key in ["w", "enter"] {
     tab.press("h")
+    wait(1s)
     tab.press(key)
     wait(2s)
   }
@@ -51,13 +52,7 @@ test "Escape takes the rope off" {
 
 // A hint from here is the longest search that's been found, and takes a second or two. The page's
 // clock stands still meanwhile, so it's a test's time limit that notices if the work is repeated.
-fn open_a_poor_start() -> BrowserTab {
-  tab = open_blank_tab()
-  holds = `[{"boat":3,"end":"bow"},{"boat":0,"end":"bow"}]`
-  tab.store(:local, "bookmark", "\{\"stage\":\"Guet Ndar\",\"holds\":{holds}}")
-  tab.visit("/")
-  tab
-}
+fn open_a_poor_start() -> BrowserTab { open_game("Guet Ndar", ["Fatou's bow", "Teranga's bow"]) }
 
 fn hold_down(tab: BrowserTab, key: Str) {
   tab.key_down(key)
@@ -68,6 +63,8 @@ fn hold_down(tab: BrowserTab, key: Str) {
 test "holding H down doesn't freeze the page" {
   set_time_limit(120s)
   tab = open_a_poor_start()
+  hold_down(tab, "h")
+  wait(1s)
   hold_down(tab, "h")
   expect tab.texts(css(".hint")) == ["They can't all be landed from here. Undo 2 waves."]
 }

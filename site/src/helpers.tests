@@ -7,7 +7,9 @@ import ./words
 pub fn open_game(id: Str, ends: [Str], has_touch: Bool = false) -> BrowserTab {
   place = Stage.from_id(id) else panic("there's no such stage")
   choices = place.puzzle().start.holds()
-  holds = ends.map(end => choices.first_where(hold => words.hold(hold) == end) else panic("there's no such end"))
+  holds = ends.map(
+    end => choices.first_where(hold => words.hold(hold) == end) else panic("there's no such end")
+  )
 
   tab = open_blank_tab()
   if has_touch { tab.add_touch_screen() }

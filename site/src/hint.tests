@@ -1,5 +1,5 @@
 // Asking for a hint. In a page test, work in the background takes 10 ms by the page's clock.
-import test_tabs { BrowserTab, css, wait }
+import test_tabs { BrowserTab, css, open_tab, wait }
 import ./helpers { open_game }
 
 with test_tabs
@@ -15,4 +15,67 @@ test "the page answers while a hint is sought, and Undo drops it" {
   expect tab.texts(css(".tally")) == ["1 of 14 waves · par 11"] and hint(tab) == []
   wait(1m)
   expect hint(tab) == [] and tab.count(css(".knot")) == 0
+}
+
+// Each of these takes a hint away.
+type Interruption = ring | number | escape | wave | undo | restart | sail | reload
+
+fn interrupt(tab: BrowserTab, interruption: Interruption) {
+  match interruption {
+    :ring => tab.click("Jàmm's stern")
+    :number => tab.press("2")
+    :escape => tab.press("escape")
+    :wave => tab.click("Let the wave come")
+    :undo => tab.click("Undo")
+    :restart => tab.click("Restart")
+    :sail => {
+      tab.click("The coast")
+      tab.click("Joal, 0 of 3 stars")
+    }
+    :reload => tab.reload()
+  }
+}
+
+test "whatever takes a hint away drops one that's being sought, and its answer never comes" {
+  set_time_limit(120s)
+  interruption = each(Interruption.all)
+  tab = open_game("Cap Skirring", ["Teranga's stern"])
+  tab.set_frame_rate(4)
+  tab.click("Jàmm's bow")
+  tab.press("h")
+  expect hint(tab) == ["Looking for a way…"]
+
+  interrupt(tab, interruption)
+  expect hint(tab) == []
+  wait(5s)
+  expect hint(tab) == []
+  if interruption is :ring | :number {
+    expect tab.attribute("Jàmm's stern", "aria-pressed") == "true"
+  } else {
+    expect tab.count(css(".knot")) == 0
+  }
+}
+
+test "pressing Hint again starts no second search" {
+  tab = open_tab("/")
+  tab.click("Hint")
+  wait(6ms)
+  tab.press("h")
+  expect hint(tab) == ["Looking for a way…"]
+  wait(6ms)
+  expect hint(tab) == ["This way, you can finish in 2 more waves."]
+  expect tab.is_focused("Teranga's stern")
+  tab.click("Hint")
+  expect hint(tab) == ["This way, you can finish in 2 more waves."]
+}
+
+test "a search outlasts whatever leaves a hint on show" {
+  tab = open_tab("/")
+  tab.click("Hint")
+  tab.hover("Jàmm's bow")
+  for key in ["z", "r", "w", "c"] { tab.press(key) }
+  tab.click("Cap Skirring, 0 of 3 stars")
+  expect hint(tab) == ["Looking for a way…"]
+  wait(1s)
+  expect hint(tab) == ["This way, you can finish in 2 more waves."]
 }

@@ -28,6 +28,10 @@ test "on a small phone, a hint is on the screen and the buttons stay where they 
   before = buttons(tab)
 
   tab.click("Hint")
+  expect tab.texts(css(".hint")) == ["Looking for a way…"]
+  expect_on_screen(tab, ".hint", width, height)
+  expect buttons(tab) == before
+
   wait(1s)
   expect tab.texts(css(".hint")) == ["They can't all be landed from here. Undo 2 waves."]
   expect_on_screen(tab, ".hint", width, height)

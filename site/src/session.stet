@@ -1,5 +1,7 @@
 // The game that's on the screen, and everything that the player can do to it.
 import storage
+import tasks
+import worker
 import ./rules/advice { Advice, advise }
 import ./rules/bay { Hold }
 import ./rules/game { Game }
@@ -23,6 +25,8 @@ pub var chosen: Hold? = none
 var pointed: Hold? = none
 
 pub var hint: Advice? = none
+pub var has_search_failed = false
+pub live is_seeking = seek_hint.running
 
 // The wave that's being shown, and how much of it has been, from 0 to 1. `game` has already played
 // it, so the showing can be cut short at any moment and nothing is lost.
@@ -54,7 +58,7 @@ pub fn point_at(hold: Hold?) { @pointed = hold }
 pub fn choose(hold: Hold) {
   if not @can_choose { return }
   @chosen = hold
-  @hint = none
+  drop_hint()
 }
 
 // Chooses the boat's stern, or her bow if the rope is on her stern already.
@@ -65,15 +69,37 @@ pub fn choose_next_end(boat: Size) {
 
 pub fn let_go() {
   @chosen = none
-  @hint = none
+  drop_hint()
 }
 
 pub fn ask_for_hint() {
   // The search can take seconds, and a hint that's still on show is still the answer.
-  if not @can_choose or @hint is not none { return }
-  @hint = advise(@game)
+  if @can_choose and @hint is none { seek_hint(@game) }
+}
+
+action seek_hint(asked: Game) {
+  skip if running
+
+  @has_search_failed = false
+
+  // The worker's script may not load, or the worker may die.
+  reply = await tasks.isolated(() => await advise_in_background(asked)) catch _ { none }
+  found = reply else {
+    @has_search_failed = true
+    return
+  }
+
+  @hint = found
   @chosen = if @hint is some(:hold(first, _)) { first } else { none }
   @pointed = none
+}
+
+pub fn advise_in_background(asked: Game) -> Advice?? { await worker.run(() => advise(asked)) }
+
+fn drop_hint() {
+  seek_hint.stop()
+  @hint = none
+  @has_search_failed = false
 }
 
 // The first press on an end puts the rope on it, and the second lets the wave come.

@@ -151,6 +151,7 @@ test "a key with nothing to take back doesn't erase another tab's game" {
 test "a hint puts the rope on the right end, and goes when the player picks another" {
   tab = open_tab("/")
   tab.click("Hint")
+  wait(1s)
   expect tab.attribute("Teranga's stern", "aria-pressed") == "true"
   expect tab.texts(css(".hint")) == ["This way, you can finish in 2 more waves."]
   tab.click("Jàmm's bow")
@@ -162,6 +163,7 @@ test "a hint says how far to go back when the game can't be won" {
   play(tab, ["Teranga's stern", "Jàmm's stern", "Jàmm's stern", "Jàmm's stern"])
   tab.click("Jàmm's bow")
   tab.click("Hint")
+  wait(1s)
   expect tab.texts(css(".hint")) == ["They can't all be landed from here. Undo 1 wave."]
   expect tab.is_disabled("Let the wave come")
   tab.click("Undo")

@@ -24,14 +24,22 @@ pub view Controls() {
 }
 
 view Status() {
-  if session.hint is some(advice) { <span class="hint">{words.advice(advice)}</span> }
+  live hint: Text? = if session.is_seeking {
+    "Looking for a way…"
+  } else if session.has_search_failed {
+    "The search couldn't be run. Try Hint again."
+  } else {
+    session.hint.map(words.advice)
+  }
+
+  if @hint is some(hint) { <span class="hint">{hint}</span> }
   if session.breaking is not none {
     "Hold fast!"
   } else if session.preview is some(passage) {
     verb = if session.chosen is none { "If you hold" } else { "Holding" }
     <b>"{verb} {words.hold(passage.hold)}: "</b>
     {words.outlook(passage)}
-  } else if session.can_choose and session.hint is none {
+  } else if session.can_choose and @hint is none {
     "Pick the ring on a bow or a stern, to see what the wave will do."
   }
 }
