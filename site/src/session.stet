@@ -2,7 +2,7 @@
 import storage
 import tasks
 import worker
-import ./rules/advice { Advice, advise }
+import ./rules/advice { Advice, Answer }
 import ./rules/bay { Hold }
 import ./rules/game { Game }
 import ./rules/logbook { Bookmark, Logbook }
@@ -24,8 +24,9 @@ pub var chosen: Hold? = none
 // The end that the pointer is over.
 var pointed: Hold? = none
 
-pub var hint: Advice? = none
+var answer: Answer? = none
 pub var has_search_failed = false
+pub live hint: Advice? = @answer?.advice_for(@game)
 pub live is_seeking = seek_hint.running
 
 // The wave that's being shown, and how much of it has been, from 0 to 1. `game` has already played
@@ -83,22 +84,21 @@ action seek_hint(asked: Game) {
   @has_search_failed = false
 
   // The worker's script may not load, or the worker may die.
-  reply = await tasks.isolated(() => await advise_in_background(asked)) catch _ { none }
-  found = reply else {
+  @answer = await tasks.isolated(() => await advise_in_background(asked)) catch _ { none }
+  if @answer is none {
     @has_search_failed = true
     return
   }
 
-  @hint = found
   @chosen = if @hint is some(:hold(first, _)) { first } else { none }
   @pointed = none
 }
 
-pub fn advise_in_background(asked: Game) -> Advice?? { await worker.run(() => advise(asked)) }
+pub fn advise_in_background(asked: Game) -> Answer? { await worker.run(() => Answer.seek(asked)) }
 
 fn drop_hint() {
   seek_hint.stop()
-  @hint = none
+  @answer = none
   @has_search_failed = false
 }
 

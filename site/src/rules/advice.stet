@@ -51,3 +51,20 @@ pub fn advise(current: Game) -> Advice? {
 
   none
 }
+
+// A search takes time, so its answer is kept with the game that it was asked about.
+pub type Answer { asked: Game, advice: Advice? }
+  claim advise(@asked) returns _ and @advice == advise(@asked)
+
+pub fn Answer.seek(take asked: Game) -> Answer {
+  claim result.advice_for(asked) == advise(asked)
+
+  Answer { advice: advise(asked), asked }
+}
+
+pub fn Answer.advice_for(self, shown: Game) -> Advice? {
+  // However late an answer comes, it never gives advice that's wrong for the game on the screen.
+  claim result is none or result == advise(shown)
+
+  if shown == @asked { @advice } else { none }
+}
