@@ -39,3 +39,11 @@ test "the weaker waves are drawn lower" {
   expect tab.attribute(css(".forecast li:first-child svg g g"), "transform") == "scale(1 0.25)"
   expect tab.attribute(css(".forecast li:last-child svg g g"), "transform") == "scale(1 0.5)"
 }
+
+test "after a win the forecast says that the boats are home, until that's undone" {
+  tab = open_tab("/")
+  play(tab, ["Teranga's stern", "Teranga's stern"])
+  expect tab.texts(css(".next")) == ["All the boats are home."]
+  tab.click("Undo")
+  expect tab.texts(css(".next")) == ["Next: surges 4, leans left, drags back 2"]
+}
