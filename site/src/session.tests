@@ -254,6 +254,21 @@ fn expect_ghosts(tab: BrowserTab, before: [Boat], after: [Boat]) {
   }
 }
 
+// A wave is announced and marked just when it's breaking, or can still be played.
+fn expect_next_wave(tab: BrowserTab, model: Model, shown: Bay, next: Str?) {
+  (said, marked) = (tab.texts(css(".next")), tab.texts(css(".forecast [aria-current] text")))
+  if shown.is_all_home() {
+    expect marked == [] and said == ["All the boats are home."]
+  } else if next is some(wave) {
+    when = if model.is_breaking { "Now" } else { "Next" }
+    lean = if wave[1] == '<' { "left" } else { "right" }
+    expect said == ["{when}: surges {Char(wave[0])}, leans {lean}, drags back 2"]
+    expect marked == ["{Char(wave[0])}"]
+  } else {
+    expect marked == [] and said == ["No more waves are coming."]
+  }
+}
+
 fn expect_page_to_show(tab: BrowserTab, model: Model) {
   level = levels[model.beach]
   spent = model.holds.size - if model.is_breaking { 1 } else { 0 }
@@ -265,6 +280,7 @@ fn expect_page_to_show(tab: BrowserTab, model: Model) {
   expect tab.texts(css(".tally")) == ["{spent} of {level.par + 3} waves · par {level.par}"]
 
   shown = model.bay_after(spent)
+  expect_next_wave(tab, model, shown, coming.first())
   expect tab.texts(css(".briefing .sr-only")) == shown.boats.map(words.whereabouts)
   expect tab.texts(css(".condition"))
     == shown.boats.map(boat => Text(words.condition(shown.beach, boat)))
@@ -318,4 +334,15 @@ test "going to and fro among a few beaches, the player finds each game as it was
 test "each way of cutting a wave short leaves the true tide and the true boats" {
   cut = each(Step.undo, Step.restart, Step.reload, Step.sail(4), Step.sail(7))
   follow([:sail(4), :wave(1, :bow), :wave(2, :stern), cut, :wave(0, :stern), :watch, :reload])
+}
+
+test "the forecast is true however a game ends: won early, won on the last wave, or lost" {
+  set_time_limit(120s)
+  (rest, turn) = (Step.wave(0, :stern), Step.wave(1, :stern))
+  games: List<List<Step>> = [
+    [rest, rest],
+    [rest, turn, rest, turn, rest],
+    [rest, turn, turn, turn, turn],
+  ]
+  follow(each(games) + [:watch, :reload, :undo])
 }
