@@ -6,6 +6,7 @@ import ../words
 pub view Forecast() {
   live used = session.waves_spent
   live puzzle = session.game.puzzle
+  live is_all_home = session.bay.is_all_home()
 
   <section class="forecast" aria-label="Forecast">
     <header>
@@ -17,14 +18,16 @@ pub view Forecast() {
         <li
           class.spent={i < @used}
           class.spare={i >= @puzzle.par}
-          aria-current={if i == @used { "step" } else { none }}
+          aria-current={if i == @used and not @is_all_home { "step" } else { none }}
           aria-hidden={i < @used}
         >
           <Swell of={coming}/>
         </li>
       }
     </ol>
-    if (session.breaking?.wave else session.game.forecast().first()) is some(next) {
+    if @is_all_home {
+      <p class="next">"All the boats are home."</p>
+    } else if (session.breaking?.wave else session.game.forecast().first()) is some(next) {
       <p class="next">
         if session.breaking is none { "Next" } else { "Now" }
         ": surges "
