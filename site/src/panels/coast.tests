@@ -89,3 +89,11 @@ test "today's tide lasts through a reload, can be won, and is different tomorrow
   tab.click("Today's tide")
   expect drawn_boats(tab) != start and tab.count(css(".result")) == 0
 }
+
+test "a map that's left open past midnight opens the new day's tide" {
+  tab = open_tab("/")
+  tab.click("The coast")
+  wait(16h)
+  tab.click("Today's tide")
+  expect tab.texts(css("hgroup h2")) == ["Mar 2, 2027"]
+}
