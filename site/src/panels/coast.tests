@@ -97,3 +97,33 @@ test "a map that's left open past midnight opens the new day's tide" {
   tab.click("Today's tide")
   expect tab.texts(css("hgroup h2")) == ["Mar 2, 2027"]
 }
+
+test "today is the player's date at the press, and midnight doesn't disturb a game" {
+  set_time_limit(120s)
+
+  // Each zone has how long it is until its midnight, and the dates on each side of that.
+  (zone, left, before, after) = each(
+    ("UTC", 15h, "Mar 1, 2027", "Mar 2, 2027"),
+    ("Asia/Tokyo", 6h, "Mar 1, 2027", "Mar 2, 2027"),
+    ("Pacific/Honolulu", 1h, "Feb 28, 2027", "Mar 1, 2027"),
+  )
+  tab = open_blank_tab()
+  tab.set_time_zone(zone)
+  tab.visit("/")
+  tab.click("The coast")
+  wait(left - 1m)
+  tab.click("Today's tide")
+  play(tab, ["Teranga's bow"])
+  boats = drawn_boats(tab)
+
+  is_map_open = each(true, false)
+  if is_map_open { tab.click("The coast") }
+  wait(2m)
+  if not is_map_open {
+    expect tab.texts(css("hgroup h2")) == [before] and drawn_boats(tab) == boats
+    tab.click("The coast")
+  }
+
+  tab.click("Today's tide")
+  expect tab.texts(css("hgroup h2")) == [after] and tab.is_disabled("Undo")
+}
