@@ -54,7 +54,8 @@ The page has rules of its own.
   neighbors take, and the row where the sand begins in each column. As for the boats, columns count
   from 1 at the left, and rows from 1 out at sea.
 - **Of two tabs on one beach, the last to move is saved.** Each plays its own game.
-- **The map offers only today's puzzle.**
+- **The map offers only today's puzzle,** by the player's date at the press. A game that's on the
+  screen at midnight carries on.
 
 ## What's proved
 

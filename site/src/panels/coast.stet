@@ -22,7 +22,6 @@ const coastline = "M 158 -10 L 150 52 Q 138 104 108 152 Q 92 194 74 218 Q 58 238
   + " Q 140 410 130 430 Q 134 446 160 456 Q 118 460 120 516 Q 118 538 156 546 Q 118 548 122 572 L 134 610"
 
 pub view CoastMap(on.close) {
-  var today = locale.local_date(Clock.now())
   live earned = List.filled_by(levels.size, number => stars_at(number)).sum()
 
   fn go(stage: Stage) {
@@ -33,9 +32,7 @@ pub view CoastMap(on.close) {
   <dialog.Dialog class="coast light" aria-label="The coast" on.close={on.close()}>
     <header>
       <div><h2>"The coast"</h2><p class="total">"{@earned} of {3 * levels.size} stars"</p></div>
-      if @today is some(date) {
-        <button on.click={go(:day(date))}><Icon name={icons.sunrise}/>"Today's tide"</button>
-      }
+      <button on.click={go(today())}><Icon name={icons.sunrise}/>"Today's tide"</button>
       <button class="ghost icon" aria-label="Close" on.click={on.close()}>
         <Icon name={icons.x}/>
       </button>
@@ -61,6 +58,10 @@ pub view CoastMap(on.close) {
       </ol>
     </div>
   </dialog.Dialog>
+}
+
+fn today() -> Stage {
+  :day(locale.local_date(Clock.now()) else panic("the browser doesn't know its own date"))
 }
 
 fn stars_at(number: Size) -> Int {
