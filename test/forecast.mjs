@@ -1,0 +1,75 @@
+#!/usr/bin/env node
+// Judges the forecast by its pixels, so it doesn't matter which rule of a style sheet painted them.
+import assert from "node:assert/strict";
+import { withPage } from "./support/page.mjs";
+
+// For each wave, the lightness of its pixels from 0 to 1, in rows. Hue is left out.
+async function photograph(page) {
+  await page.run(() => Promise.all(
+    document.querySelector(".forecast").getAnimations({ subtree: true }).map(fade => fade.finished),
+  ));
+  const { data } = await page.send("Page.captureScreenshot");
+  return page.run(async png => {
+    const bytes = Uint8Array.from(atob(png), letter => letter.charCodeAt(0));
+    const picture = await createImageBitmap(new Blob([bytes]));
+    const pen = new OffscreenCanvas(picture.width, picture.height).getContext("2d");
+    pen.filter = "grayscale(1)";
+    pen.drawImage(picture, 0, 0);
+    return [...document.querySelectorAll(".forecast li")].map(wave => {
+      const box = wave.getBoundingClientRect();
+      const [left, top, right, bottom] = [box.left, box.top, box.right, box.bottom].map(Math.round);
+      return Array.from({ length: bottom - top }, (_, y) => {
+        const row = pen.getImageData(left, top + y, right - left, 1).data;
+        return Array.from({ length: right - left }, (_, x) => row[4 * x] / 255);
+      });
+    });
+  }, data);
+}
+
+function contrast(pixels) {
+  return Math.max(...pixels) - Math.min(...pixels);
+}
+
+function look(wave) {
+  const strength = contrast(wave.flat());
+  return strength < 0.35 ? "faded" : strength > 0.6 ? "clear" : "unsure";
+}
+
+async function expectSpent(page, spent, where) {
+  await page.waitFor(".tally", `${spent} of 5`);
+  const waves = await photograph(page);
+  const expected = [0, 1, 2, 3, 4].map(i => i < spent ? "faded" : "clear");
+  assert.deepEqual(waves.map(look), expected, `${where}, with ${spent} spent: ${waves.map(look)}`);
+}
+
+// Plays Cap Skirring to the end of its tide, and takes that back.
+async function checkWholeTide(page, where) {
+  await page.open("Cap Skirring", []);
+  await expectSpent(page, 0, where);
+  for (const [i, boat] of ["1", "2", "2", "2", "2"].entries()) {
+    await page.press(boat, "w");
+    await expectSpent(page, i + 1, where);
+  }
+  await page.press("z");
+  await expectSpent(page, 4, where);
+  await page.press("r");
+  await expectSpent(page, 0, where);
+}
+
+await withPage(async page => {
+  for (const [width, height] of [[1280, 800], [360, 640]]) {
+    const screen = { width, height, deviceScaleFactor: 1, mobile: false };
+    await page.send("Emulation.setDeviceMetricsOverride", screen);
+    for (const forced of ["none", "active"]) {
+      for (const scheme of ["light", "dark"]) {
+        const features = [
+          { name: "forced-colors", value: forced },
+          { name: "prefers-color-scheme", value: scheme },
+          { name: "prefers-reduced-motion", value: "reduce" },
+        ];
+        await page.send("Emulation.setEmulatedMedia", { features });
+        await checkWholeTide(page, `${width} by ${height}, ${scheme}, forced colors ${forced}`);
+      }
+    }
+  }
+});

@@ -1,0 +1,124 @@
+// Opens the built site in Chromium, for what a page test can't see: pixels, high-contrast mode and
+// real workers. `stet test --scripts` runs the scripts that use this.
+import { spawn } from "node:child_process";
+import { once } from "node:events";
+import { mkdtemp, readFile, rm } from "node:fs/promises";
+import { createServer } from "node:http";
+import { tmpdir } from "node:os";
+import { extname, join } from "node:path";
+import { setTimeout as sleep } from "node:timers/promises";
+
+const contentTypes = {
+  ".html": "text/html",
+  ".js": "text/javascript",
+  ".css": "text/css",
+  ".svg": "image/svg+xml",
+};
+
+// Calls `check` with a page, and then closes the browser and the server.
+export async function withPage(check) {
+  const profile = await mkdtemp(join(tmpdir(), "pirogues-"));
+  const flags = ["--headless", "--remote-debugging-pipe", `--user-data-dir=${profile}`];
+
+  // Chromium has no sandbox for root. It's only ever shown this site.
+  if (process.getuid?.() === 0) flags.push("--no-sandbox");
+  const chromium = spawn(process.env.CHROME_PATH || "chromium", flags, {
+    stdio: ["ignore", "ignore", "ignore", "pipe", "pipe"],
+    timeout: 300_000,
+  });
+  const exited = once(chromium, "exit");
+  const send = connect(chromium);
+  const page = new Page(send);
+  try {
+    await page.start();
+    await check(page);
+  } finally {
+    send("Browser.close").catch(() => {});
+    await exited;
+    page.server.close();
+    await rm(profile, { recursive: true, force: true, maxRetries: 10 });
+  }
+}
+
+// Gives a function that calls the DevTools protocol, whose messages each end with a zero byte.
+function connect(chromium) {
+  const calls = [];
+  let unread = "";
+  chromium.stdio[4].setEncoding("utf8").on("data", text => {
+    const messages = (unread + text).split("\0");
+    unread = messages.pop();
+    for (const { id, result, error } of messages.map(message => JSON.parse(message))) {
+      if (error) calls[id].reject(new Error(error.message));
+      else calls[id]?.resolve(result);
+    }
+  });
+  chromium.on("exit", () => calls.forEach(call => call.reject(new Error("Chromium has gone"))));
+
+  return (method, params, sessionId) => new Promise((resolve, reject) => {
+    const id = calls.push({ resolve, reject }) - 1;
+    chromium.stdio[3].write(JSON.stringify({ id, method, params, sessionId }) + "\0");
+  });
+}
+
+class Page {
+  server = createServer(async (request, response) => {
+    const path = new URL(request.url, "http://localhost").pathname.replace(/\/$/, "/index.html");
+    const body = await readFile(join(process.env.SITE, path)).catch(() => null);
+    response.writeHead(body ? 200 : 404, { "content-type": contentTypes[extname(path)] ?? "" });
+    response.end(body);
+  });
+
+  constructor(sendToBrowser) {
+    this.send = (method, params) => sendToBrowser(method, params, this.sessionId);
+  }
+
+  async start() {
+    await once(this.server.listen(0, "127.0.0.1"), "listening");
+    const { targetId } = await this.send("Target.createTarget", { url: "about:blank" });
+    const { sessionId } = await this.send("Target.attachToTarget", { targetId, flatten: true });
+    this.sessionId = sessionId;
+    await this.send("Page.enable");
+  }
+
+  // Loads the page on a saved game. Each hold is like { boat: 0, end: "bow" }.
+  async open(stage, holds) {
+    const bookmark = JSON.stringify({ stage, holds });
+    const source = `localStorage.bookmark = ${JSON.stringify(bookmark)}`;
+    const script = await this.send("Page.addScriptToEvaluateOnNewDocument", { source });
+    await this.send("Page.navigate", { url: `http://127.0.0.1:${this.server.address().port}/` });
+    await this.waitFor(".tally", `${holds.length} of`);
+    await this.send("Page.removeScriptToEvaluateOnNewDocument", script);
+  }
+
+  // Calls a function in the page.
+  async run(action, ...values) {
+    const { result, exceptionDetails } = await this.send("Runtime.evaluate", {
+      expression: `(${action})(...${JSON.stringify(values)})`,
+      awaitPromise: true,
+      returnByValue: true,
+    });
+    if (exceptionDetails) throw new Error(result.description);
+    return result.value;
+  }
+
+  text(selector) {
+    return this.run(selector => document.querySelector(selector)?.textContent, selector);
+  }
+
+  async waitFor(selector, beginning) {
+    const deadline = Date.now() + 60_000;
+    while (!(await this.text(selector))?.startsWith(beginning)) {
+      if (Date.now() > deadline) {
+        throw new Error(`${selector} says "${await this.text(selector)}", and not "${beginning}"`);
+      }
+      await sleep(20);
+    }
+  }
+
+  async press(...keys) {
+    for (const key of keys) {
+      await this.send("Input.dispatchKeyEvent", { type: "keyDown", key });
+      await this.send("Input.dispatchKeyEvent", { type: "keyUp", key });
+    }
+  }
+}
