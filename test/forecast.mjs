@@ -3,13 +3,16 @@
 import assert from "node:assert/strict";
 import { withPage } from "./support/page.mjs";
 
+// A wave's picture takes in this many rows above and below it.
+const margin = 4;
+
 // For each wave, the lightness of its pixels from 0 to 1, in rows. Hue is left out.
 async function photograph(page) {
   await page.run(() => Promise.all(
     document.querySelector(".forecast").getAnimations({ subtree: true }).map(fade => fade.finished),
   ));
   const { data } = await page.send("Page.captureScreenshot");
-  return page.run(async png => {
+  return page.run(async (png, margin) => {
     const bytes = Uint8Array.from(atob(png), letter => letter.charCodeAt(0));
     const picture = await createImageBitmap(new Blob([bytes]));
     const pen = new OffscreenCanvas(picture.width, picture.height).getContext("2d");
@@ -18,12 +21,12 @@ async function photograph(page) {
     return [...document.querySelectorAll(".forecast li")].map(wave => {
       const box = wave.getBoundingClientRect();
       const [left, top, right, bottom] = [box.left, box.top, box.right, box.bottom].map(Math.round);
-      return Array.from({ length: bottom - top }, (_, y) => {
-        const row = pen.getImageData(left, top + y, right - left, 1).data;
+      return Array.from({ length: bottom - top + 2 * margin }, (_, y) => {
+        const row = pen.getImageData(left, top - margin + y, right - left, 1).data;
         return Array.from({ length: right - left }, (_, x) => row[4 * x] / 255);
       });
     });
-  }, data);
+  }, data, margin);
 }
 
 function contrast(pixels) {
@@ -31,8 +34,16 @@ function contrast(pixels) {
 }
 
 function look(wave) {
-  const strength = contrast(wave.flat());
+  // The sides are left out, since a neighbor's frame may reach them.
+  const strength = contrast(wave.slice(margin, -margin).flatMap(row => row.slice(2, -2)));
   return strength < 0.35 ? "faded" : strength > 0.6 ? "clear" : "unsure";
+}
+
+// The positions of the waves that have a strong line both above and below them.
+function framed(waves) {
+  const hasLine = rows => contrast(rows.map(row => row[row.length >> 1])) > 0.6;
+  const hasFrame = wave => hasLine(wave.slice(0, margin)) && hasLine(wave.slice(-margin));
+  return [...waves.keys()].filter(i => hasFrame(waves[i]));
 }
 
 async function expectSpent(page, spent, where) {
@@ -57,6 +68,11 @@ async function checkWholeTide(page, where) {
 }
 
 await withPage(async page => {
+  const highContrast = [{ name: "forced-colors", value: "active" }];
+  await page.send("Emulation.setEmulatedMedia", { features: highContrast });
+  await page.open("Cap Skirring", [{ boat: 0, end: "stern" }]);
+  assert.deepEqual(framed(await photograph(page)), [1], "the second wave isn't marked as next");
+
   for (const [width, height] of [[1280, 800], [360, 640]]) {
     const screen = { width, height, deviceScaleFactor: 1, mobile: false };
     await page.send("Emulation.setDeviceMetricsOverride", screen);
