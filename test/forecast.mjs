@@ -51,6 +51,9 @@ async function expectSpent(page, spent, where) {
   const waves = await photograph(page);
   const expected = [0, 1, 2, 3, 4].map(i => i < spent ? "faded" : "clear");
   assert.deepEqual(waves.map(look), expected, `${where}, with ${spent} spent: ${waves.map(look)}`);
+
+  const next = spent < 5 ? [spent] : [];
+  assert.deepEqual(framed(waves), next, `${where}, with ${spent} spent: [${framed(waves)}] framed`);
 }
 
 // Plays Cap Skirring to the end of its tide, and takes that back.
@@ -68,11 +71,6 @@ async function checkWholeTide(page, where) {
 }
 
 await withPage(async page => {
-  const highContrast = [{ name: "forced-colors", value: "active" }];
-  await page.send("Emulation.setEmulatedMedia", { features: highContrast });
-  await page.open("Cap Skirring", [{ boat: 0, end: "stern" }]);
-  assert.deepEqual(framed(await photograph(page)), [1], "the second wave isn't marked as next");
-
   for (const [width, height] of [[1280, 800], [360, 640]]) {
     const screen = { width, height, deviceScaleFactor: 1, mobile: false };
     await page.send("Emulation.setDeviceMetricsOverride", screen);
