@@ -45,7 +45,8 @@ The page has rules of its own.
   answering. Picking another end, Escape, a wave, Undo, Restart or a change of beach drops a hint,
   whether it's on show or still being sought. A second press starts no second search. If the search
   can't be run, the page says so, and Hint tries again.
-- **After a win no wave is next,** and the forecast says "All the boats are home."
+- **Just the waves that have broken are faded, and the next has a frame,** in high-contrast mode
+  too. After a win no wave is next, and the forecast says "All the boats are home."
 - **Restart can be undone.** After Restart, "Try again" or "Play again", Undo or Z brings back the
   whole game as it stood, and further Undos take back a wave each. The offer lasts until a wave is
   played, another beach or day is chosen, or the page is reloaded. A second Restart doesn't lose it.

@@ -11,7 +11,9 @@ ol { display: grid; grid-template-columns: repeat(7, 1fr); gap: 4px; margin: 0; 
 li { margin: 0; border-radius: 7px; background: #d3ecea; color: var(--ink); transition: opacity 0.3s }
 li.spare { background: none; box-shadow: inset 0 0 0 1.5px #d9cdb2 }
 li.spent { opacity: 0.25 }
-li[aria-current] { background: var(--ink); color: #fff; box-shadow: none }
+
+/* High-contrast mode takes backgrounds and shadows away, but keeps an outline. */
+li[aria-current] { outline: 2px solid var(--ink); outline-offset: 1px; background: var(--ink); color: #fff; box-shadow: none; z-index: 1 }
 
 svg { display: block; width: 100% }
 .water { fill: #1597ad }
