@@ -61,7 +61,9 @@ function connect(chromium) {
 }
 
 class Page {
+  isOffline = false;
   server = createServer(async (request, response) => {
+    if (this.isOffline) return response.destroy();
     const path = new URL(request.url, "http://localhost").pathname.replace(/\/$/, "/index.html");
     const body = await readFile(join(process.env.SITE, path)).catch(() => null);
     response.writeHead(body ? 200 : 404, { "content-type": contentTypes[extname(path)] ?? "" });
