@@ -8,6 +8,7 @@ import ./panels/controls { Controls }
 import ./panels/forecast { Forecast }
 import ./panels/help { Help }
 import ./panels/result { Result }
+import ./rules/logbook { Logbook }
 import ./rules/solver
 import ./rules/stage { Stage }
 import ./scene/board { Board }
@@ -18,6 +19,9 @@ import ./sound
 // A search can take seconds, so none runs on the page's own thread, but for the short ones that
 // make a day's puzzle.
 claim never uses solver.solve except [session.advise_in_background, Stage.puzzle]
+
+// Only playing a wave can earn a result, so Restart and Undo never change one.
+claim never uses Logbook.record except [session.let_wave_come]
 
 type Overlay = map | help
 

@@ -6,6 +6,7 @@ import ./rules/advice { Advice, Answer }
 import ./rules/bay { Hold }
 import ./rules/game { Game }
 import ./rules/logbook { Bookmark, Logbook }
+import ./rules/sitting { Sitting }
 import ./rules/stage { Stage }
 import ./rules/wave { Passage }
 import ./sound
@@ -16,7 +17,8 @@ live records = storage.slot("logbook", Logbook {})
 live bookmark = storage.slot("bookmark", Bookmark {})
 
 pub var stage = @bookmark.value.read_stage()
-pub var game = @bookmark.value.read_game()
+var sitting = Sitting(@bookmark.value.read_game())
+pub live game = @sitting.game
 
 // The end that the crew has its rope on.
 pub var chosen: Hold? = none
@@ -39,6 +41,7 @@ pub live bay = if @breaking is some(passage) { passage.before } else { @game.bay
 pub live waves_spent = @game.waves_used() - if @breaking is none { 0 } else { 1 }
 pub live can_choose = @breaking is none and @game.outcome() == :playing
 pub live has_begun = @game.waves_used() > 0
+pub live can_undo = @sitting.can_undo()
 
 // Once the rope is on an end, that's what is previewed, since that's what the wave would do.
 pub live preview: Passage? = if @can_choose and (@chosen else @pointed) is some(hold) {
@@ -111,8 +114,9 @@ pub fn let_wave_come() {
   hold = @chosen else return
   passage = @game.preview(hold) else return
   settle()
-  _ = @game.play(hold)
+  _ = @sitting.play(hold)
   save()
+  record_if_won()
   show_wave(passage)
 }
 
@@ -140,16 +144,16 @@ fn animate(passage: Passage) {
 
 // With nothing to take back, these two save nothing, since another tab may have played on.
 pub fn undo() {
-  if not @has_begun { return }
+  if not @can_undo { return }
   settle()
-  @game.undo()
+  @sitting.undo()
   save()
 }
 
 pub fn restart() {
   if not @has_begun { return }
   settle()
-  @game = Game(@game.puzzle)
+  @sitting.restart()
   save()
 }
 
@@ -160,15 +164,19 @@ pub fn sail_to(destination: Stage) {
   settle()
   @stage = destination
   left = @bookmark.value.game_at(destination)
-  @game = if left.outcome() == :won { Game(left.puzzle) } else { left }
+  @sitting = Sitting(if left.outcome() == :won { Game(left.puzzle) } else { left })
   save()
 }
 
 pub fn best_at(place: Stage) -> Size? { @records.value.bests.get(place.id()) }
 
 fn save() {
+  (id, holds) = (@stage.id(), @game.holds())
+  @bookmark.change(it => it.keep(id, holds))
+}
+
+fn record_if_won() {
   (id, played) = (@stage.id(), @game)
-  @bookmark.change(it => it.keep(id, played.holds()))
 
   // Other games would change nothing, and needless saves could collide with another tab's.
   if played.outcome() == :won { @records.change(it => it.record(id, played)) }

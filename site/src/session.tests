@@ -1,6 +1,6 @@
 import random
 import test_tabs { BrowserTab, css, open_blank_tab, open_tab, role, wait }
-import ./helpers { coming_strengths, drawn_boats, lying, play, spoken_waves }
+import ./helpers { coming_strengths, drawn_boats, lying, open_game, play, spoken_waves }
 import ./rules/bay { Bay }
 import ./rules/boat { Boat, End }
 import ./rules/levels { levels }
@@ -148,6 +148,58 @@ test "a key with nothing to take back doesn't erase another tab's game" {
   expect first.texts(css(".tally")) == ["2 of 5 waves · par 2"]
 }
 
+const three_at_kafountine = ["Teranga's bow", "Teranga's stern", "Jàmm's stern"]
+
+test "Undo brings back a game after two Restarts, and it's saved and can be won" {
+  tab = open_game("Kafountine", [])
+  play(tab, three_at_kafountine)
+  boats = drawn_boats(tab)
+  for _ in 0..2 { tab.press("r") }
+  expect tab.texts(css(".tally")) == ["0 of 7 waves · par 4"]
+  tab.press("z")
+  expect tab.texts(css(".tally")) == ["3 of 7 waves · par 4"] and drawn_boats(tab) == boats
+  tab.reload()
+  expect tab.texts(css(".tally")) == ["3 of 7 waves · par 4"] and drawn_boats(tab) == boats
+  play(tab, ["Teranga's bow"])
+  expect tab.is_visible(role(:img, "3 of 3 stars"))
+}
+
+test "a wave after Restart ends the offer of the old game" {
+  tab = open_game("Kafountine", three_at_kafountine)
+  tab.press("r")
+  play(tab, ["Jàmm's bow"])
+  tab.click("Undo")
+  expect tab.texts(css(".tally")) == ["0 of 7 waves · par 4"] and tab.is_disabled("Undo")
+}
+
+test "Play again and Try again can be undone, which records nothing" {
+  (ends, button): (List<Str>, Str) = if each(true, false) {
+    (["Teranga's stern", "Teranga's bow"], "Play again")
+  } else {
+    (
+      ["Teranga's stern", "Jàmm's stern", "Jàmm's stern", "Jàmm's stern", "Jàmm's stern"],
+      "Try again",
+    )
+  }
+
+  tab = open_game("Cap Skirring", ends)
+  before = tab.screen()
+  tab.click(button)
+  expect tab.count(css(".result")) == 0
+  tab.click("Undo")
+  expect tab.screen() == before and tab.stored(:local, "logbook") is none
+}
+
+test "undoing a Restart gives a tab its own game back, and counts as the last move" {
+  (first, second) = (open_tab("/"), open_tab("/"))
+  play(first, ["Teranga's stern", "Jàmm's stern"])
+  first.click("Restart")
+  play(second, ["Jàmm's bow"])
+  first.click("Undo")
+  second.reload()
+  expect drawn_boats(second) == [lying(2, 6, 90), lying(6, 2, 180)]
+}
+
 test "a hint puts the rope on the right end, and goes when the player picks another" {
   tab = open_tab("/")
   tab.click("Hint")
@@ -173,10 +225,12 @@ test "a hint says how far to go back when the game can't be won" {
 // A wave is left breaking, so the next step may cut it short.
 type Step = wave(boat: Size, end: End) | watch | undo | restart | reload | sail(beach: Size)
 
-// `left` has the game that each beach was left with.
+// `left` has the game that each beach was left with, and `wiped` the one that Undo would bring
+// back.
 data Model {
   beach: Size = 0,
   holds: List<Hold> = [],
+  wiped: List<Hold> = [],
   is_breaking: Bool = false,
   left: Map<Size, List<Hold>> = Map(),
 }
@@ -198,6 +252,7 @@ fn take_step(tab: BrowserTab, edit model: Model, step: Step) {
       if now.is_all_home() or model.holds.size == levels[model.beach].par + 3 { return }
       hold = Hold { boat: boat % now.boats.size, end }
       model.holds.push(hold)
+      model.wiped.clear()
       tab.click(words.hold(hold))
       expect_ghosts(tab, now.boats, model.bay_after(model.holds.size).boats)
       tab.click("Let the wave come")
@@ -207,13 +262,16 @@ fn take_step(tab: BrowserTab, edit model: Model, step: Step) {
     :watch => wait(2s)
     :undo => {
       tab.press("z")
-      _ = model.holds.pop()
+      if model.holds.pop() is none { model.holds = replace(edit model.wiped, []) }
     }
     :restart => {
       tab.press("r")
-      model.holds.clear()
+      if not model.holds.is_empty() { model.wiped = replace(edit model.holds, []) }
     }
-    :reload => tab.reload()
+    :reload => {
+      tab.reload()
+      model.wiped.clear()
+    }
     :sail(number) => {
       tab.click("The coast")
       tab.click(css(".coast li:nth-child({number + 1}) button"))
@@ -223,6 +281,7 @@ fn take_step(tab: BrowserTab, edit model: Model, step: Step) {
         is_won = model.bay_after(model.holds.size).is_all_home()
         model.left[model.beach] = if is_won { [] } else { model.holds }
         model.beach = number
+        model.wiped.clear()
         model.holds = model.left.get(number) else []
       }
     }
@@ -278,6 +337,8 @@ fn expect_page_to_show(tab: BrowserTab, model: Model) {
     wave => "Strength {Char(wave[0])}, leaning {if wave[1] == '<' { "left" } else { "right" }}"
   )
   expect tab.texts(css(".tally")) == ["{spent} of {level.par + 3} waves · par {level.par}"]
+  expect tab.is_disabled("Undo") == (model.holds.is_empty() and model.wiped.is_empty())
+  expect tab.is_disabled("Restart") == model.holds.is_empty()
 
   shown = model.bay_after(spent)
   expect_next_wave(tab, model, shown, coming.first())
@@ -345,4 +406,21 @@ test "the forecast is true however a game ends: won early, won on the last wave,
     [rest, turn, turn, turn, turn],
   ]
   follow(each(games) + [:watch, :reload, :undo])
+}
+
+test "Undo does the right thing whichever step comes between it and Restart" {
+  set_time_limit(120s)
+  between =
+    each(Step.watch, Step.restart, Step.reload, Step.sail(0), Step.sail(1), Step.wave(1, :bow))
+  follow([
+    :wave(0, :stern),
+    :wave(1, :stern),
+    :restart,
+    between,
+    :sail(0),
+    :undo,
+    :undo,
+    :undo,
+    :undo,
+  ])
 }

@@ -9,7 +9,7 @@ pub view Controls() {
       <Icon name={icons.waves}/>"Let the wave come"
     </button>
     <div class="buttons">
-      <button disabled={not session.has_begun} on.click={session.undo()}>
+      <button disabled={not session.can_undo} on.click={session.undo()}>
         <Icon name={icons.undo_2}/>"Undo"
       </button>
       <button disabled={not session.has_begun} on.click={session.restart()}>
