@@ -342,7 +342,8 @@ fn expect_page_to_show(tab: BrowserTab, model: Model) {
 
   shown = model.bay_after(spent)
   expect_next_wave(tab, model, shown, coming.first())
-  expect tab.texts(css(".briefing .sr-only")) == shown.boats.map(words.whereabouts)
+  expect tab.texts(css(".briefing .sr-only"))
+    == shown.boats.map(words.whereabouts) + [words.landmarks(shown.beach)]
   expect tab.texts(css(".condition"))
     == shown.boats.map(boat => Text(words.condition(shown.beach, boat)))
   expect tab.count(css(".place.filled")) == shown.boats_home()

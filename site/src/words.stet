@@ -4,6 +4,7 @@ import ./rules/advice { Advice }
 import ./rules/bay { Hold }
 import ./rules/beach { Beach }
 import ./rules/boat { Boat, Direction }
+import ./rules/grid { Square }
 import ./rules/wave { Passage, Wave }
 
 pub fn hold(hold: Hold) -> Text { "{fleet.name(hold.boat)}'s {hold.end.name}" }
@@ -26,6 +27,67 @@ table pointing(heading: Direction) -> Str {
   :sea   => "out to sea"
   :left  => "left"
   :right => "right"
+}
+
+// All that the picture shows of the beach, numbered as for the boats.
+pub fn landmarks(beach: Beach) -> Text {
+  var sentences = List<Text>()
+
+  // Neighbors that take the same rows are told of together.
+  var neighbors = Map<Text, List<Int>>()
+  for area in beach.obstacles {
+    (columns, rows) =
+      (from_to(area.left, area.right), numbered("row", from_to(area.top, area.bottom)))
+    if beach.is_dry(Square { column: area.left, row: area.top }) {
+      neighbors.get_or_insert(rows, []).extend(columns)
+    } else {
+      sentences.push("There's a rock in {numbered("column", columns)}, {rows}.")
+    }
+  }
+
+  for rows, columns in neighbors {
+    sentences.push(
+      if columns.size == 1 {
+        "There's a neighbor in {numbered("column", columns)}, {rows}."
+      } else {
+        "There are neighbors in {numbered("column", columns)}, each in {rows}."
+      }
+    )
+  }
+
+  sentences.push(sand(beach.shoreline))
+  sentences.join(" ")
+}
+
+fn sand(shoreline: [Int]) -> Text {
+  var columns_at = Map<Int, List<Int>>()
+  for column, row in shoreline { columns_at.get_or_insert(row, []).push(column) }
+  parts = columns_at.map((row, columns) => "at row {row + 1} in {numbered("column", columns)}")
+  "The sand begins {listed(parts)}."
+}
+
+fn from_to(first: Int, last: Int) -> List<Int> { List.filled_by(last - first + 1, i => first + i) }
+
+// Columns or rows, counted from one, as in "row 6" or "columns 1, 2 and 6 to 9".
+fn numbered(noun: Str, positions: [Int]) -> Text {
+  var parts = List<Text>()
+  for first in positions.sorted() {
+    if positions.has(first - 1) { continue }
+    var last = first
+    while positions.has(last + 1) { last += 1 }
+    if last - first >= 2 {
+      parts.push("{first + 1} to {last + 1}")
+    } else {
+      for position in first..=last { parts.push("{position + 1}") }
+    }
+  }
+
+  "{noun}{if positions.size == 1 { "" } else { "s" }} {listed(parts)}"
+}
+
+fn listed(parts: [Text]) -> Text {
+  last = parts.size - 1
+  if last == 0 { parts[0] } else { "{parts[..last].join(", ")} and {parts[last]}" }
 }
 
 // What a wave would do: first to the held boat, and then to any other that it would bring to the

@@ -50,5 +50,6 @@ pub view Briefing() {
         </li>
       }
     </ul>
+    <p class="sr-only">{words.landmarks(session.bay.beach)}</p>
   </section>
 }
