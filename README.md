@@ -13,7 +13,7 @@ It's written in Stet, and drawn in HTML and SVG. Stet's pages are experimental, 
 only been tried in Chromium.
 
     stet run --watch    # serves it at http://127.0.0.1:8080, with Node 22.15 or later
-    stet test
+    stet test --scripts # needs chromium on the PATH
     stet prove
     stet release        # writes the site to site/dist
 
@@ -83,6 +83,10 @@ says what "room" means, a square at a time.
 - **The solver finds a shortest way home whenever there is one.** So a hint begins a shortest way,
   or gives the fewest waves to undo. A day's par is the fewest waves possible and is from six to
   eight, and its tide has three more.
+- **A search's answer advises only on the game that it's right for,** however late it comes.
+- **Restart and then Undo gives back exactly the game that was there,** after any number of
+  Restarts, and playing a wave ends that offer. The compiler checks that only playing a wave records
+  a result.
 - Saving one beach's game, or one day's, leaves every other's as it was.
 - Only a win is recorded, with the waves that it took. That never makes a best result worse, and
   changes no other beach's.
@@ -96,13 +100,23 @@ finds one, is only tested.
 - **All that's drawn or said,** including that the forecast on the screen is the game's own. Each
   beach's picture is traced back into its chart, and every beach is played. After runs of waves,
   undos, restarts, reloads and changes of beach, some in mid-wave, the boats and the forecast are
-  compared with a model. That includes the waves that a screen reader gets.
+  compared with a model. That includes the waves that a screen reader gets, and whether Undo is on
+  offer. What's said of each beach, and of twenty days', is read back into its squares.
+- **That everything fits,** on fourteen screens, by touch and by mouse, with a hint and the longest
+  previews that were found. Only the test machine's fonts have been tried.
+- **Which waves look spent, and which looks next.** test/forecast.mjs reads the pixels through a
+  whole tide, on two screens, in light, dark and high-contrast modes.
+- **Seeking a hint,** and each way of dropping one. test/hint.mjs uses real workers, to see that
+  frames go on being drawn and that a failure is told. The worker's script is fetched when it's
+  needed, so Hint may fail while the player is offline.
+- **The date of today's tide,** on each side of midnight in three time zones.
 - **The movement between squares.** On generated games, the held end is still, nothing jumps, and no
   hull touches another or an obstacle, at any of 51 moments in each wave. The page's own boats are
   watched through three waves, at 80 moments in each.
-- **What the page passes to the rules:** the end that was picked, and which game is saved under
-  which beach's name. After each event of a page test, the wave on show has to be the last one
-  played, and the rope has to be on a real end, which is the hint's if there is one.
+- **What the page passes to the rules:** the end that was picked, the game that a hint is matched
+  with, and which game is saved under which beach's name. After each event of a page test, the wave
+  on show has to be the last one played, and the rope has to be on a real end, which is the hint's
+  if there is one.
 - **Reading a chart,** which decides the squares that are dry.
 - **The twelve beaches' pars,** which are written by hand, and each checked against the solver.
 - **A day's fleet and obstacles.** One day's puzzle is pinned whole, because a save names only the
@@ -111,8 +125,7 @@ finds one, is only tested.
   read at all, the page opens at the first beach without them. Best results are saved separately.
 - **That holding a key down doesn't freeze the page.**
 
-No test looks at colors or fading. The tests see which waves are marked as spent, but not how the
-style sheet shows that.
+No test looks at any colors but the forecast's.
 
 The sound is tested to play without an error, but nobody has listened to it, so it starts switched
 off.
