@@ -5,9 +5,9 @@ crew to meet them. Land every boat bow first in her own place, in as few waves a
 
 There are twelve beaches, from Cap Skirring north to Guet Ndar, and a new puzzle each day. Pick the
 ring on a bow or a stern to see what the next wave will do, and pick it again to let the wave come.
-Undo and hints are free, and progress stays in the browser. Each beach and each day keeps its own
-game, so you can leave one and come back to it. One that was won starts afresh. Press `?` for the
-rules and the keys.
+Undo and Redo are free. Hints and the lookout cost no stars, but a pennant is only for doing without
+them. Progress stays in the browser. Each beach and each day keeps its own game, so you can leave
+one and come back to it. One that was won starts afresh. Press `?` for the rules and the keys.
 
 It's written in Stet, and drawn in HTML and SVG. Stet's pages are experimental, and this one has
 only been tried in Chromium.
@@ -39,14 +39,17 @@ these are the choices that were made:
 
 The page has rules of its own.
 
-- **The whole game fits on a screen of 360 by 640 or more:** the grid, the tide, the buttons, a hint
-  and the preview's sentence. The words cover no boat, and move no ring or button as they change.
+- **The whole game fits on a screen of 360 by 640 or more:** the grid, the tide, the buttons, a
+  hint, the lookout's word and the preview's sentence, in squares at least 24 pixels wide. The words
+  cover no boat, and move no ring or button as they change. On a phone, the card for a win keeps off
+  the landed boats.
 - **A hint is sought in the background,** while the page says "Looking for a way…" and goes on
-  answering. Picking another end, Escape, a wave, Undo, Restart or a change of beach drops a hint,
-  whether it's on show or still being sought. A second press starts no second search. If the search
-  can't be run, the page says so, and Hint tries again.
+  answering. Picking another end, Escape, a wave, Undo, Redo, Go back, Restart or a change of beach
+  drops a hint, whether it's on show or still being sought. A second press starts no second search.
+  If the search can't be run, the page says so, and Hint tries again.
 - **Just the waves that have broken are faded, and the next has a frame,** in high-contrast mode
-  too. After a win no wave is next, and the forecast says "All the boats are home."
+  too. After a win no wave is next, and the forecast says "All the boats are home." The three waves
+  beyond par have a dashed edge, which a key explains, and a screen reader is told of each.
 - **Restart can be undone.** After Restart, "Try again" or "Play again", Undo or Z brings back the
   whole game as it stood, and further Undos take back a wave each. The offer lasts until a wave is
   played, another beach or day is chosen, or the page is reloaded. A second Restart doesn't lose it.
@@ -54,9 +57,43 @@ The page has rules of its own.
 - **A screen reader is told of the beach,** a day's included: each rock's square, the squares that
   neighbors take, and the row where the sand begins in each column. As for the boats, columns count
   from 1 at the left, and rows from 1 out at sea.
-- **Of two tabs on one beach, the last to move is saved.** Each plays its own game.
+- **Of two tabs on one beach, the last to move is saved.** Each plays its own game. Being helped
+  isn't a move, so it's saved only if the saved game is at the same position. Switching the lookout
+  in one tab leaves another's as it is, until that's reloaded.
 - **The map offers only today's puzzle,** by the player's date at the press. A game that's on the
   screen at midnight carries on.
+
+### The lookout
+
+- **"Lookout" (L) is a switch,** off at first, and remembered. While it's on and the game isn't
+  over, it says "Par is still in reach.", "Par is gone. The best now is 6 waves.", which includes
+  the waves played, or "They can't all be landed from here." Screen readers are told too.
+- **It searches in the background,** and says "Looking out…" until it knows. It says nothing while a
+  wave is breaking. If the search can't be run it says so, and tries again when the position changes
+  or it's next switched on. It never names an end or moves the rope, and its word stays through
+  previews and hints.
+- **"Go back" (B) comes with the last two words.** From a lost game it undoes to the latest position
+  that can be won, and otherwise to the latest with par in reach.
+
+### Redo
+
+- **Undo and Go back keep the undone waves ahead,** and "Redo" (Y) brings back the next at once.
+  Playing that same hold by hand keeps the rest ahead, and any other hold drops them.
+- They're saved with each beach's or day's game. Redo changes no result.
+
+### Pennants
+
+- **A game is helped** once it has shown a hint, or the lookout's word on any position but the
+  start. A search that was dropped or failed doesn't count. Undo, Redo, a reload and leaving the
+  beach don't clear that.
+- **A win at par in an unhelped game earns a pennant,** which is never lost. The result card shows
+  it and says "Unaided!", for as long as that game is unhelped. The map shows it beside the beach's
+  stars, and counts them. "Today's tide" shows today's stars and pennant, outside the totals.
+- **Restart clears the help and the waves ahead,** so it's offered whenever there's either, and Undo
+  brings both back with the game. Undo never clears help, so a hint that's shown between Restart and
+  Undo counts against the game that comes back. A won game that starts afresh has neither.
+- So **a solution remembered from a helped game can still earn a pennant.**
+- **Old saves** open with their stars and no pennants. An old game with a wave played is helped.
 
 ## What's proved
 
