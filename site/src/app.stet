@@ -20,7 +20,7 @@ import ./sound
 // make a day's puzzle.
 claim never uses solver.solve except [session.advise_in_background, Stage.puzzle]
 
-// Only playing a wave can earn a result, so Restart and Undo never change one.
+// Only playing a wave can earn a result, so Restart, Undo and Redo never change one.
 claim never uses Logbook.record except [session.let_wave_come]
 
 type Overlay = map | help
@@ -69,6 +69,7 @@ fn run(command: Command) {
     :let_go => session.let_go()
     :wave => session.let_wave_come()
     :undo => session.undo()
+    :redo => session.redo()
     :restart => session.restart()
     :hint => session.ask_for_hint()
     :map => @overlay = :map

@@ -2,7 +2,7 @@
 import widgets/shortcuts
 import ./fleet
 
-pub type Command = boat(Size) | let_go | wave | undo | restart | hint | map | help
+pub type Command = boat(Size) | let_go | wave | undo | redo | restart | hint | map | help
 
 // There's a number key for each boat in the bay.
 pub fn commands(boats: Size) -> List<shortcuts.Command<Command>> {
@@ -19,6 +19,7 @@ pub fn commands(boats: Size) -> List<shortcuts.Command<Command>> {
     shortcuts.Command { id: :let_go, label: "Take the rope off", keys: "escape" },
     shortcuts.Command { id: :wave, label: "Let the wave come", keys: "w" },
     shortcuts.Command { id: :undo, label: "Undo", keys: "z" },
+    shortcuts.Command { id: :redo, label: "Redo", keys: "y" },
     shortcuts.Command { id: :restart, label: "Restart", keys: "r" },
     shortcuts.Command { id: :hint, label: "Hint", keys: "h" },
     shortcuts.Command { id: :map, label: "The coast", keys: "c" },

@@ -27,6 +27,17 @@ pub fn play(tab: BrowserTab, ends: [Str]) {
   }
 }
 
+pub fn sail(tab: BrowserTab, destination: Str) {
+  tab.click("The coast")
+  tab.click(destination)
+}
+
+// How much of the tide has gone, as in "2 of 7 waves".
+pub fn tally(tab: BrowserTab) -> Text { tab.texts(css(".tally"))[0].cut_text(" · ").0 }
+
+// With Teranga's bow after them, these win in par.
+pub const three_at_kafountine = ["Teranga's bow", "Teranga's stern", "Jàmm's stern"]
+
 // How each boat is drawn: the middle of its stern's square, and the way that it points.
 pub fn drawn_boats(tab: BrowserTab) -> List<Text> {
   List.filled_by(tab.count(css(".pirogue")), i => {

@@ -18,7 +18,7 @@ test "the page answers while a hint is sought, and Undo drops it" {
 }
 
 // Each of these takes a hint away.
-type Interruption = ring | number | escape | wave | undo | restart | sail | reload
+type Interruption = ring | number | escape | wave | undo | redo | restart | sail | reload
 
 fn interrupt(tab: BrowserTab, interruption: Interruption) {
   match interruption {
@@ -27,6 +27,7 @@ fn interrupt(tab: BrowserTab, interruption: Interruption) {
     :escape => tab.press("escape")
     :wave => tab.click("Let the wave come")
     :undo => tab.click("Undo")
+    :redo => tab.click("Redo")
     :restart => tab.click("Restart")
     :sail => {
       tab.click("The coast")
@@ -39,8 +40,9 @@ fn interrupt(tab: BrowserTab, interruption: Interruption) {
 test "whatever takes a hint away drops one that's being sought, and its answer never comes" {
   set_time_limit(120s)
   interruption = each(Interruption.all)
-  tab = open_game("Cap Skirring", ["Teranga's stern"])
+  tab = open_game("Cap Skirring", ["Teranga's stern", "Jàmm's stern"])
   tab.set_frame_rate(4)
+  tab.click("Undo")
   tab.click("Jàmm's bow")
   tab.press("h")
   expect hint(tab) == ["Looking for a way…"]
@@ -73,7 +75,7 @@ test "a search outlasts whatever leaves a hint on show" {
   tab = open_tab("/")
   tab.click("Hint")
   tab.hover("Jàmm's bow")
-  for key in ["z", "r", "w", "c"] { tab.press(key) }
+  for key in ["z", "y", "r", "w", "c"] { tab.press(key) }
   tab.click("Cap Skirring, 0 of 3 stars")
   expect hint(tab) == ["Looking for a way…"]
   wait(1s)

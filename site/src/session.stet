@@ -3,6 +3,7 @@ import storage
 import tasks
 import worker
 import ./rules/advice { Advice, Answer }
+import ./rules/attempt { Attempt }
 import ./rules/bay { Hold }
 import ./rules/game { Game }
 import ./rules/logbook { Bookmark, Logbook }
@@ -17,8 +18,8 @@ live records = storage.slot("logbook", Logbook {})
 live bookmark = storage.slot("bookmark", Bookmark {})
 
 pub var stage = @bookmark.value.read_stage()
-var sitting = Sitting(@bookmark.value.read_game())
-pub live game = @sitting.game
+var sitting = Sitting(@bookmark.value.read_attempt())
+pub live game = @sitting.attempt.game
 
 // The end that the crew has its rope on.
 pub var chosen: Hold? = none
@@ -40,8 +41,9 @@ pub var progress = 0.0
 pub live bay = if @breaking is some(passage) { passage.before } else { @game.bay() }
 pub live waves_spent = @game.waves_used() - if @breaking is none { 0 } else { 1 }
 pub live can_choose = @breaking is none and @game.outcome() == :playing
-pub live has_begun = @game.waves_used() > 0
+pub live can_restart = not @sitting.attempt.is_fresh()
 pub live can_undo = @sitting.can_undo()
+pub live can_redo = @sitting.attempt.can_redo()
 
 // Once the rope is on an end, that's what is previewed, since that's what the wave would do.
 pub live preview: Passage? = if @can_choose and (@chosen else @pointed) is some(hold) {
@@ -142,7 +144,7 @@ fn animate(passage: Passage) {
   @breaking = none
 }
 
-// With nothing to take back, these two save nothing, since another tab may have played on.
+// With nothing to do, these three save nothing, since another tab may have played on.
 pub fn undo() {
   if not @can_undo { return }
   settle()
@@ -150,8 +152,15 @@ pub fn undo() {
   save()
 }
 
+pub fn redo() {
+  if not @can_redo { return }
+  settle()
+  @sitting.redo()
+  save()
+}
+
 pub fn restart() {
-  if not @has_begun { return }
+  if not @can_restart { return }
   settle()
   @sitting.restart()
   save()
@@ -163,16 +172,16 @@ pub fn sail_to(destination: Stage) {
   if destination == @stage { return }
   settle()
   @stage = destination
-  left = @bookmark.value.game_at(destination)
-  @sitting = Sitting(if left.outcome() == :won { Game(left.puzzle) } else { left })
+  left = @bookmark.value.attempt_at(destination)
+  @sitting = Sitting(if left.game.outcome() == :won { Attempt(left.game.puzzle) } else { left })
   save()
 }
 
 pub fn best_at(place: Stage) -> Size? { @records.value.bests.get(place.id()) }
 
 fn save() {
-  (id, holds) = (@stage.id(), @game.holds())
-  @bookmark.change(it => it.keep(id, holds))
+  (id, played) = (@stage.id(), @sitting.attempt)
+  @bookmark.change(it => it.keep(id, played))
 }
 
 fn record_if_won() {

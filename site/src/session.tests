@@ -1,6 +1,8 @@
 import random
 import test_tabs { BrowserTab, css, open_blank_tab, open_tab, role, wait }
-import ./helpers { coming_strengths, drawn_boats, lying, open_game, play, spoken_waves }
+import ./helpers {
+  coming_strengths, drawn_boats, lying, open_game, play, sail, spoken_waves, three_at_kafountine,
+}
 import ./rules/bay { Bay }
 import ./rules/boat { Boat, End }
 import ./rules/levels { levels }
@@ -79,11 +81,6 @@ test "two tabs keep their own games, and neither loses the other's best" {
   expect second.texts(css("hgroup p")) == ["Beach 1 of 12 · your best is 2 waves"]
 }
 
-fn sail(tab: BrowserTab, destination: Str) {
-  tab.click("The coast")
-  tab.click(destination)
-}
-
 test "a game that's left for another beach is there on coming back, and can still be undone" {
   tab = open_tab("/")
   play(tab, ["Teranga's stern", "Jàmm's stern"])
@@ -143,12 +140,10 @@ test "playing another beach in a second tab doesn't erase the first tab's game" 
 test "a key with nothing to take back doesn't erase another tab's game" {
   (first, idle) = (open_tab("/"), open_tab("/"))
   play(first, ["Teranga's stern", "Jàmm's stern"])
-  idle.press(each("z", "r"))
+  idle.press(each("z", "y", "r"))
   first.reload()
   expect first.texts(css(".tally")) == ["2 of 5 waves · par 2"]
 }
-
-const three_at_kafountine = ["Teranga's bow", "Teranga's stern", "Jàmm's stern"]
 
 test "Undo brings back a game after two Restarts, and it's saved and can be won" {
   tab = open_game("Kafountine", [])
@@ -223,23 +218,25 @@ test "a hint says how far to go back when the game can't be won" {
 }
 
 // A wave is left breaking, so the next step may cut it short.
-type Step = wave(boat: Size, end: End) | watch | undo | restart | reload | sail(beach: Size)
+type Step = wave(boat: Size, end: End) | watch | undo | redo | restart | reload | sail(beach: Size)
+
+data Line { holds: List<Hold> = [], ahead: List<Hold> = [] }
 
 // `left` has the game that each beach was left with, and `wiped` the one that Undo would bring
 // back.
 data Model {
   beach: Size = 0,
-  holds: List<Hold> = [],
-  wiped: List<Hold> = [],
+  now: Line = Line {},
+  wiped: Line? = none,
   is_breaking: Bool = false,
-  left: Map<Size, List<Hold>> = Map(),
+  left: Map<Size, Line> = Map(),
 }
 
 // This plays the waves afresh each time, without a Game.
 fn Model.bay_after(self, waves: Size) -> Bay {
   puzzle = Stage.beach(@beach).puzzle()
   var now = puzzle.start
-  for i, hold in @holds[..waves] { now = puzzle.tide[i].break_on(now, hold).after }
+  for i, hold in @now.holds[..waves] { now = puzzle.tide[i].break_on(now, hold).after }
   now
 }
 
@@ -248,13 +245,14 @@ fn take_step(tab: BrowserTab, edit model: Model, step: Step) {
   match step {
     :wave(boat, end) => {
       if was_breaking { wait(2s) }
-      now = model.bay_after(model.holds.size)
-      if now.is_all_home() or model.holds.size == levels[model.beach].par + 3 { return }
+      now = model.bay_after(model.now.holds.size)
+      if now.is_all_home() or model.now.holds.size == levels[model.beach].par + 3 { return }
       hold = Hold { boat: boat % now.boats.size, end }
-      model.holds.push(hold)
-      model.wiped.clear()
+      model.now.holds.push(hold)
+      model.now.ahead = if model.now.ahead.first() == hold { model.now.ahead[1..] } else { [] }
+      model.wiped = none
       tab.click(words.hold(hold))
-      expect_ghosts(tab, now.boats, model.bay_after(model.holds.size).boats)
+      expect_ghosts(tab, now.boats, model.bay_after(model.now.holds.size).boats)
       tab.click("Let the wave come")
       wait(300ms)
       model.is_breaking = true
@@ -262,15 +260,27 @@ fn take_step(tab: BrowserTab, edit model: Model, step: Step) {
     :watch => wait(2s)
     :undo => {
       tab.press("z")
-      if model.holds.pop() is none { model.holds = replace(edit model.wiped, []) }
+      if model.now.holds.pop() is some(hold) {
+        model.now.ahead.insert(0, hold)
+      } else if model.wiped.take() is some(earlier) {
+        model.now = earlier
+      }
+    }
+    :redo => {
+      tab.press("y")
+      if model.now.ahead.is_empty() {
+        model.is_breaking = was_breaking
+      } else {
+        model.now.holds.push(model.now.ahead.remove(0))
+      }
     }
     :restart => {
       tab.press("r")
-      if not model.holds.is_empty() { model.wiped = replace(edit model.holds, []) }
+      if model.now != Line {} { model.wiped = replace(edit model.now, Line {}) }
     }
     :reload => {
       tab.reload()
-      model.wiped.clear()
+      model.wiped = none
     }
     :sail(number) => {
       tab.click("The coast")
@@ -278,11 +288,11 @@ fn take_step(tab: BrowserTab, edit model: Model, step: Step) {
       if number == model.beach {
         model.is_breaking = was_breaking
       } else {
-        is_won = model.bay_after(model.holds.size).is_all_home()
-        model.left[model.beach] = if is_won { [] } else { model.holds }
+        is_won = model.bay_after(model.now.holds.size).is_all_home()
+        model.left[model.beach] = if is_won { Line {} } else { model.now }
         model.beach = number
-        model.wiped.clear()
-        model.holds = model.left.get(number) else []
+        model.wiped = none
+        model.now = model.left.get(number) else Line {}
       }
     }
   }
@@ -330,15 +340,16 @@ fn expect_next_wave(tab: BrowserTab, model: Model, shown: Bay, next: Str?) {
 
 fn expect_page_to_show(tab: BrowserTab, model: Model) {
   level = levels[model.beach]
-  spent = model.holds.size - if model.is_breaking { 1 } else { 0 }
+  spent = model.now.holds.size - if model.is_breaking { 1 } else { 0 }
   coming = level.tide.words().list()[spent..]
   expect coming_strengths(tab) == coming.map(wave => "{Char(wave[0])}")
   expect spoken_waves(tab) == coming.map(
     wave => "Strength {Char(wave[0])}, leaning {if wave[1] == '<' { "left" } else { "right" }}"
   )
   expect tab.texts(css(".tally")) == ["{spent} of {level.par + 3} waves · par {level.par}"]
-  expect tab.is_disabled("Undo") == (model.holds.is_empty() and model.wiped.is_empty())
-  expect tab.is_disabled("Restart") == model.holds.is_empty()
+  expect tab.is_disabled("Undo") == (model.now.holds.is_empty() and model.wiped is none)
+  expect tab.is_disabled("Redo") == model.now.ahead.is_empty()
+  expect tab.is_disabled("Restart") == (model.now == Line {})
 
   shown = model.bay_after(spent)
   expect_next_wave(tab, model, shown, coming.first())
@@ -367,9 +378,10 @@ test "whatever the player does, the page shows the true tide and the true boats"
   var rng = random.new(each(0..4))
   var steps: List<Step> = [:sail(rng.below(12))]
   for _ in 0..24 {
-    steps.push(match rng.below(12) {
+    steps.push(match rng.below(15) {
       0 | 1 => :watch
-      2 => :undo
+      2 | 12 => :undo
+      13 | 14 => :redo
       3 => :restart
       4 => :reload
       5 => :sail(rng.below(12))
@@ -424,4 +436,11 @@ test "Undo does the right thing whichever step comes between it and Restart" {
     :undo,
     :undo,
   ])
+}
+
+test "the waves ahead last, or don't, whichever step comes between Undo and Redo" {
+  set_time_limit(120s)
+  (first, second) = (Step.wave(0, :stern), Step.wave(1, :stern))
+  between = each(first, second, Step.restart, Step.reload, Step.sail(1))
+  follow([first, second, :undo, :undo, between, :sail(0), :redo, :undo, :redo, :redo])
 }

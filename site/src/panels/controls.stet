@@ -12,7 +12,10 @@ pub view Controls() {
       <button disabled={not session.can_undo} on.click={session.undo()}>
         <Icon name={icons.undo_2}/>"Undo"
       </button>
-      <button disabled={not session.has_begun} on.click={session.restart()}>
+      <button disabled={not session.can_redo} on.click={session.redo()}>
+        <Icon name={icons.redo_2}/>"Redo"
+      </button>
+      <button disabled={not session.can_restart} on.click={session.restart()}>
         <Icon name={icons.rotate_ccw}/>"Restart"
       </button>
       <button disabled={not session.can_choose} on.click={session.ask_for_hint()}>

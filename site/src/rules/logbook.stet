@@ -1,5 +1,6 @@
 // What's kept between visits. Stages are named by their ids.
 import json { Json }
+import ./attempt { Attempt }
 import ./bay { Hold }
 import ./game { Game }
 import ./stage { Stage }
@@ -28,6 +29,10 @@ pub fn Logbook.record(edit self, id: Str, played: Game) {
   @bests[id] = min(waves, @bests.get(id) else waves)
 }
 
+// What's saved of a game besides the holds that were played.
+pub data Extras { ahead: List<Hold> = [] }
+Extras is Json
+
 // The game that was played last, and the one that each other stage was left with. A game is saved
 // as its holds and played again, so that what was saved can never put the boats anywhere that the
 // rules wouldn't.
@@ -35,6 +40,7 @@ pub data Bookmark {
   stage: Text = "",
   holds: List<Hold> = [],
   elsewhere: Map<Text, List<Hold>> = Map(),
+  extras: Map<Text, Extras> = Map(),
 }
 
 Bookmark is Json
@@ -44,24 +50,29 @@ pub fn Bookmark.holds_at(self, id: Str) -> List<Hold> {
   if id == @stage { @holds } else { @elsewhere.get(id) else [] }
 }
 
+pub fn Bookmark.extras_at(self, id: Str) -> Extras { @extras.get(id) else Extras {} }
+
 // Saves this stage's game, and makes it the one to open next time.
-pub fn Bookmark.keep(edit self, id: Str, holds: [Hold]) {
-  claim @stage == id and @holds_at(id) == holds
+pub fn Bookmark.keep(edit self, id: Str, played: Attempt) {
+  claim @stage == id and @holds_at(id) == played.game.holds()
+  claim @extras_at(id).ahead == played.ahead()
 
   // Playing in one place never costs the player a game in another.
   claim every other: Text { other == id or @holds_at(other) == old @holds_at(other) }
+  claim every other: Text { other == id or @extras_at(other) == old @extras_at(other) }
 
   @elsewhere[@stage] = @holds
-  @elsewhere.retain((other, played) => other != id and not played.is_empty())
+  @elsewhere.retain((other, holds) => other != id and not holds.is_empty())
   @stage = id
-  @holds = holds
+  @holds = played.game.holds()
+  @extras[id] = Extras { ahead: played.ahead() }
 }
 
 // A newcomer starts at the first beach.
 pub fn Bookmark.read_stage(self) -> Stage { Stage.from_id(@stage) else :beach(0) }
 
-pub fn Bookmark.read_game(self) -> Game { @game_at(@read_stage()) }
+pub fn Bookmark.read_attempt(self) -> Attempt { @attempt_at(@read_stage()) }
 
-pub fn Bookmark.game_at(self, stage: Stage) -> Game {
-  Game.replaying(stage.puzzle(), @holds_at(stage.id()))
+pub fn Bookmark.attempt_at(self, stage: Stage) -> Attempt {
+  Attempt.replaying(stage.puzzle(), @holds_at(stage.id()), @extras_at(stage.id()).ahead)
 }

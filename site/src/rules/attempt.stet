@@ -1,0 +1,65 @@
+// A game, with the waves that have been undone and can be brought back.
+import ./bay { Hold }
+import ./game { Game, Puzzle }
+
+// `furthest` is the game as it would be with every wave redone.
+pub type Attempt { pub readonly game: Game, pub readonly furthest: Game }
+  claim @game.puzzle == @furthest.puzzle and @game.passages.size <= @furthest.passages.size
+  claim @game.passages == @furthest.passages[..@game.passages.size]
+
+pub fn Attempt.new(take puzzle: Puzzle) -> Attempt {
+  claim result.game.puzzle == puzzle and result.furthest.passages.is_empty()
+
+  Attempt { game: Game(puzzle), furthest: Game(puzzle) }
+}
+
+// Plays as many of these holds as it can, and then takes back those that are ahead.
+pub fn Attempt.replaying(take puzzle: Puzzle, holds: [Hold], ahead: [Hold]) -> Attempt {
+  furthest = Game.replaying(puzzle, holds + ahead)
+  var attempt = Attempt { game: furthest, furthest }
+  attempt.undo(max(attempt.game.waves_used() - holds.size, 0))
+  attempt
+}
+
+// The holds that Redo would play, with the next one first.
+pub fn Attempt.ahead(self) -> List<Hold> { @furthest.holds()[@game.waves_used()..] }
+
+pub fn Attempt.can_redo(self) -> Bool { @game.waves_used() < @furthest.waves_used() }
+
+// Whether there's nothing for Restart to clear.
+pub fn Attempt.is_fresh(self) -> Bool { @furthest.waves_used() == 0 }
+
+// Returns false if the hold can't be played.
+pub fn Attempt.play(edit self, hold: Hold) -> Bool {
+  claim result == (old @game.preview(hold) is not none)
+  claim if not result { identical(self, old self) }
+  claim @game.puzzle == old @game.puzzle
+  claim if old @game.preview(hold) is some(passage) {
+    @game.passages == old @game.passages + [passage]
+  }
+
+  // The next hold ahead keeps the rest, and any other drops them.
+  claim if result and old @ahead().first() == hold { @ahead() == old @ahead()[1..] }
+  claim if result and old @ahead().first() != hold { @ahead().is_empty() }
+
+  is_next = @ahead().first() == hold
+  if not @game.play(hold) { return false }
+  if not is_next { @furthest = @game }
+  true
+}
+
+// Takes back this many waves, or as many as there are.
+pub fn Attempt.undo(edit self, waves: Size) {
+  claim @game.passages.size == max(old @game.passages.size - waves, 0)
+  claim @furthest == old @furthest
+
+  for _ in 0..waves { @game.undo() }
+}
+
+// Brings back the next wave ahead, if there is one.
+pub fn Attempt.redo(edit self) {
+  claim @game.passages.size == min(old @game.passages.size + 1, @furthest.passages.size)
+  claim @furthest == old @furthest
+
+  if @ahead().first() is some(hold) { _ = @game.play(hold) }
+}
