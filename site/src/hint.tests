@@ -81,3 +81,14 @@ test "a search outlasts whatever leaves a hint on show" {
   wait(1s)
   expect hint(tab) == ["This way, you can finish in 2 more waves."]
 }
+
+test "a search that's dropped isn't help, and so leaves nothing for Restart to clear" {
+  tab = open_tab("/")
+  tab.click("Hint")
+  tab.press("escape")
+  wait(1s)
+  expect tab.is_disabled("Restart")
+  tab.click("Hint")
+  wait(1s)
+  expect tab.is_enabled("Restart")
+}

@@ -58,6 +58,7 @@ tested claim if @chosen is some(hold) { @can_choose and hold.boat < @bay.boats.s
 
 // A hint says "this way", so it's never on show with the rope on another end.
 tested claim if @hint is some(:hold(first, _)) { @chosen == first }
+tested claim @hint is none or @sitting.attempt.is_helped
 
 pub fn point_at(hold: Hold?) { @pointed = hold }
 
@@ -97,6 +98,14 @@ action seek_hint(asked: Game) {
 
   @chosen = if @hint is some(:hold(first, _)) { first } else { none }
   @pointed = none
+  if @hint is not none { note_help() }
+}
+
+pub fn note_help() {
+  if @sitting.attempt.is_helped { return }
+  @sitting.note_help()
+  (id, shown) = (@stage.id(), @game)
+  @bookmark.change(it => it.note_help(id, shown))
 }
 
 pub fn advise_in_background(asked: Game) -> Answer? { await worker.run(() => Answer.seek(asked)) }

@@ -218,9 +218,17 @@ test "a hint says how far to go back when the game can't be won" {
 }
 
 // A wave is left breaking, so the next step may cut it short.
-type Step = wave(boat: Size, end: End) | watch | undo | redo | restart | reload | sail(beach: Size)
+type Step =
+  | wave(boat: Size, end: End)
+  | watch
+  | undo
+  | redo
+  | hint
+  | restart
+  | reload
+  | sail(beach: Size)
 
-data Line { holds: List<Hold> = [], ahead: List<Hold> = [] }
+data Line { holds: List<Hold> = [], ahead: List<Hold> = [], is_helped: Bool = false }
 
 // `left` has the game that each beach was left with, and `wiped` the one that Undo would bring
 // back.
@@ -240,13 +248,17 @@ fn Model.bay_after(self, waves: Size) -> Bay {
   now
 }
 
+fn Model.is_over(self) -> Bool {
+  @bay_after(@now.holds.size).is_all_home() or @now.holds.size == levels[@beach].par + 3
+}
+
 fn take_step(tab: BrowserTab, edit model: Model, step: Step) {
   was_breaking = replace(edit model.is_breaking, false)
   match step {
     :wave(boat, end) => {
       if was_breaking { wait(2s) }
       now = model.bay_after(model.now.holds.size)
-      if now.is_all_home() or model.now.holds.size == levels[model.beach].par + 3 { return }
+      if model.is_over() { return }
       hold = Hold { boat: boat % now.boats.size, end }
       model.now.holds.push(hold)
       model.now.ahead = if model.now.ahead.first() == hold { model.now.ahead[1..] } else { [] }
@@ -274,9 +286,19 @@ fn take_step(tab: BrowserTab, edit model: Model, step: Step) {
         model.now.holds.push(model.now.ahead.remove(0))
       }
     }
+    :hint => {
+      if was_breaking { wait(2s) }
+      if model.is_over() { return }
+      tab.press("h")
+      wait(1s)
+      tab.press("escape")
+      model.now.is_helped = true
+      if edit model.wiped is some(earlier) { earlier.is_helped = true }
+    }
     :restart => {
       tab.press("r")
-      if model.now != Line {} { model.wiped = replace(edit model.now, Line {}) }
+      if model.now != Line {} and model.wiped is none { model.wiped = model.now }
+      model.now = Line {}
     }
     :reload => {
       tab.reload()
@@ -423,8 +445,15 @@ test "the forecast is true however a game ends: won early, won on the last wave,
 
 test "Undo does the right thing whichever step comes between it and Restart" {
   set_time_limit(120s)
-  between =
-    each(Step.watch, Step.restart, Step.reload, Step.sail(0), Step.sail(1), Step.wave(1, :bow))
+  between = each(
+    Step.watch,
+    Step.hint,
+    Step.restart,
+    Step.reload,
+    Step.sail(0),
+    Step.sail(1),
+    Step.wave(1, :bow),
+  )
   follow([
     :wave(0, :stern),
     :wave(1, :stern),
@@ -443,4 +472,23 @@ test "the waves ahead last, or don't, whichever step comes between Undo and Redo
   (first, second) = (Step.wave(0, :stern), Step.wave(1, :stern))
   between = each(first, second, Step.restart, Step.reload, Step.sail(1))
   follow([first, second, :undo, :undo, between, :sail(0), :redo, :undo, :redo, :redo])
+}
+
+test "help is there for Restart to clear, whichever step comes after the hint" {
+  set_time_limit(120s)
+  next = each(Step.undo, Step.redo, Step.reload, Step.sail(1), Step.wave(0, :stern))
+  follow([:hint, next, :sail(0), :undo, :restart, :undo, :reload, :restart, :reload])
+}
+
+test "a second Restart clears a hint's help, and doesn't lose the first one's game" {
+  follow([:wave(0, :stern), :restart, :hint, :restart, :undo, :undo])
+}
+
+test "a hint in an idle tab doesn't erase another tab's game, or count against it" {
+  (first, idle) = (open_tab("/"), open_tab("/"))
+  play(first, ["Teranga's stern"])
+  saved = first.stored(:local, "bookmark")
+  idle.click("Hint")
+  wait(1s)
+  expect idle.is_enabled("Restart") and first.stored(:local, "bookmark") == saved
 }

@@ -30,7 +30,7 @@ pub fn Logbook.record(edit self, id: Str, played: Game) {
 }
 
 // What's saved of a game besides the holds that were played.
-pub data Extras { ahead: List<Hold> = [] }
+pub data Extras { ahead: List<Hold> = [], is_helped: Bool = true }
 Extras is Json
 
 // The game that was played last, and the one that each other stage was left with. A game is saved
@@ -50,12 +50,15 @@ pub fn Bookmark.holds_at(self, id: Str) -> List<Hold> {
   if id == @stage { @holds } else { @elsewhere.get(id) else [] }
 }
 
-pub fn Bookmark.extras_at(self, id: Str) -> Extras { @extras.get(id) else Extras {} }
+// Older releases saved none, and a game of theirs may have had hints once it has a wave played.
+pub fn Bookmark.extras_at(self, id: Str) -> Extras {
+  @extras.get(id) else Extras { is_helped: not @holds_at(id).is_empty() }
+}
 
 // Saves this stage's game, and makes it the one to open next time.
 pub fn Bookmark.keep(edit self, id: Str, played: Attempt) {
   claim @stage == id and @holds_at(id) == played.game.holds()
-  claim @extras_at(id).ahead == played.ahead()
+  claim @extras_at(id).ahead == played.ahead() and @extras_at(id).is_helped == played.is_helped
 
   // Playing in one place never costs the player a game in another.
   claim every other: Text { other == id or @holds_at(other) == old @holds_at(other) }
@@ -65,7 +68,21 @@ pub fn Bookmark.keep(edit self, id: Str, played: Attempt) {
   @elsewhere.retain((other, holds) => other != id and not holds.is_empty())
   @stage = id
   @holds = played.game.holds()
-  @extras[id] = Extras { ahead: played.ahead() }
+  @extras[id] = Extras { ahead: played.ahead(), is_helped: played.is_helped }
+}
+
+// Being helped isn't a move, so it leaves alone a different game that another tab has saved.
+pub fn Bookmark.note_help(edit self, id: Str, shown: Game) {
+  claim if Game.replaying(shown.puzzle, @holds_at(id)) == shown { @extras_at(id).is_helped }
+  claim @stage == old @stage
+  claim every other: Text {
+    @holds_at(other) == old @holds_at(other)
+      and @extras_at(other).ahead == old @extras_at(other).ahead
+      and (other == id or @extras_at(other) == old @extras_at(other))
+  }
+
+  if Game.replaying(shown.puzzle, @holds_at(id)) != shown { return }
+  @extras[id] = Extras { ..@extras_at(id), is_helped: true }
 }
 
 // A newcomer starts at the first beach.
@@ -74,5 +91,6 @@ pub fn Bookmark.read_stage(self) -> Stage { Stage.from_id(@stage) else :beach(0)
 pub fn Bookmark.read_attempt(self) -> Attempt { @attempt_at(@read_stage()) }
 
 pub fn Bookmark.attempt_at(self, stage: Stage) -> Attempt {
-  Attempt.replaying(stage.puzzle(), @holds_at(stage.id()), @extras_at(stage.id()).ahead)
+  extras = @extras_at(stage.id())
+  Attempt.replaying(stage.puzzle(), @holds_at(stage.id()), extras.ahead, extras.is_helped)
 }

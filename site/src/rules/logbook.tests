@@ -13,7 +13,12 @@ test "a game that's saved as text is read back as the same game" (number: u8, pi
   expect saved.read_stage() == stage and saved.read_attempt().game == game
 }
 
-test "the waves ahead are saved too" (number: u8, picks: List<Pick>, undone: u8) {
+test "so are the waves ahead and the help" (
+  number: u8,
+  picks: List<Pick>,
+  undone: u8,
+  is_helped: Bool,
+) {
   stage = Stage.beach(number % 12)
   var played = Attempt(stage.puzzle())
   for pick in picks {
@@ -21,7 +26,18 @@ test "the waves ahead are saved too" (number: u8, picks: List<Pick>, undone: u8)
   }
 
   played.undo(undone % 8)
+  if is_helped { played.note_help() }
   var bookmark = Bookmark {}
   bookmark.keep(stage.id(), played)
   expect json.decode<Bookmark>(json.encode(bookmark)).read_attempt() == played
+}
+
+test "an old game is helped just if it has a wave played, wherever the player goes next" {
+  hold = `{"boat":0,"end":"bow"}`
+  var saved = json.decode<Bookmark>(
+    "\{\"stage\":\"Joal\",\"holds\":[{hold}],\"elsewhere\":\{\"Djiffer\":[{hold}]}}"
+  )
+  if each(true, false) { saved.keep("Mbour", Attempt(Stage.beach(4).puzzle())) }
+  expect [1, 2, 3, 4].map(number => saved.attempt_at(:beach(number)).is_helped)
+    == [false, true, true, false]
 }

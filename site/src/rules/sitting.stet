@@ -8,6 +8,8 @@ pub type Sitting { pub readonly attempt: Attempt, put_aside: Attempt? }
   claim if @put_aside is some(earlier) {
     @attempt.furthest.passages.is_empty() and earlier.game.puzzle == @attempt.game.puzzle
   }
+  // Undoing a Restart is no way to be rid of help.
+  claim if @put_aside is some(earlier) and @attempt.is_helped { earlier.is_helped }
 
 pub fn Sitting.new(take attempt: Attempt) -> Sitting {
   claim result.attempt == attempt and result.put_aside is none
@@ -20,6 +22,7 @@ pub fn Sitting.play(edit self, hold: Hold) -> Bool {
   claim result == (old @attempt.game.preview(hold) is not none)
   claim if not result { identical(self, old self) }
   claim @attempt.game.puzzle == old @attempt.game.puzzle
+  claim @attempt.is_helped == old @attempt.is_helped
   claim if old @attempt.game.preview(hold) is some(passage) {
     @attempt.game.passages == old @attempt.game.passages + [passage] and @put_aside is none
   }
@@ -31,10 +34,13 @@ pub fn Sitting.play(edit self, hold: Hold) -> Bool {
 
 pub fn Sitting.restart(edit self) {
   claim @attempt.game.puzzle == old @attempt.game.puzzle and @attempt.game.passages.is_empty()
-  claim @attempt.ahead().is_empty()
+  claim @attempt.ahead().is_empty() and not @attempt.is_helped
+
+  // A second Restart never loses the game that the first put aside.
+  claim if old @put_aside is not none { @put_aside == old @put_aside }
 
   if @attempt.is_fresh() { return }
-  @put_aside = @attempt
+  if @put_aside is none { @put_aside = @attempt }
   @attempt = Attempt(@attempt.game.puzzle)
 }
 
@@ -48,14 +54,25 @@ pub fn Sitting.undo(edit self) {
     @attempt.game.passages == old @attempt.game.passages[..used - 1]
   }
 
+  claim if old @attempt.is_helped { @attempt.is_helped }
+
   if @put_aside.take() is some(earlier) { @attempt = earlier } else { @attempt.undo(1) }
 }
 
 pub fn Sitting.redo(edit self) { @attempt.redo() }
 
+pub fn Sitting.note_help(edit self) {
+  claim @attempt.is_helped and @attempt.game == old @attempt.game
+  claim @attempt.ahead() == old @attempt.ahead() and @can_undo() == old @can_undo()
+
+  @attempt.note_help()
+  if edit @put_aside is some(earlier) { earlier.note_help() }
+}
+
 // A slip onto R costs nothing, however many times it's pressed.
 pub proof fn undo_takes_back_a_restart(sitting: Sitting) {
   require sitting.attempt.furthest.waves_used() > 0
+    or (sitting.attempt.is_helped and sitting.put_aside is none)
   claim restarted(sitting).can_undo() and undone(restarted(sitting)) == sitting
   claim restarted(restarted(sitting)) == restarted(sitting)
 }
