@@ -9,6 +9,7 @@ import ./panels/forecast { Forecast }
 import ./panels/help { Help }
 import ./panels/result { Result }
 import ./rules/logbook { Logbook }
+import ./rules/pennants { Pennants }
 import ./rules/solver
 import ./rules/stage { Stage }
 import ./scene/board { Board }
@@ -22,6 +23,7 @@ claim never uses solver.solve except [session.advise_in_background, Stage.puzzle
 
 // Only playing a wave can earn a result, so Restart, Undo and Redo never change one.
 claim never uses Logbook.record except [session.let_wave_come]
+claim never uses Pennants.award except [session.let_wave_come]
 
 type Overlay = map | help
 

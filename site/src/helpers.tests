@@ -68,3 +68,14 @@ pub fn coming_strengths(tab: BrowserTab) -> List<Text> {
 pub fn lying(column: Int, row: Int, degrees: Int) -> Text {
   "translate({column * 100 + 50}.0 {row * 100 + 50}.0) rotate({degrees}.0)"
 }
+
+// What the result card gives, as in "3 of 3 stars, Pennant, Unaided!".
+pub fn honors(tab: BrowserTab) -> Text {
+  var parts: List<Text> = [tab.name_of(css(".result .stars"))]
+  if tab.count(css(".result .award")) > 0 { parts.push(tab.name_of(css(".result .award"))) }
+  (parts + tab.texts(css(".result .unaided"))).join(", ")
+}
+
+pub const unaided = "3 of 3 stars, Pennant, Unaided!"
+
+pub const par_at_cap_skirring = ["Teranga's stern", "Teranga's stern"]

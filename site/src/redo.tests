@@ -33,7 +33,7 @@ test "Restart clears the waves ahead, and Undo brings them back with the game" {
   tab.press("y")
   expect tally(tab) == "3 of 7 waves"
   play(tab, ["Teranga's bow"])
-  expect tab.is_visible(role(:img, "3 of 3 stars"))
+  expect tab.is_visible(role(:img, "3 of 3 stars")) and tab.is_visible("Unaided!")
 }
 
 test "redoing a win records nothing" {

@@ -7,6 +7,7 @@ import ./rules/attempt { Attempt }
 import ./rules/bay { Hold }
 import ./rules/game { Game }
 import ./rules/logbook { Bookmark, Logbook }
+import ./rules/pennants { Pennants, is_earned_by }
 import ./rules/sitting { Sitting }
 import ./rules/stage { Stage }
 import ./rules/wave { Passage }
@@ -15,6 +16,7 @@ import ./sound
 const wave_ms = 1900.0
 
 live records = storage.slot("logbook", Logbook {})
+live flown = storage.slot("pennants", Pennants())
 live bookmark = storage.slot("bookmark", Bookmark {})
 
 pub var stage = @bookmark.value.read_stage()
@@ -44,6 +46,7 @@ pub live can_choose = @breaking is none and @game.outcome() == :playing
 pub live can_restart = not @sitting.attempt.is_fresh()
 pub live can_undo = @sitting.can_undo()
 pub live can_redo = @sitting.attempt.can_redo()
+pub live is_unaided_win = is_earned_by(@sitting.attempt)
 
 // Once the rope is on an end, that's what is previewed, since that's what the wave would do.
 pub live preview: Passage? = if @can_choose and (@chosen else @pointed) is some(hold) {
@@ -188,16 +191,19 @@ pub fn sail_to(destination: Stage) {
 
 pub fn best_at(place: Stage) -> Size? { @records.value.bests.get(place.id()) }
 
+pub fn has_pennant(place: Stage) -> Bool { @flown.value.has(place.id()) }
+
 fn save() {
   (id, played) = (@stage.id(), @sitting.attempt)
   @bookmark.change(it => it.keep(id, played))
 }
 
 fn record_if_won() {
-  (id, played) = (@stage.id(), @game)
+  (id, played) = (@stage.id(), @sitting.attempt)
 
   // Other games would change nothing, and needless saves could collide with another tab's.
-  if played.outcome() == :won { @records.change(it => it.record(id, played)) }
+  if @game.outcome() == :won { @records.change(it => it.record(id, played.game)) }
+  if @is_unaided_win { @flown.change(it => it.award(id, played)) }
 }
 
 // Forgets whatever belonged to the position that's about to change.

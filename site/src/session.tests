@@ -96,12 +96,12 @@ test "a beach that was won starts afresh on coming back, and one that was lost d
   tab = open_tab("/")
   play(tab, ["Teranga's stern", "Teranga's bow"])
   tab.click("On to Kafountine")
-  sail(tab, "Cap Skirring, 3 of 3 stars")
+  sail(tab, "Cap Skirring, 3 of 3 stars and a pennant")
   expect tab.texts(css(".tally")) == ["0 of 5 waves · par 2"]
 
   play(tab, ["Teranga's stern", "Jàmm's stern", "Jàmm's stern", "Jàmm's stern", "Jàmm's stern"])
   sail(tab, "Joal, 0 of 3 stars")
-  sail(tab, "Cap Skirring, 3 of 3 stars")
+  sail(tab, "Cap Skirring, 3 of 3 stars and a pennant")
   tab.click("Take back a wave")
   expect tab.texts(css(".tally")) == ["4 of 5 waves · par 2"]
 }

@@ -6,7 +6,7 @@ import ../rules/game
 import ../rules/levels { levels }
 import ../rules/stage { Stage }
 import ../session
-import ./stars { Stars }
+import ./stars { Pennant, Stars }
 
 // The map is 200 units wide, and has a row of 50 for each beach's button.
 const row_height = 50
@@ -23,6 +23,9 @@ const coastline = "M 158 -10 L 150 52 Q 138 104 108 152 Q 92 194 74 218 Q 58 238
 
 pub view CoastMap(on.close) {
   live earned = List.filled_by(levels.size, number => stars_at(number)).sum()
+  live pennants = List
+    .filled_by(levels.size, number => Stage.beach(number))
+    .count(stage => session.has_pennant(stage))
 
   fn go(stage: Stage) {
     session.sail_to(stage)
@@ -31,7 +34,11 @@ pub view CoastMap(on.close) {
 
   <dialog.Dialog class="coast light" aria-label="The coast" on.close={on.close()}>
     <header>
-      <div><h2>"The coast"</h2><p class="total">"{@earned} of {3 * levels.size} stars"</p></div>
+      <div>
+        <h2>"The coast"</h2>
+        <p class="total">"{@earned} of {3 * levels.size} stars"</p>
+        <p class="total-pennants">"{@pennants} of {levels.size} pennants"</p>
+      </div>
       <button on.click={go(today())}><Icon name={icons.sunrise}/>"Today's tide"</button>
       <button class="ghost icon" aria-label="Close" on.click={on.close()}>
         <Icon name={icons.x}/>
@@ -41,16 +48,18 @@ pub view CoastMap(on.close) {
       <Land/>
       <ol>
         for number, level in levels key number {
+          has_pennant = session.has_pennant(:beach(number))
           <li>
             <button
               class="plain stop"
-              aria-label="{level.name}, {stars_at(number)} of 3 stars"
+              aria-label="{level.name}, {stars_at(number)} of 3 stars{if has_pennant { " and a pennant" } else { "" }}"
               aria-current={if session.stage == :beach(number) { "true" } else { none }}
               autofocus={session.stage == :beach(number)}
               on.click={go(:beach(number))}
             >
               <span class="ordinal">"{number + 1}"</span>
               <span class="stop-name">{level.name}</span>
+              if has_pennant { <Pennant/> }
               <Stars earned={stars_at(number)}/>
             </button>
           </li>

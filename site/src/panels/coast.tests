@@ -61,6 +61,7 @@ test "the whole coast can be played for every star, with each tide shown as it's
   }
 
   expect tab.texts(css(".total")) == ["36 of 36 stars"]
+  expect tab.texts(css(".total-pennants")) == ["12 of 12 pennants"]
 }
 
 // The forecast in a level's notation, read from its numbers and the way that its arrows are drawn.

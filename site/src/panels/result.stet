@@ -1,7 +1,7 @@
 // The card that's laid on the sea when a game is over.
 import ../rules/game
 import ../session
-import ./stars { Stars }
+import ./stars { Pennant, Stars }
 
 pub view Result(on.open_map) {
   if session.breaking is not none { return }
@@ -16,7 +16,10 @@ view Won(on.open_map) {
   live waves = session.game.waves_used()
   live par = session.game.puzzle.par
 
-  <div class="rating"><Stars earned={game.stars(@waves, @par)}/></div>
+  <div class="rating">
+    <Stars earned={game.stars(@waves, @par)}/>
+    if session.is_unaided_win { <strong class="unaided"><Pennant/>"Unaided!"</strong> }
+  </div>
   <h2>"Jërëjëf! All home."</h2>
   <p>
     "You took {@waves} waves. "

@@ -8,3 +8,9 @@ pub view Stars(earned: Int) {
     }
   </span>
 }
+
+pub view Pennant() {
+  <span class="award" role="img" aria-label="Pennant">
+    <Icon name={icons.flag_triangle_right}/>
+  </span>
+}
