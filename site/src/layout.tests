@@ -1,6 +1,8 @@
 // What fits on the screen. These run in Chromium.
-import test_tabs { BoundingBox, BrowserTab, css, open_tab, wait }
+import json
+import test_tabs { BoundingBox, BrowserTab, css, open_blank_tab, open_tab, wait }
 import ./helpers { open_game, play }
+import ./rules/levels { levels }
 import ./rules/solver
 import ./rules/stage { Stage }
 import ./words
@@ -115,4 +117,20 @@ test "on a small phone, the result covers no button" {
   tab = open_game("Bargny", best_way(5).map(end => end[..]), has_touch: true)
   tab.resize(360, 640)
   expect not tab.bounding_box(css(".result")).overlaps(tab.bounding_box(css(".controls")))
+}
+
+test "on any screen, the map has room for every pennant" {
+  set_time_limit(120s)
+  tab = open_blank_tab()
+  tab.add_touch_screen()
+  stages = json.encode(levels.map(level => level.name) + ["2027-03-01"])
+  tab.store(:local, "pennants", "\{\"stages\":{stages}}")
+  tab.visit("/")
+  tab.click("The coast")
+  expect tab.count(css(".coast .award")) == 13
+  for (width, height) in screens {
+    tab.resize(width, height)
+    expect_on_screen(tab, ".coast button", width, height)
+    expect not tab.overflows_horizontally(css(".coast, .coast header, .coast button"))
+  }
 }

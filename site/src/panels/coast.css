@@ -3,7 +3,11 @@ header { display: flex; align-items: center; gap: 0.4rem; margin: 0; padding: 1.
 header div { flex: 1 }
 .total, .total-pennants { color: var(--soft-ink); font-size: 0.875rem; line-height: 1.25; white-space: nowrap }
 
-.chart { display: grid; grid-template-columns: minmax(0, 1fr) max(58%, 14.75rem); margin: 0; background: #f5dfab }
+.today { display: grid; grid-template-columns: auto auto; gap: 0.1rem 0.4rem; padding-block: 0.3rem; line-height: 1.2 }
+.today > :global(svg) { grid-row: span 2 }
+.honors { display: flex; gap: 0.2rem }
+
+.chart { display: grid; grid-template-columns: minmax(0, 1fr) max(64%, 15rem); margin: 0; background: #f5dfab }
 svg { width: 100%; height: 0; min-height: 100%; background: linear-gradient(90deg, #0a4a6b, #11869c 70%) 0 0 / 95% no-repeat }
 .shallows { fill: none; stroke: #45c2b8; stroke-width: 20; stroke-linejoin: round }
 .land { fill: #f5dfab }

@@ -39,7 +39,7 @@ pub view CoastMap(on.close) {
         <p class="total">"{@earned} of {3 * levels.size} stars"</p>
         <p class="total-pennants">"{@pennants} of {levels.size} pennants"</p>
       </div>
-      <button on.click={go(today())}><Icon name={icons.sunrise}/>"Today's tide"</button>
+      <TodaysTide on.choose={go(today())}/>
       <button class="ghost icon" aria-label="Close" on.click={on.close()}>
         <Icon name={icons.x}/>
       </button>
@@ -67,6 +67,39 @@ pub view CoastMap(on.close) {
       </ol>
     </div>
   </dialog.Dialog>
+}
+
+view TodaysTide(on.choose) {
+  var day = today()
+  live earned = stars_on(@day)
+
+  // The map may be left open past midnight, which in any time zone is at a whole minute.
+  task follow_the_date {
+    loop {
+      await sleep(1m - Duration.from_ms(Clock.now().ms().floor_mod(60_000)))
+      if today() != @day { @day = today() }
+    }
+  }
+
+  <button
+    class="today"
+    aria-label="Today's tide"
+    aria-describedby="today-earned"
+    on.click={on.choose()}
+  >
+    <Icon name={icons.sunrise}/>
+    <span>"Today's tide"</span>
+    <span id="today-earned" class="honors">
+      <Stars earned={@earned}/>
+      if session.has_pennant(@day) { <Pennant/> }
+    </span>
+  </button>
+}
+
+// A day's par isn't known without making its puzzle, so that's only done if it has been won.
+fn stars_on(day: Stage) -> Int {
+  best = session.best_at(day) else return 0
+  game.stars(best, day.puzzle().par)
 }
 
 fn today() -> Stage {

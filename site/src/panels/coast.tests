@@ -128,3 +128,36 @@ test "today is the player's date at the press, and midnight doesn't disturb a ga
   tab.click("Today's tide")
   expect tab.texts(css("hgroup h2")) == [after] and tab.is_disabled("Undo")
 }
+
+fn todays_honors(tab: BrowserTab) -> (Text, Int) {
+  (tab.name_of(css(".today .stars")), tab.count(css(".today .award")))
+}
+
+test "today's stars and pennant are on its button until midnight, and outside the totals" {
+  set_time_limit(120s)
+  tab = open_tab("/")
+  tab.set_frame_rate(20)
+  tab.click("The coast")
+  expect todays_honors(tab) == ("0 of 3 stars", 0)
+  tab.click("Today's tide")
+  play_the_best_way(tab, :day(time.date(Clock.now())))
+  tab.click("Back to the coast")
+  expect todays_honors(tab) == ("3 of 3 stars", 1)
+  expect tab.texts(css(".total, .total-pennants")) == ["0 of 36 stars", "0 of 12 pennants"]
+
+  midnight = time.parse("2027-03-02T00:00:00Z") else panic("there's no such time")
+  wait(midnight - Clock.now() - 1s)
+  expect todays_honors(tab) == ("3 of 3 stars", 1)
+  wait(2s)
+  expect todays_honors(tab) == ("0 of 3 stars", 0)
+}
+
+test "today's stars go by today's par, in an old save too" {
+  (over, stars) = each((0, 3), (1, 2), (2, 1))
+  tab = open_blank_tab()
+  day = Stage.day(time.date(Clock.now()))
+  tab.store(:local, "logbook", "\{\"bests\":\{\"{day.id()}\":{day.puzzle().par + over}}}")
+  tab.visit("/")
+  tab.click("The coast")
+  expect todays_honors(tab) == ("{stars} of 3 stars", 0)
+}
