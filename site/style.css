@@ -58,9 +58,10 @@ p { margin: 0 }
     /* Enough for a hint and the longest preview, with a line to spare for a wider font. */
     --words-height: 6.5rem;
 
-    /* The board gets what the masthead, the tide, the buttons and the words leave of the screen. */
-    --board-height: calc(100dvh - max(var(--control-height), 2.25rem) - 11.1rem - var(--words-height));
-    --board-width: min(100vw - 1.25rem, max(15rem, var(--board-height) * 9 / 11.6));
+    /* The board gets what the masthead, the tide, the buttons, the lookout and the words leave of the
+       screen, but its squares are never under 24 pixels. */
+    --board-height: calc(100dvh - max(var(--control-height), 2.25rem) - 13.2rem - var(--words-height));
+    --board-width: min(100vw - 1.25rem, max(13.5rem, var(--board-height) * 9 / 11.6));
 
     grid-template: "masthead" "tide" "board" "orders" "notes" 1fr / 100%;
     gap: 0;

@@ -2,6 +2,7 @@
 import icons { Icon }
 import widgets/shortcuts
 import ./commands { Command, commands }
+import ./lookout
 import ./panels/briefing { Briefing, Heading }
 import ./panels/coast { CoastMap }
 import ./panels/controls { Controls }
@@ -19,7 +20,11 @@ import ./sound
 
 // A search can take seconds, so none runs on the page's own thread, but for the short ones that
 // make a day's puzzle.
-claim never uses solver.solve except [session.advise_in_background, Stage.puzzle]
+claim never uses solver.solve except [
+  session.advise_in_background,
+  lookout.look_in_background,
+  Stage.puzzle,
+]
 
 // Only playing a wave can earn a result, so Restart, Undo and Redo never change one.
 claim never uses Logbook.record except [session.let_wave_come]
@@ -74,6 +79,8 @@ fn run(command: Command) {
     :redo => session.redo()
     :restart => session.restart()
     :hint => session.ask_for_hint()
+    :lookout => lookout.toggle()
+    :go_back => lookout.go_back()
     :map => @overlay = :map
     :help => @overlay = :help
   }

@@ -107,7 +107,7 @@ fn ghost(tab: BrowserTab, number: Int) -> Text? {
 test "pointing at an end previews the wave, and the boats end up where their ghosts were" {
   tab = open_tab("/")
   tab.hover("Teranga's bow")
-  expect tab.texts(css(".controls [role=status]"))
+  expect tab.texts(css(".controls > [role=status]"))
     == ["If you hold Teranga's bow: Her stern swings toward the beach. Teranga is stranded."]
   expect ghost(tab, 1) == lying(4, 8, 270) and ghost(tab, 2) == lying(6, 2, 90)
   expect tab.count(css(".verdict")) == 1 and tab.count(css(".verdict.home")) == 0

@@ -2,7 +2,18 @@
 import widgets/shortcuts
 import ./fleet
 
-pub type Command = boat(Size) | let_go | wave | undo | redo | restart | hint | map | help
+pub type Command =
+  | boat(Size)
+  | let_go
+  | wave
+  | undo
+  | redo
+  | restart
+  | hint
+  | lookout
+  | go_back
+  | map
+  | help
 
 // There's a number key for each boat in the bay.
 pub fn commands(boats: Size) -> List<shortcuts.Command<Command>> {
@@ -22,6 +33,8 @@ pub fn commands(boats: Size) -> List<shortcuts.Command<Command>> {
     shortcuts.Command { id: :redo, label: "Redo", keys: "y" },
     shortcuts.Command { id: :restart, label: "Restart", keys: "r" },
     shortcuts.Command { id: :hint, label: "Hint", keys: "h" },
+    shortcuts.Command { id: :lookout, label: "Lookout", keys: "l" },
+    shortcuts.Command { id: :go_back, label: "Go back", keys: "b" },
     shortcuts.Command { id: :map, label: "The coast", keys: "c" },
     shortcuts.Command { id: :help, label: "How to play", keys: "?" },
   ]

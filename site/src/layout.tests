@@ -9,7 +9,10 @@ import ./words
 
 with test_tabs
 
-fn buttons(tab: BrowserTab) -> List<BoundingBox> { tab.bounding_boxes(css("button")) }
+// Go back is left out, since it comes and goes.
+fn buttons(tab: BrowserTab) -> List<BoundingBox> {
+  tab.bounding_boxes(css("button:not(.lookout button), .lookout label"))
+}
 
 fn expect_on_screen(tab: BrowserTab, selector: Str, width: Int, height: Int) {
   for box in tab.bounding_boxes(css(selector)) {
@@ -47,9 +50,10 @@ const screens: List<(Int, Int)> = [
 ]
 
 fn expect_everything_in_view(tab: BrowserTab, width: Int, height: Int) {
-  parts = ".masthead, .forecast, .board, .controls [role=status], .controls button"
+  parts = ".masthead, .forecast, .board, .controls [role=status], .controls button, .lookout label"
   expect_on_screen(tab, "{parts}, .pennant", width, height)
-  expect not tab.overflows_horizontally(css("html, .forecast, .controls, .controls button"))
+  expect not tab.overflows_horizontally(css("html, .forecast, .controls, .controls button, .word"))
+  expect tab.bounding_box(css(".board")).width >= 9.0 * 24.0
   boxes = tab.bounding_boxes(css(parts))
   for i, box in boxes { expect not boxes[..i].any(other => other.overlaps(box)) }
 }
@@ -78,15 +82,53 @@ test "on any screen, the most words fit beside the whole game, and move no ring 
     places.push(buttons(tab))
   }
 
-  tab.press("h")
+  for key in ["h", "l"] { tab.press(key) }
   wait(1s)
+  expect tab.is_visible("Go back")
   for i, (width, height) in screens {
     tab.resize(width, height)
     tab.hover(end)
-    expect tab.texts(css(".controls [role=status]"))[0].size > 260
+    expect tab.texts(css(".controls > [role=status]"))[0].size > 260
     expect_everything_in_view(tab, width, height)
     expect buttons(tab) == places[i]
     tab.point_at(css("main"), 1.0, 1.0)
+  }
+}
+
+test "on a small phone, the lookout's word comes beside a preview, and leaves the rope alone" {
+  set_time_limit(120s)
+  tab = open_game("Guet Ndar", ["Fatou's bow", "Teranga's bow"], has_touch: each(true, false))
+  tab.resize(360, 640)
+  tab.press("l")
+  tab.click("Jàmm's bow")
+  expect tab.texts(css(".word")) == ["Looking out…"]
+  before = buttons(tab)
+
+  wait(1s)
+  expect tab.texts(css(".word")) == ["They can't all be landed from here."]
+  expect tab.attribute("Jàmm's bow", "aria-pressed") == "true" and buttons(tab) == before
+  expect tab.has_text(css(".controls > [role=status]"), "Holding Jàmm's bow")
+  expect_everything_in_view(tab, 360, 640)
+  tab.click("Go back")
+  expect helpers.tally(tab) == "0 of 14 waves"
+}
+
+test "on any screen, the lookout's longest word takes no more room than none" {
+  set_time_limit(120s)
+  tab = open_game("Guet Ndar", ["Teranga's bow"], has_touch: each(true, false))
+  var rooms = List<F64>()
+  for (width, height) in screens {
+    tab.resize(width, height)
+    rooms.push(tab.bounding_box(css(".lookout")).height)
+  }
+
+  tab.press("l")
+  wait(1s)
+  expect tab.texts(css(".word")) == ["Par is gone. The best now is 12 waves."]
+  for i, (width, height) in screens {
+    tab.resize(width, height)
+    expect tab.bounding_box(css(".lookout")).height == rooms[i]
+    expect_everything_in_view(tab, width, height)
   }
 }
 

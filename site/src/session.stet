@@ -46,6 +46,7 @@ pub live can_choose = @breaking is none and @game.outcome() == :playing
 pub live can_restart = not @sitting.attempt.is_fresh()
 pub live can_undo = @sitting.can_undo()
 pub live can_redo = @sitting.attempt.can_redo()
+pub live is_helped = @sitting.attempt.is_helped
 pub live is_unaided_win = is_earned_by(@sitting.attempt)
 
 // Once the rope is on an end, that's what is previewed, since that's what the wave would do.
@@ -61,7 +62,7 @@ tested claim if @chosen is some(hold) { @can_choose and hold.boat < @bay.boats.s
 
 // A hint says "this way", so it's never on show with the rope on another end.
 tested claim if @hint is some(:hold(first, _)) { @chosen == first }
-tested claim @hint is none or @sitting.attempt.is_helped
+tested claim @hint is none or @is_helped
 
 pub fn point_at(hold: Hold?) { @pointed = hold }
 
@@ -105,7 +106,7 @@ action seek_hint(asked: Game) {
 }
 
 pub fn note_help() {
-  if @sitting.attempt.is_helped { return }
+  if @is_helped { return }
   @sitting.note_help()
   (id, shown) = (@stage.id(), @game)
   @bookmark.change(it => it.note_help(id, shown))
@@ -175,6 +176,12 @@ pub fn restart() {
   if not @can_restart { return }
   settle()
   @sitting.restart()
+  save()
+}
+
+pub fn go_back(waves: Size) {
+  settle()
+  @sitting.go_back(waves)
   save()
 }
 

@@ -5,6 +5,7 @@ import ./rules/bay { Hold }
 import ./rules/beach { Beach }
 import ./rules/boat { Boat, Direction }
 import ./rules/grid { Square }
+import ./rules/sighting { Word }
 import ./rules/wave { Passage, Wave }
 
 pub fn hold(hold: Hold) -> Text { "{fleet.name(hold.boat)}'s {hold.end.name}" }
@@ -127,5 +128,13 @@ pub fn advice(given: Advice) -> Text {
     :hold(_, waves) => "This way, you can finish in {waves.with_noun("more wave", "more waves")}."
     :go_back(waves) =>
       "They can't all be landed from here. Undo {waves.with_noun("wave", "waves")}."
+  }
+}
+
+pub fn lookout(word: Word) -> Text {
+  match word {
+    :par_in_reach => "Par is still in reach."
+    :par_gone(best, _) => "Par is gone. The best now is {best} waves."
+    :lost(_) => "They can't all be landed from here."
   }
 }

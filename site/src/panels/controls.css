@@ -1,7 +1,7 @@
 .controls { display: grid; gap: 0.5rem }
 
 /* The words come last and their room is kept, so that nothing moves as they change. */
-[role="status"] { min-height: 6lh; font-size: 0.95rem; line-height: 1.35 }
+.outlook { min-height: 6lh; font-size: 0.95rem; line-height: 1.35 }
 
 .hint { display: block; margin-bottom: 0.25rem; padding: 0.2rem 0.5rem; border-radius: 6px; background: #ffe9a8; color: var(--ink) }
 
@@ -9,15 +9,30 @@
 .buttons { display: flex; gap: 0.4rem }
 .buttons button { flex: 1; flex-direction: column; gap: 0; padding: 0.2rem; font-size: 0.8125rem }
 
+/* Room is kept for two lines of the lookout's word, and for Go back. */
+.lookout { display: grid; grid-template: "switch back" 2rem "word word" auto / 1fr auto; align-items: center; gap: 0.1rem 0.4rem; outline: none }
+.lookout label { grid-area: switch; display: flex; align-items: center; justify-self: start; gap: 0.4rem; min-height: 2rem; margin: 0; font-size: 0.875rem }
+.lookout input { margin: 0 }
+.lookout button { grid-area: back; height: 2rem; min-height: 0; padding: 0 0.5rem; font-size: 0.8125rem }
+.word { grid-area: word; min-height: 2lh; color: #0a4a6b; font-size: 0.875rem; font-weight: 700; line-height: 1.2 }
+
+@media (max-height: 719px) {
+  .controls { gap: 0.35rem }
+  .outlook { font-size: 0.85rem; line-height: 1.25 }
+}
+
 @media (max-height: 560px) {
-  [role="status"] { min-height: 0; font-size: 0.9rem }
+  .outlook { min-height: 0 }
   .primary { min-height: 2.75rem }
 }
 
 /* The buttons share one row, which leaves more of the screen for the board. */
 @media (max-width: 799px), (orientation: portrait) {
-  .controls { grid-template-columns: 1fr 1.85fr; gap: 0.3rem }
-  [role="status"] { grid-column: 1 / -1; min-height: var(--words-height); font-size: clamp(0.8125rem, 3.6vw, 0.95rem); line-height: 1.25 }
+  .controls { grid-template-columns: 1fr 1.85fr; gap: 0.2rem 0.3rem }
+  .lookout { grid-column: 1 / -1; grid-template: "switch word back" auto / auto 1fr auto; column-gap: 0.6rem }
+  .lookout label { gap: 0.25rem; font-size: 0.8125rem }
+  .word { display: grid; align-items: center; font-size: 0.8125rem; font-weight: 400 }
+  .outlook { grid-column: 1 / -1; min-height: var(--words-height); font-size: clamp(0.8125rem, 3.6vw, 0.95rem); line-height: 1.25 }
   .hint { margin-bottom: 0.1rem; padding: 0.1rem 0.3rem }
   .primary { min-height: 2.75rem; padding-inline: 0.3rem; font-size: 0.9rem; line-height: 1.1; white-space: normal }
   .buttons { gap: 0.3rem }

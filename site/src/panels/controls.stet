@@ -1,5 +1,6 @@
 // What the crew is about to do, and the buttons that make it happen.
 import icons { Icon }
+import ../lookout
 import ../session
 import ../words
 
@@ -22,8 +23,29 @@ pub view Controls() {
         <Icon name={icons.lightbulb}/>"Hint"
       </button>
     </div>
-    <p role="status"><Status/></p>
+    <Lookout/>
+    <p class="outlook" role="status"><Status/></p>
   </section>
+}
+
+// The focus stays here when Go back goes away.
+view Lookout() {
+  <div class="lookout" tabindex="-1">
+    <label>
+      <input type="checkbox" role="switch" checked={lookout.is_on} on.change={lookout.toggle()}/>
+      "Lookout"
+    </label>
+    <p class="word" role="status">
+      if lookout.word is some(word) {
+        {words.lookout(word)}
+      } else if lookout.is_watching {
+        if lookout.has_failed { "The lookout's search couldn't be run." } else { "Looking out…" }
+      }
+    </p>
+    if lookout.word?.waves_back() is not none {
+      <button on.click={lookout.go_back()}>"Go back"</button>
+    }
+  </div>
 }
 
 view Status() {

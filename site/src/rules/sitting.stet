@@ -59,6 +59,8 @@ pub fn Sitting.undo(edit self) {
   if @put_aside.take() is some(earlier) { @attempt = earlier } else { @attempt.undo(1) }
 }
 
+pub fn Sitting.go_back(edit self, waves: Size) { @attempt.undo(waves) }
+
 pub fn Sitting.redo(edit self) { @attempt.redo() }
 
 pub fn Sitting.note_help(edit self) {

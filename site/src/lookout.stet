@@ -1,0 +1,44 @@
+// The lookout's switch, and its search of the position that's on the screen.
+import storage
+import tasks
+import worker
+import ./rules/game { Game }
+import ./rules/sighting { Sighting, Word }
+import ./session
+
+// This doesn't follow the saved setting, or switching in one tab would cost another its pennant.
+live setting = storage.slot("lookout", false)
+pub var is_on = @setting.value
+
+var latest: Sighting? = none
+pub var has_failed = false
+pub live is_watching = @is_on and session.can_choose
+pub live word: Word? = if @is_watching { @latest?.word_on(session.game) } else { none }
+
+tested claim @word is none or session.game.waves_used() == 0 or session.is_helped
+
+pub fn toggle() {
+  @is_on = not @is_on
+  @setting.set(@is_on)
+}
+
+// This waits for a wave to finish, so a word is on show as soon as it's found.
+task keep_watch {
+  run while @is_watching
+  restart on session.game
+
+  @latest = none
+  @has_failed = false
+  seen = session.game
+
+  // The worker's script may not load, or the worker may die.
+  @latest = await tasks.isolated(() => await look_in_background(seen)) catch _ { none }
+  @has_failed = @word is none
+  if @word is not none and seen.waves_used() > 0 { session.note_help() }
+}
+
+pub fn look_in_background(seen: Game) -> Sighting? { await worker.run(() => Sighting.seek(seen)) }
+
+pub fn go_back() {
+  if @word?.waves_back() is some(waves) { session.go_back(waves) }
+}
