@@ -46,6 +46,16 @@ function framed(waves) {
   return [...waves.keys()].filter(i => hasFrame(waves[i]));
 }
 
+// The positions of the waves, from `first` on, whose right edge goes from light to dark many times.
+// The next wave's frame may cover the left edge of the one after it.
+function dashed(waves, first) {
+  const isDashed = wave => {
+    const edge = wave.slice(margin + 8, -margin - 8).map(row => row.at(-1));
+    return edge.filter((pixel, y) => y > 0 && edge[y - 1] - pixel > 0.3).length >= 4;
+  };
+  return [...waves.keys()].filter(i => i >= first && isDashed(waves[i]));
+}
+
 async function expectSpent(page, spent, where) {
   await page.waitFor(".tally", `${spent} of 5`);
   const waves = await photograph(page);
@@ -54,6 +64,9 @@ async function expectSpent(page, spent, where) {
 
   const next = spent < 5 ? [spent] : [];
   assert.deepEqual(framed(waves), next, `${where}, with ${spent} spent: [${framed(waves)}] framed`);
+
+  const [spare, marked] = [[2, 3, 4].filter(i => i >= spent), dashed(waves, spent)];
+  assert.deepEqual(marked, spare, `${where}, with ${spent} spent: [${marked}] dashed`);
 }
 
 // Plays Cap Skirring to the end of its tide, and takes that back.

@@ -46,15 +46,20 @@ test "on a small phone, a hint is on the screen and the buttons stay where they 
 // The smallest screen, some common ones, and the tightest on each side of a change of layout.
 const screens: List<(Int, Int)> = [
   (360, 640), (375, 667), (360, 780), (390, 844), (430, 640), (799, 640), (768, 1024), (1024, 1025),
-  (800, 640), (800, 799), (1100, 640), (1180, 640), (1280, 720), (1920, 1080),
+  (800, 640), (800, 720), (800, 799), (1100, 640), (1180, 640), (1280, 720), (1920, 1080),
 ]
 
 fn expect_everything_in_view(tab: BrowserTab, width: Int, height: Int) {
   parts = ".masthead, .forecast, .board, .controls [role=status], .controls button, .lookout label"
-  expect_on_screen(tab, "{parts}, .pennant", width, height)
+  expect_on_screen(tab, "{parts}, .pennant, .key", width, height)
   expect not tab.overflows_horizontally(css("html, .forecast, .controls, .controls button, .word"))
   expect tab.bounding_box(css(".board")).width >= 9.0 * 24.0
-  boxes = tab.bounding_boxes(css(parts))
+  expect_apart(tab, parts)
+  expect_apart(tab, ".forecast h2, .tally, .key, .forecast ol")
+}
+
+fn expect_apart(tab: BrowserTab, selector: Str) {
+  boxes = tab.bounding_boxes(css(selector))
   for i, box in boxes { expect not boxes[..i].any(other => other.overlaps(box)) }
 }
 

@@ -365,9 +365,12 @@ fn expect_page_to_show(tab: BrowserTab, model: Model) {
   spent = model.now.holds.size - if model.is_breaking { 1 } else { 0 }
   coming = level.tide.words().list()[spent..]
   expect coming_strengths(tab) == coming.map(wave => "{Char(wave[0])}")
-  expect spoken_waves(tab) == coming.map(
-    wave => "Strength {Char(wave[0])}, leaning {if wave[1] == '<' { "left" } else { "right" }}"
-  )
+  expect spoken_waves(tab) == List.filled_by(coming.size, i => {
+    lean = if coming[i][1] == '<' { "left" } else { "right" }
+    beyond = if coming.size - i <= 3 { ", beyond par" } else { "" }
+    "Strength {Char(coming[i][0])}, leaning {lean}{beyond}"
+  })
+
   expect tab.texts(css(".tally")) == ["{spent} of {level.par + 3} waves · par {level.par}"]
   expect tab.is_disabled("Undo") == (model.now.holds.is_empty() and model.wiped is none)
   expect tab.is_disabled("Redo") == model.now.ahead.is_empty()

@@ -8,12 +8,17 @@ h2 { font-size: clamp(1rem, 1.5vw, 1.1rem) }
 .next b { color: var(--ink) }
 
 ol { display: grid; grid-template-columns: repeat(7, 1fr); gap: 4px; margin: 0; padding: 0; list-style: none }
-li { margin: 0; border-radius: 7px; background: #d3ecea; color: var(--ink); transition: opacity 0.3s }
-li.spare { background: none; box-shadow: inset 0 0 0 1.5px #d9cdb2 }
+li { position: relative; margin: 0; border-radius: 7px; background: #d3ecea; color: var(--ink); transition: opacity 0.3s }
+li.spare { background: none }
 li.spent { opacity: 0.25 }
 
-/* High-contrast mode takes backgrounds and shadows away, but keeps an outline. */
-li[aria-current] { outline: 2px solid var(--ink); outline-offset: 1px; background: var(--ink); color: #fff; box-shadow: none; z-index: 1 }
+/* High-contrast mode takes backgrounds and shadows away, but keeps borders and outlines. */
+li.spare::after, .key::before { content: ""; border: 1px dashed }
+li.spare::after { position: absolute; inset: 0; border-radius: inherit }
+li[aria-current] { outline: 2px solid var(--ink); outline-offset: 1px; background: var(--ink); color: #fff; z-index: 1 }
+
+.key { display: flex; justify-content: end; align-items: center; gap: 0.25rem; margin-block: -0.2rem; color: var(--soft-ink); font-size: 0.75rem; line-height: 1.2 }
+.key::before { width: 0.65rem; height: 0.85rem; border-radius: 3px }
 
 svg { display: block; width: 100% }
 .water { fill: #1597ad }
@@ -26,6 +31,10 @@ text { fill: currentColor; font: 800 19px var(--font-sans); text-anchor: middle 
   h2 { font-size: 0.95rem }
   ol { display: flex; gap: 2px }
   li { flex: 0 1 28px }
+
+  /* There's no line to spare, so the key goes between the heading and the tally. */
+  header { grid-area: 1 / 1 }
+  .key { grid-area: 1 / 1; justify-self: start; margin: 0 0 0 5.5rem }
   .next { display: none }
 }
 

@@ -21,10 +21,12 @@ pub view Forecast() {
           aria-current={if i == @used and not @is_all_home { "step" } else { none }}
           aria-hidden={i < @used}
         >
-          <Swell of={coming}/>
+          <Swell of={coming} is_spare={i >= @puzzle.par}/>
         </li>
       }
     </ol>
+    // A screen reader is told this with each of those waves.
+    <p class="key" aria-hidden="true">"beyond par"</p>
     if @is_all_home {
       <p class="next">"All the boats are home."</p>
     } else if (session.breaking?.wave else session.game.forecast().first()) is some(next) {
@@ -43,8 +45,12 @@ pub view Forecast() {
 }
 
 // A breaker that's as tall as the wave is strong, and curls the way that it leans.
-view Swell(of: Wave) {
-  <svg viewBox="-20 -45 40 84" role="img" aria-label={words.wave(of)}>
+view Swell(of: Wave, is_spare: Bool) {
+  <svg
+    viewBox="-20 -45 40 84"
+    role="img"
+    aria-label="{words.wave(of)}{if is_spare { ", beyond par" } else { "" }}"
+  >
     <g transform="scale({if of.lean == :left { -1 } else { 1 }} 1)">
       <g transform="scale(1 {F64(of.strength) / 4.0})">
         <path

@@ -15,7 +15,7 @@ test "each wave's label and height agree with its number" {
 
 test "the next wave is marked, and so are the three that are beyond par" {
   tab = open_tab("/")
-  expect tab.count(css(".forecast .spare")) == 3
+  expect tab.count(css(".forecast .spare")) == 3 and tab.texts(css(".key")) == ["beyond par"]
   expect tab.count(css(".forecast li:nth-child(n+3).spare")) == 3
   expect tab.count(css(".forecast li:nth-child(1)[aria-current]")) == 1
   play(tab, ["Teranga's stern"])
@@ -24,11 +24,16 @@ test "the next wave is marked, and so are the three that are beyond par" {
 
 test "a screen reader gets every wave that's to come, and none that has broken" {
   tab = open_tab("/")
-  expect tab.count(role(:img, "Strength 3, leaning right")) == 2
-  play(tab, ["Teranga's stern", "Jàmm's stern"])
-  expect spoken_waves(tab)
-    == ["Strength 3, leaning right", "Strength 4, leaning right", "Strength 3, leaning left"]
   expect tab.count(role(:img, "Strength 3, leaning right")) == 1
+  expect tab.count(role(:img, "Strength 3, leaning right, beyond par")) == 1
+  play(tab, ["Teranga's stern", "Jàmm's stern"])
+  expect spoken_waves(tab) == [
+    "Strength 3, leaning right, beyond par",
+    "Strength 4, leaning right, beyond par",
+    "Strength 3, leaning left, beyond par",
+  ]
+  expect tab.count(role(:img, "Strength 3, leaning right")) == 0
+  expect tab.count(role(:img, "Strength 3, leaning right, beyond par")) == 1
   expect tab.count(role(:img, "Strength 4, leaning left")) == 0
 }
 
