@@ -1,8 +1,10 @@
 // What fits on the screen. These run in Chromium.
 import json
-import test_tabs { BoundingBox, BrowserTab, css, open_blank_tab, open_tab, wait }
+import test_tabs { BoundingBox, BrowserTab, becomes_true, css, open_blank_tab, open_tab, wait }
 import ./helpers { open_game, play }
+import ./rules/attempt { Attempt }
 import ./rules/levels { levels }
+import ./rules/logbook { Bookmark }
 import ./rules/solver
 import ./rules/stage { Stage }
 import ./words
@@ -179,5 +181,31 @@ test "on any screen, the map has room for every pennant" {
     tab.resize(width, height)
     expect_on_screen(tab, ".coast button", width, height)
     expect not tab.overflows_horizontally(css(".coast, .coast header, .coast button"))
+  }
+}
+
+test "on a phone, the card for a win is clear of the landed boats and the tide" {
+  set_time_limit(120s)
+
+  // Guet Ndar has a boat as far out as one can land, and Bargny has the widest button.
+  beach = each(5, 11)
+  tab = open_blank_tab()
+  if each(true, false) { tab.add_touch_screen() }
+  puzzle = Stage.beach(beach).puzzle()
+  var won = Attempt(puzzle), bookmark = Bookmark {}
+  for hold in solver.solve(puzzle.start, puzzle.tide) else [] { _ = won.play(hold) }
+  bookmark.keep(levels[beach].name, won)
+  tab.store(:local, "bookmark", json.encode(bookmark))
+  tab.visit("/")
+  expect tab.is_visible("Unaided!")
+
+  for (width, height) in screens.filter(((across, down)) => across < 800 or across < down) {
+    tab.resize(width, height)
+    expect becomes_true(1s, () => {
+      card = tab.bounding_box(css(".result"))
+      not tab.bounding_boxes(css(".pirogue, .forecast")).any(box => box.overlaps(card))
+    })
+
+    expect not tab.overflows_horizontally(css(".result"))
   }
 }

@@ -23,6 +23,21 @@ button { min-height: 2.6rem }
 /* A small phone's board is narrow, and a card that kept within it would run on over the buttons. */
 @media (max-width: 799px), (orientation: portrait) {
   .result { inset: 3% calc(50% - 50vw + 0.75rem) auto }
+
+  /* The sand begins at row 7 or later, so no landed boat reaches into the five rows out at sea. */
+  .won {
+    top: auto;
+    bottom: calc(100% * 6 / 11 + 2px);
+    grid-template: "rating title" "rating text" "buttons buttons" / auto 1fr;
+    gap: 0 0.5rem;
+    padding: 1rem 0.75rem 0.5rem;
+  }
+
+  .won .rating { grid-area: rating; flex-direction: column; font-size: 1.75rem }
+  .won h2 { grid-area: title; font-size: 1.1rem; line-height: 1.2 }
+  .won p { grid-area: text; font-size: 0.85rem; line-height: 1.2 }
+  .won .buttons { grid-area: buttons; margin-top: 0.45rem }
+  .won button { padding-inline: 0.6rem; font-size: 0.9rem }
 }
 
 @media (prefers-reduced-motion: no-preference) {
