@@ -75,3 +75,12 @@ test "no key that's held down keeps the page busy, on the hardest beach" {
   hold_down(tab, each(commands(1).map(command => Text(command.keys))))
   expect tab.texts(css("hgroup h2")) == ["Guet Ndar"]
 }
+
+test "the rules explain the paler waves, Redo, the lookout and pennants, and list their keys" {
+  tab = open_tab("/")
+  tab.press("?")
+  expect tab.texts(css(".topic")) == ["Undo and Redo", "The lookout", "Pennants"]
+  expect tab.has_text(css("dialog"), "are beyond par")
+  tab.click("Keyboard")
+  for label in ["Redo", "Lookout", "Go back"] { expect tab.has_text(css("dl.shortcuts"), label) }
+}

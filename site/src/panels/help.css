@@ -2,6 +2,7 @@
 header { display: flex; justify-content: space-between; align-items: center; margin: 0 0 0.4rem }
 h2 { font-size: 1.4rem }
 h3 { margin-bottom: 0.25rem; font-size: 1rem }
+.topic { margin-top: 0.9rem }
 p { line-height: 1.45 }
 
 ol { display: grid; grid-template-columns: repeat(3, 1fr); gap: 1.1rem; margin: 1rem 0; padding: 0; list-style: none }

@@ -38,7 +38,26 @@ pub view Help(on.close) {
     </ol>
     <p>
       "Land them all before the tide runs out. To let a wave run, hold a boat that's home. "
-      "Par is the fewest waves that it can be done in, and earns three stars. One wave more earns two."
+      "Par is the fewest waves that it can be done in, and earns three stars. One wave more earns two. "
+      "The tide's last three waves, which are paler and have a dashed edge, are beyond par."
+    </p>
+    <h3 class="topic">"Undo and Redo"</h3>
+    <p>
+      "Undo takes back a wave, and keeps it ahead for Redo. Playing that same hold by hand keeps the rest ahead, "
+      "and any other hold drops them. Restart drops them too, and can itself be undone."
+    </p>
+    <h3 class="topic">"The lookout"</h3>
+    <p>
+      "Switch the lookout on to be told whether par is still in reach, what the best is if it's gone, "
+      "or that the boats can't all be landed. It never says which end to hold. "
+      "From a lost game, Go back undoes to the latest position that can be won, "
+      "and otherwise to the latest with par in reach."
+    </p>
+    <h3 class="topic">"Pennants"</h3>
+    <p>
+      "Win in par with no help, and you earn a pennant, which is never lost. "
+      "A hint is help, and so is the lookout's word anywhere but at the start. "
+      "Undo doesn't clear that, but Restart does. Help never costs you a star."
     </p>
     <details>
       <summary>"Keyboard"</summary>
