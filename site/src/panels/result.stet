@@ -7,7 +7,9 @@ pub view Result(on.open_map) {
   if session.breaking is not none { return }
   match session.game.outcome() {
     :playing => {}
-    :won => <section class="result won" aria-label="Result"><Won on.open_map={on.open_map()}/></section>
+    :won => <section class="result won" aria-label="Result">
+      <Won on.open_map={on.open_map()}/>
+    </section>
     :out_of_waves => <section class="result" aria-label="Result"><OutOfWaves/></section>
   }
 }

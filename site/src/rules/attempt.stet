@@ -26,12 +26,24 @@ pub fn Attempt.replaying(
   ahead: [Hold],
   is_helped: Bool,
 ) -> Attempt {
-  claim result.is_helped == is_helped
+  // The holds come from a save, which may have been damaged.
+  claim never panics
+  claim result.game.puzzle == puzzle and result.is_helped == is_helped
 
   furthest = Game.replaying(puzzle, holds + ahead)
   var attempt = Attempt { game: furthest, furthest, is_helped }
   attempt.undo(max(attempt.game.waves_used() - holds.size, 0))
   attempt
+}
+
+// This is why a reload changes nothing.
+pub proof fn replaying_gives_the_same_attempt(saved: Attempt) {
+  claim Attempt.replaying(saved.game.puzzle, saved.game.holds(), saved.ahead(), saved.is_helped)
+    == saved
+
+  prove saved.game.holds() + saved.ahead() == saved.furthest.holds()
+
+  game.replaying_its_holds_gives_the_same_game(saved.furthest)
 }
 
 // The holds that Redo would play, with the next one first.

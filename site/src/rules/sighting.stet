@@ -54,8 +54,22 @@ pub fn look(game: Game) -> Word? {
 
 // The fewest waves to undo, from one up, so that par is in reach.
 fn back_to_par(current: Game) -> Size? {
+  spec par = current.puzzle.par
+  claim if result is some(back) {
+    1 <= back <= current.passages.size
+      and can_win_in(par, current, back)
+      and every fewer in 1..back { not can_win_in(par, current, fewer) }
+  }
+
+  claim if result is none {
+    every undone in 1..=current.passages.size { not can_win_in(par, current, undone) }
+  }
+
   var game = copy current
   for undone in 1..=current.waves_used() {
+    invariant game.passages == current.passages[..current.passages.size - (undone - 1)]
+    invariant every fewer in 1..undone { not can_win_in(current.puzzle.par, current, fewer) }
+
     game.undo()
     if is_par_in_reach(game) { return undone }
   }
@@ -65,8 +79,18 @@ fn back_to_par(current: Game) -> Size? {
 
 // This searches only as far as par, since each wave more makes a search far longer.
 fn is_par_in_reach(game: Game) -> Bool {
+  claim result == can_win_in(game.puzzle.par, game, 0)
+
   left = min(game.puzzle.par - game.waves_used(), game.forecast().size)
-  left >= 0 and solver.solve(game.bay(), game.forecast()[..left]) is not none
+  if left < 0 { return false }
+  prove every holds: List<Hold> {
+    (holds.size <= left and lands_all(game.bay(), game.forecast(), holds))
+      == lands_all(game.bay(), game.forecast()[..left], holds)
+  } by {
+    solver.later_waves_make_no_difference(game.bay(), game.forecast(), left, holds)
+  }
+
+  solver.solve(game.bay(), game.forecast()[..left]) is not none
 }
 
 // A search takes time, so the word is kept with the game that it's about.

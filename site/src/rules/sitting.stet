@@ -59,9 +59,20 @@ pub fn Sitting.undo(edit self) {
   if @put_aside.take() is some(earlier) { @attempt = earlier } else { @attempt.undo(1) }
 }
 
-pub fn Sitting.go_back(edit self, waves: Size) { @attempt.undo(waves) }
+// Takes back this many waves at once, or as many as there are.
+pub fn Sitting.go_back(edit self, waves: Size) {
+  spec played = old @attempt.game.passages
+  claim @attempt.game.passages == played[..max(played.size - waves, 0)]
+  claim @attempt.furthest == old @attempt.furthest and @attempt.is_helped == old @attempt.is_helped
 
-pub fn Sitting.redo(edit self) { @attempt.redo() }
+  @attempt.undo(waves)
+}
+
+pub fn Sitting.redo(edit self) {
+  claim @attempt.is_helped == old @attempt.is_helped
+
+  @attempt.redo()
+}
 
 pub fn Sitting.note_help(edit self) {
   claim @attempt.is_helped and @attempt.game == old @attempt.game
@@ -77,6 +88,42 @@ pub proof fn undo_takes_back_a_restart(sitting: Sitting) {
     or (sitting.attempt.is_helped and sitting.put_aside is none)
   claim restarted(sitting).can_undo() and undone(restarted(sitting)) == sitting
   claim restarted(restarted(sitting)) == restarted(sitting)
+}
+
+// Undoing any number of waves, one by one or by Go back, and redoing as many changes nothing.
+pub proof fn redo_takes_back_any_undos(sitting: Sitting, waves: Size) {
+  require waves <= sitting.attempt.game.waves_used()
+  claim redone_by(undone_by(sitting, waves), waves) == sitting
+  claim gone_back(sitting, waves) == undone_by(sitting, waves)
+}
+
+// Whether these differ only in that `to` is this many waves further along.
+spec fn is_moved(from: Sitting, to: Sitting, waves: Int) -> Bool {
+  to.attempt.game.passages.size == from.attempt.game.passages.size + waves
+    and to.attempt.furthest == from.attempt.furthest
+    and to.attempt.is_helped == from.attempt.is_helped
+    and to.put_aside == from.put_aside
+}
+
+spec fn undone_by(sitting: Sitting, presses: Size) -> Sitting {
+  claim if presses <= sitting.attempt.game.waves_used() { is_moved(sitting, result, -presses) }
+
+  if presses == 0 { sitting } else { undone_by(undone(sitting), presses - 1) }
+}
+
+spec fn redone_by(sitting: Sitting, presses: Size) -> Sitting {
+  claim if presses <= sitting.attempt.ahead().size { is_moved(sitting, result, presses) }
+
+  if presses == 0 { return sitting }
+  var changed = redone_by(sitting, presses - 1)
+  changed.redo()
+  changed
+}
+
+spec fn gone_back(sitting: Sitting, waves: Size) -> Sitting {
+  var changed = sitting
+  changed.go_back(waves)
+  changed
 }
 
 spec fn restarted(sitting: Sitting) -> Sitting {
