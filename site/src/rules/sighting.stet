@@ -68,6 +68,8 @@ fn back_to_par(current: Game) -> Size? {
   var game = copy current
   for undone in 1..=current.waves_used() {
     invariant game.passages == current.passages[..current.passages.size - (undone - 1)]
+
+    // This is why the first position with par in reach is the latest.
     invariant every fewer in 1..undone { not can_win_in(current.puzzle.par, current, fewer) }
 
     game.undo()
