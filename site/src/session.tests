@@ -6,6 +6,7 @@ import ./helpers {
 import ./rules/bay { Bay }
 import ./rules/boat { Boat, End }
 import ./rules/levels { levels }
+import ./rules/solver
 import ./words
 
 with test_tabs
@@ -224,6 +225,8 @@ type Step =
   | undo
   | redo
   | hint
+  | lookout
+  | go_back
   | restart
   | reload
   | sail(beach: Size)
@@ -237,6 +240,7 @@ data Model {
   now: Line = Line {},
   wiped: Line? = none,
   is_breaking: Bool = false,
+  has_lookout: Bool = false,
   left: Map<Size, Line> = Map(),
 }
 
@@ -252,11 +256,42 @@ fn Model.is_over(self) -> Bool {
   @bay_after(@now.holds.size).is_all_home() or @now.holds.size == levels[@beach].par + 3
 }
 
+fn Model.note_help(edit self) {
+  @now.is_helped = true
+  if edit @wiped is some(earlier) { earlier.is_helped = true }
+}
+
+// The fewest waves that the whole game could take after its first `waves`, or 99 if it's lost.
+fn Model.best_after(self, waves: Size) -> Int {
+  rest = solver.solve(@bay_after(waves), Stage.beach(@beach).puzzle().tide[waves..]) else return 99
+  waves + rest.size
+}
+
+// The lookout's word, and how many waves Go back would leave played.
+fn Model.word(self) -> (Text, Size?) {
+  if not @has_lookout or @is_breaking or @is_over() { return ("", none) }
+  bests = List.filled_by(@now.holds.size + 1, waves => @best_after(waves))
+  (best, par) = (bests[@now.holds.size], levels[@beach].par)
+  if best == par {
+    ("Par is still in reach.", none)
+  } else if best < 99 {
+    ("Par is gone. The best now is {best} waves.", bests.find_last_where(it => it == par))
+  } else {
+    ("They can't all be landed from here.", bests.find_last_where(it => it < 99))
+  }
+}
+
+// Lets enough time pass for the lookout to speak.
+fn listen(edit model: Model, time: Duration) {
+  wait(time)
+  if model.word().0 != "" and not model.now.holds.is_empty() { model.note_help() }
+}
+
 fn take_step(tab: BrowserTab, edit model: Model, step: Step) {
   was_breaking = replace(edit model.is_breaking, false)
   match step {
     :wave(boat, end) => {
-      if was_breaking { wait(2s) }
+      if was_breaking { listen(edit model, 2s) }
       now = model.bay_after(model.now.holds.size)
       if model.is_over() { return }
       hold = Hold { boat: boat % now.boats.size, end }
@@ -287,13 +322,25 @@ fn take_step(tab: BrowserTab, edit model: Model, step: Step) {
       }
     }
     :hint => {
-      if was_breaking { wait(2s) }
+      if was_breaking { listen(edit model, 2s) }
       if model.is_over() { return }
       tab.press("h")
       wait(1s)
       tab.press("escape")
-      model.now.is_helped = true
-      if edit model.wiped is some(earlier) { earlier.is_helped = true }
+      model.note_help()
+    }
+    :lookout => {
+      tab.press("l")
+      model.has_lookout = not model.has_lookout
+      model.is_breaking = was_breaking
+    }
+    :go_back => {
+      tab.press("b")
+      model.is_breaking = was_breaking
+      if model.word().1 is some(kept) {
+        model.now.ahead = model.now.holds[kept..] + model.now.ahead
+        model.now.holds.truncate(kept)
+      }
     }
     :restart => {
       tab.press("r")
@@ -376,6 +423,10 @@ fn expect_page_to_show(tab: BrowserTab, model: Model) {
   expect tab.is_disabled("Redo") == model.now.ahead.is_empty()
   expect tab.is_disabled("Restart") == (model.now == Line {})
 
+  (word, way_back) = model.word()
+  expect tab.texts(css(".word")).join("") == word
+  expect (tab.count(role(:button, "Go back")) == 1) == (way_back is not none)
+
   shown = model.bay_after(spent)
   expect_next_wave(tab, model, shown, coming.first())
   expect tab.texts(css(".briefing .sr-only"))
@@ -393,6 +444,7 @@ fn follow(steps: [Step]) {
   var model = Model {}
   for step in steps {
     take_step(tab, edit model, step)
+    if model.has_lookout and not model.is_breaking { listen(edit model, 100ms) }
     expect_page_to_show(tab, model)
   }
 }
@@ -494,4 +546,20 @@ test "a hint in an idle tab doesn't erase another tab's game, or count against i
   idle.click("Hint")
   wait(1s)
   expect idle.is_enabled("Restart") and first.stored(:local, "bookmark") == saved
+}
+
+test "whatever the player does, the lookout's word is true and Go back goes where it should" {
+  set_time_limit(120s)
+  var rng = random.new(each(0..4))
+  var steps: List<Step> = [:sail(1 + rng.below(3)), :lookout]
+  others: List<Step> = [
+    :undo, :redo, :redo, :go_back, :go_back, :restart, :reload, :hint, :lookout, :sail(1),
+  ]
+  for _ in 0..10 {
+    steps.push(:wave(rng.below(2), End.all[rng.below(2)]))
+    if rng.below(4) > 0 { steps.push(:watch) }
+    steps.push(others[rng.below(others.size)])
+  }
+
+  follow(steps)
 }
