@@ -39,7 +39,10 @@ view Page() {
   <main
     class="game light"
     on.keydown={
-      if @listener.press(event, commands(session.bay.boats.size)) is some(command) { run(command) }
+      command = @listener.press(event, commands(session.bay.boats.size)) else return
+
+      // A key that's held down would flick the switch to and fro, with a new search each time.
+      if not (event.repeat and command == :lookout) { run(command) }
     }
   >
     <div class="panel about">

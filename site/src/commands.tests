@@ -69,6 +69,15 @@ test "holding H down doesn't freeze the page" {
   expect tab.texts(css(".hint")) == ["They can't all be landed from here. Undo 2 waves."]
 }
 
+test "holding Z or Y down with the lookout on doesn't freeze the page" {
+  set_time_limit(120s)
+  tab = open_a_poor_start()
+  tab.press("l")
+  for key in ["z", "y"] { hold_down(tab, key) }
+  wait(1s)
+  expect tab.texts(css(".word")) == ["They can't all be landed from here."]
+}
+
 test "no key that's held down keeps the page busy, on the hardest beach" {
   set_time_limit(120s)
   tab = open_a_poor_start()

@@ -143,3 +143,11 @@ test "switching it on in one tab doesn't help the game in another" {
   play(first, ["Teranga's stern"])
   expect honors(first) == unaided
 }
+
+test "holding L down flips the switch just once" {
+  tab = open_tab("/")
+  tab.key_down("l")
+  tab.key_repeat("l")
+  tab.key_up("l")
+  expect tab.is_checked("Lookout")
+}
