@@ -198,6 +198,9 @@ pub fn sail_to(destination: Stage) {
 
 pub fn best_at(place: Stage) -> Size? { @records.value.bests.get(place.id()) }
 
+// Making a day's puzzle can take half a second, so the par that was saved with a win comes first.
+pub fn par_at(place: Stage) -> Size { @records.value.pars.get(place.id()) else place.puzzle().par }
+
 pub fn has_pennant(place: Stage) -> Bool { @flown.value.has(place.id()) }
 
 fn save() {

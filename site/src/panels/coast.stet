@@ -96,10 +96,9 @@ view TodaysTide(on.choose) {
   </button>
 }
 
-// A day's par isn't known without making its puzzle, so that's only done if it has been won.
 fn stars_on(day: Stage) -> Int {
   best = session.best_at(day) else return 0
-  game.stars(best, day.puzzle().par)
+  game.stars(best, session.par_at(day))
 }
 
 fn today() -> Stage {

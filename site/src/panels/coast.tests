@@ -161,3 +161,12 @@ test "today's stars go by today's par, in an old save too" {
   tab.click("The coast")
   expect todays_honors(tab) == ("{stars} of 3 stars", 0)
 }
+
+test "a par that was saved with a win spares the map from making the day's puzzle" {
+  // No real day has this par, so these stars can only have come from the save.
+  tab = open_blank_tab()
+  tab.store(:local, "logbook", `{"bests":{"2027-03-01":21},"pars":{"2027-03-01":20}}`)
+  tab.visit("/")
+  tab.click("The coast")
+  expect todays_honors(tab) == ("2 of 3 stars", 0)
+}

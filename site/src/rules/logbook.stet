@@ -5,14 +5,15 @@ import ./bay { Hold }
 import ./game { Game }
 import ./stage { Stage }
 
-// The fewest waves in which each stage has been won.
-pub data Logbook { bests: Map<Text, Size> = Map() }
+// The fewest waves in which each stage has been won, and its par, which older releases didn't save.
+pub data Logbook { bests: Map<Text, Size> = Map(), pars: Map<Text, Size> = Map() }
 Logbook is Json
 
 pub fn Logbook.record(edit self, id: Str, played: Game) {
   spec used = played.passages.size
   claim if played.outcome() == :won {
     @bests.get(id) == some(min(used, old @bests.get(id) else used))
+      and @pars.get(id) == some(played.puzzle.par)
   }
 
   // A game that's lost or unfinished earns nothing.
@@ -27,6 +28,7 @@ pub fn Logbook.record(edit self, id: Str, played: Game) {
   if played.outcome() != :won { return }
   waves = played.waves_used()
   @bests[id] = min(waves, @bests.get(id) else waves)
+  @pars[id] = played.puzzle.par
 }
 
 // What's saved of a game besides the holds that were played.
