@@ -121,10 +121,21 @@ says what "room" means, a square at a time.
   or gives the fewest waves to undo. A day's par is the fewest waves possible and is from six to
   eight, and its tide has three more.
 - **A search's answer advises only on the game that it's right for,** however late it comes.
-- **Restart and then Undo gives back exactly the game that was there,** after any number of
-  Restarts, and playing a wave ends that offer. The compiler checks that only playing a wave records
-  a result.
-- Saving one beach's game, or one day's, leaves every other's as it was.
+- **The lookout's word is true of the game that it's given for,** however late it comes. Its best is
+  the fewest waves possible, and the waves that it gives Go back lead to the latest position that
+  can be won, or that has par in reach. It has a word for any game that isn't won, so long as the
+  puzzle can be done in its par. Going back takes off just the waves that it's asked to.
+- **Undoing any number of waves and redoing as many gives back exactly the same game,** whether
+  they're undone one by one or by Go back. Playing the next hold ahead keeps the rest, and any other
+  drops them. Replaying the holds played and the holds ahead gives back both.
+- **Restart and then Undo gives back exactly the game that was there,** with its waves ahead and its
+  help, after any number of Restarts, and playing a wave ends that offer.
+- **A pennant is awarded just for a win at par in a game that isn't marked as helped,** and no award
+  takes one away or gives one elsewhere. No wave, Undo, Redo or Go back clears the mark. Setting it
+  when help is shown is only tested. The compiler checks that only playing a wave records a result
+  or awards a pennant.
+- Saving one beach's game, or one day's, leaves every other's as it was, with its waves ahead and
+  its help.
 - Only a win is recorded, with the waves that it took. That never makes a best result worse, and
   changes no other beach's.
 
@@ -137,16 +148,22 @@ finds one, is only tested.
 - **All that's drawn or said,** including that the forecast on the screen is the game's own. Each
   beach's picture is traced back into its chart, and every beach is played. After runs of waves,
   undos, restarts, reloads and changes of beach, some in mid-wave, the boats and the forecast are
-  compared with a model. That includes the waves that a screen reader gets, and whether Undo is on
-  offer. What's said of each beach, and of twenty days', is read back into its squares.
-- **That everything fits,** on fourteen screens, by touch and by mouse, with a hint and the longest
-  previews that were found. Only the test machine's fonts have been tried.
-- **Which waves look spent, and which looks next.** test/forecast.mjs reads the pixels through a
+  compared with a model. That includes the waves that a screen reader gets, the lookout's word,
+  where Go back goes, and whether Undo, Redo and Restart are on offer. What's said of each beach,
+  and of twenty days', is read back into its squares.
+- **That everything fits,** on fifteen screens, by touch and by mouse, with a hint, the lookout's
+  word and the longest previews that were found. The card for a win is tried on the phones and
+  tablets among them. Only the test machine's fonts have been tried.
+- **Which waves look spent, next and beyond par.** test/forecast.mjs reads the pixels through a
   whole tide, on two screens, in light, dark and high-contrast modes.
 - **Seeking a hint,** and each way of dropping one. test/hint.mjs uses real workers, to see that
   frames go on being drawn and that a failure is told. The worker's script is fetched when it's
   needed, so Hint may fail while the player is offline.
-- **The date of today's tide,** on each side of midnight in three time zones.
+- **When the lookout searches and speaks.** test/lookout.mjs does the same for its worker, which may
+  fail offline too.
+- **What counts as help.** After each event of a page test, a hint on show, or the lookout's word
+  anywhere but at the start, has to have marked the game as helped.
+- **The date of today's tide,** on each side of midnight in three time zones, and its stars.
 - **The movement between squares.** On generated games, the held end is still, nothing jumps, and no
   hull touches another or an obstacle, at any of 51 moments in each wave. The page's own boats are
   watched through three waves, at 80 moments in each.
@@ -158,8 +175,9 @@ finds one, is only tested.
 - **The twelve beaches' pars,** which are written by hand, and each checked against the solver.
 - **A day's fleet and obstacles.** One day's puzzle is pinned whole, because a save names only the
   date, and would be spoiled if that day's puzzle changed.
-- **Saving,** with reloads, changes of beach, full storage and two tabs. If the saved games can't be
-  read at all, the page opens at the first beach without them. Best results are saved separately.
+- **Saving,** with reloads, changes of beach, full storage, two tabs and old saves. If the saved
+  games can't be read at all, the page opens at the first beach without them. Best results are saved
+  separately, and so are pennants.
 - **That holding a key down doesn't freeze the page.**
 
 No test looks at any colors but the forecast's.
@@ -174,10 +192,12 @@ off.
 | rules/ | The game, with no vars or views. Start at wave.stet. The beaches are in levels.stet |
 | rules/proofs/ | Why the solver misses nothing |
 | session.stet | The game that's on the screen, and what the player can do to it |
+| lookout.stet | The lookout's switch and its search. Its word is worked out in rules/sighting.stet |
 | scene/ | The picture, and how it moves |
 | panels/ | The forecast, the controls, the result, the map and the help |
 | words.stet | Positions and previews as sentences, which screen readers get too |
 
 The page uses Stet's look, icons, dialogs and shortcuts. It leaves out extra/undo, because a game is
-saved as its list of holds, which is already a history and lasts through a reload. It leaves out
-toasts too, because a hint has to stay beside the buttons until the player acts on it.
+saved as its holds played and ahead, which are already a history and last through a reload. It
+leaves out toasts too, because a hint or the lookout's word has to stay beside the buttons until the
+player acts on it.
