@@ -41,8 +41,8 @@ The page has rules of its own.
 
 - **The whole game fits on a screen of 360 by 640 or more:** the grid, the tide, the buttons, a
   hint, the lookout's word and the preview's sentence, in squares at least 24 pixels wide. The words
-  cover no boat, and move no ring or button as they change. On a phone, the card for a win keeps off
-  the landed boats.
+  cover no boat, and move no ring or button as they change. On all those screens, the card for a win
+  keeps off the landed boats.
 - **A hint is sought in the background,** while the page says "Looking for a way…" and goes on
   answering. Picking another end, Escape, a wave, Undo, Redo, Go back, Restart or a change of beach
   drops a hint, whether it's on show or still being sought. A second press starts no second search.
@@ -69,17 +69,33 @@ The page has rules of its own.
   over, it says "Par is still in reach.", "Par is gone. The best now is 6 waves.", which includes
   the waves played, or "They can't all be landed from here." Screen readers are told too.
 - **It searches in the background,** and says "Looking out…" until it knows. It says nothing while a
-  wave is breaking. If the search can't be run it says so, and tries again when the position changes
-  or it's next switched on. It never names an end or moves the rope, and its word stays through
-  previews and hints.
+  wave is breaking or the boats are gliding. If the search can't be run it says so, and tries again
+  when the position changes or it's next switched on. It never names an end or moves the rope, and
+  its word stays through previews and hints.
 - **"Go back" (B) comes with the last two words.** From a lost game it undoes to the latest position
   that can be won, and otherwise to the latest with par in reach.
 
 ### Redo
 
-- **Undo and Go back keep the undone waves ahead,** and "Redo" (Y) brings back the next at once.
+- **Undo and Go back keep the undone waves ahead,** and "Redo" (Y) brings back the next.
   Playing that same hold by hand keeps the rest ahead, and any other hold drops them.
 - They're saved with each beach's or day's game. Redo changes no result.
+
+### Gliding
+
+- **After Undo, Redo and Go back, the boats glide** from where they're drawn to exactly where the
+  game has them, with no surf and no sound. That takes from 0.3 to 0.5 seconds, or up to a second
+  for Go back. There's no glide if no boat has to move, or the player has asked for reduced motion.
+- **Boats don't pass through one another in a glide either.** So it takes each wave in turn, forward
+  or backward: the held boat swings about the held end, and separately the others slide straight to
+  where the surge and the backwash together left them.
+- **The game, the tide and the save change at the press,** and a glide changes no game, save or
+  result. The rings, a preview, the lookout's word and the result card wait until the boats arrive.
+- **Undo and Redo work during a glide or a breaking wave.** The boats go on from where they're
+  drawn, and arrive within half a second of the last press.
+- **Picking an end by its key, or asking for a hint, ends a glide** with the boats in place, and then
+  works as usual. So does Enter on a ring that has the focus. Restart, undoing a Restart, a change
+  of beach and a reload are instant, and end any glide.
 
 ### Pennants
 
