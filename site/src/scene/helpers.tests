@@ -1,5 +1,6 @@
 // Reads the picture back from the page's own shapes, without the code that drew them.
 import test_tabs { BrowserTab, css, open_blank_tab }
+import ../rules/grid { Area, Square }
 import ./pose { Point, Pose }
 
 // No part of a hull is further than this from the line between its two ends.
@@ -103,6 +104,12 @@ pub fn keel(at: Pose, length: Int) -> List<Point> {
     x: at.stern.x + 25.0 * F64(i) * at.degrees.to_radians().cos(),
     y: at.stern.y + 25.0 * F64(i) * at.degrees.to_radians().sin(),
   })
+}
+
+// A rock or a neighbor, which is drawn no wider than a hull.
+pub fn keel_of(obstacle: Area) -> List<Point> {
+  top = pose.middle(Square { column: obstacle.left, row: obstacle.top })
+  keel(Pose { stern: top, degrees: 90.0 }, obstacle.bottom - obstacle.top + 1)
 }
 
 pub fn are_apart(one: [Point], other: [Point]) -> Bool {

@@ -7,7 +7,7 @@ import ./pose { Point, Pose }
 
 // The swing waits a moment, for the wave to come into sight.
 const swing_begins = 0.1
-const swing_ends = 0.4
+pub const swing_ends = 0.4
 pub const surge_ends = 0.68
 pub const backwash_begins = 0.74
 
@@ -56,15 +56,11 @@ fn swinging(from: Boat, to: Boat, held: End, part: F64) -> Pose {
     quarter_turn(from, to) * part
   }
 
-  degrees = pose.degrees(from.heading) + turn
-
-  pivot = pose.middle(from.end(held))
-  back = if held == :bow { span } else { 0.0 }
-  radians = degrees.to_radians()
-  Pose {
-    stern: Point { x: pivot.x - back * radians.cos(), y: pivot.y - back * radians.sin() },
-    degrees,
-  }
+  pose.about(
+    pose.middle(from.end(held)),
+    pose.offset_of(from, held),
+    pose.degrees(from.heading) + turn,
+  )
 }
 
 // 90 for a clockwise swing, and -90 for the other way.

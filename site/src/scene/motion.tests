@@ -1,8 +1,7 @@
 import ../rules/bay { Hold }
-import ../rules/grid { Area, Square }
 import ../rules/stage { Stage }
 import ../rules/wave { Wave }
-import ./helpers { are_apart, distance, is_near, keel }
+import ./helpers { are_apart, distance, is_near, keel, keel_of }
 
 data Turn { boat: u8, end: End, wave: Wave }
 
@@ -26,12 +25,6 @@ fn passages(turns: [Turn]) -> List<Passage> {
 
 fn keel_in(passage: Passage, number: Size, frame: Int) -> List<Point> {
   keel(pose_during(passage, number, F64(frame) / F64(frames)), passage.before.boats[number].length)
-}
-
-// A rock or a neighbor, which is drawn no wider than a hull.
-fn keel_of(obstacle: Area) -> List<Point> {
-  top = pose.middle(Square { column: obstacle.left, row: obstacle.top })
-  keel(Pose { stern: top, degrees: 90.0 }, obstacle.bottom - obstacle.top + 1)
 }
 
 test "in every frame the held end is still, and no hull touches another or an obstacle" (

@@ -1,5 +1,5 @@
 // Where a boat is drawn. The picture has 100 units to a square, with y growing toward the beach.
-import ../rules/boat { Boat, Direction }
+import ../rules/boat { Boat, Direction, End }
 import ../rules/grid { Square }
 
 pub const square_size = 100.0
@@ -22,6 +22,22 @@ pub table degrees(heading: Direction) -> F64 {
 
 pub fn at_rest(boat: Boat) -> Pose {
   Pose { stern: middle(boat.stern), degrees: degrees(boat.heading) }
+}
+
+// How far this end's square is from the stern's.
+pub fn offset_of(boat: Boat, end: End) -> F64 {
+  if end == :bow { F64(boat.length - 1) * square_size } else { 0.0 }
+}
+
+// The point on the keel that's `offset` forward of the stern.
+pub fn Pose.forward(self, offset: F64) -> Point {
+  radians = @degrees.to_radians()
+  Point { x: @stern.x + offset * radians.cos(), y: @stern.y + offset * radians.sin() }
+}
+
+// The pose that has that point on `pivot`.
+pub fn about(pivot: Point, offset: F64, angle: F64) -> Pose {
+  Pose { stern: Pose { stern: pivot, degrees: angle }.forward(-offset), degrees: angle }
 }
 
 pub fn Pose.transform(self) -> Text {
