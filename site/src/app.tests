@@ -1,5 +1,5 @@
 import test_tabs { BrowserTab, css, open_tab, wait }
-import ./helpers { coming_strengths, drawn_boats, lying, play }
+import ./helpers { coming_strengths, drawn_boats, glide_time, lying, play }
 
 with test_tabs
 
@@ -48,6 +48,7 @@ test "Undo takes back one wave, Restart takes back all, and both drop the rope" 
   play(tab, ["Teranga's stern", "Jàmm's stern"])
   tab.click("Jàmm's bow")
   tab.click("Undo")
+  wait(glide_time)
   expect drawn_boats(tab) == [lying(2, 6, 90), lying(6, 2, 90)]
   expect tab.is_disabled("Let the wave come")
 
@@ -87,7 +88,9 @@ test "Undo in the middle of a wave takes back just that wave" {
   tab.click("Let the wave come")
   wait(400ms)
   tab.click("Undo")
-  expect drawn_boats(tab) == [lying(2, 6, 90), lying(6, 2, 90)] and tab.count(css(".surf")) == 0
+  expect tab.count(css(".surf")) == 0
+  wait(glide_time)
+  expect drawn_boats(tab) == [lying(2, 6, 90), lying(6, 2, 90)]
   wait(3s)
   expect drawn_boats(tab) == [lying(2, 6, 90), lying(6, 2, 90)]
 }

@@ -27,6 +27,9 @@ pub fn play(tab: BrowserTab, ends: [Str]) {
   }
 }
 
+// The longest that the boats may take to arrive after Undo or Redo.
+pub const glide_time = 500ms
+
 pub fn sail(tab: BrowserTab, destination: Str) {
   tab.click("The coast")
   tab.click(destination)

@@ -43,6 +43,7 @@ test "whatever takes a hint away drops one that's being sought, and its answer n
   tab = open_game("Cap Skirring", ["Teranga's stern", "Jàmm's stern"])
   tab.set_frame_rate(4)
   tab.click("Undo")
+  wait(1s)
   tab.click("Jàmm's bow")
   tab.press("h")
   expect hint(tab) == ["Looking for a way…"]

@@ -12,7 +12,7 @@ pub var is_on = @setting.value
 
 var latest: Sighting? = none
 pub var has_failed = false
-pub live is_watching = @is_on and session.can_choose
+pub live is_watching = @is_on and session.is_awaiting_choice
 pub live word: Word? = if @is_watching { @latest?.word_on(session.game) } else { none }
 
 tested claim @word is none or session.game.waves_used() == 0 or session.is_helped
@@ -22,7 +22,7 @@ pub fn toggle() {
   @setting.set(@is_on)
 }
 
-// This waits for a wave to finish, so a word is on show as soon as it's found.
+// This waits for a wave or a glide to finish, so a word is on show as soon as it's found.
 task keep_watch {
   run while @is_watching
   restart on session.game

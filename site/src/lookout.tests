@@ -1,6 +1,8 @@
 // The lookout. In a page test, work in the background takes 10 ms by the page's clock.
 import test_tabs { BrowserTab, css, open_tab, role, wait }
-import ./helpers { drawn_boats, honors, open_game, par_at_cap_skirring, play, sail, tally, unaided }
+import ./helpers {
+  drawn_boats, glide_time, honors, open_game, par_at_cap_skirring, play, sail, tally, unaided,
+}
 
 with test_tabs
 
@@ -13,6 +15,16 @@ fn said_after(tab: BrowserTab, key: Str) -> Text {
   tab.press(key)
   wait(1s)
   said(tab)
+}
+
+// Waits for just as long as the boats glide, which is when the rings come back.
+fn await_arrival(tab: BrowserTab) {
+  for _ in 0..glide_time.ms() {
+    if tab.count(css(".ends.idle")) == 0 { return }
+    wait(1ms)
+  }
+
+  panic("the boats haven't arrived")
 }
 
 fn offers_go_back(tab: BrowserTab) -> Bool { tab.count(role(:button, "Go back")) == 1 }
@@ -71,8 +83,12 @@ test "there's no word or way back while a wave is breaking or a search is on, or
 
   tab.press("z")
   tab.press("b")
+  expect said(tab) == "" and not offers_go_back(tab)
+  await_arrival(tab)
+  tab.press("b")
   expect said(tab) == "Looking out…" and not offers_go_back(tab) and tally(tab) == "1 of 5 waves"
   tab.press("y")
+  wait(glide_time)
   play(tab, if each(true, false) { ["Teranga's stern"] } else { List.filled(3, "Jàmm's stern") })
   expect tab.count(css(".result")) == 1 and said(tab) == "" and not offers_go_back(tab)
 }
@@ -100,7 +116,14 @@ test "a word about a position that has been left never comes" {
   tab.press("l")
   wait(5ms)
   if each(true, false) { tab.press("z") } else { sail(tab, "Joal, 0 of 3 stars") }
-  wait(7ms)
+  always(
+    () => said(tab) is "" | "Looking out…",
+    () => {
+      await_arrival(tab)
+      wait(7ms)
+    },
+  )
+
   expect said(tab) == "Looking out…"
   wait(1s)
   expect said(tab) == in_reach

@@ -1,6 +1,6 @@
 // Bringing back the waves that were undone.
-import test_tabs { css, open_blank_tab, role }
-import ./helpers { drawn_boats, open_game, play, sail, tally, three_at_kafountine }
+import test_tabs { css, open_blank_tab, role, wait }
+import ./helpers { drawn_boats, glide_time, open_game, play, sail, tally, three_at_kafountine }
 
 with test_tabs
 
@@ -15,9 +15,11 @@ test "the waves ahead are saved, the same hold keeps them, and another drops the
   sail(tab, "Kafountine, 0 of 3 stars")
   play(tab, ["Teranga's bow"])
   for _ in 0..2 { tab.click("Redo") }
+  wait(glide_time)
   expect tally(tab) == "3 of 7 waves" and drawn_boats(tab) == boats
 
   for _ in 0..2 { tab.click("Undo") }
+  wait(glide_time)
   play(tab, ["Jàmm's bow"])
   expect tab.is_disabled("Redo")
 }
@@ -32,6 +34,7 @@ test "Restart clears the waves ahead, and Undo brings them back with the game" {
   expect tally(tab) == "2 of 7 waves"
   tab.press("y")
   expect tally(tab) == "3 of 7 waves"
+  wait(glide_time)
   play(tab, ["Teranga's bow"])
   expect tab.is_visible(role(:img, "3 of 3 stars")) and tab.is_visible("Unaided!")
 }

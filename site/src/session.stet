@@ -2,6 +2,7 @@
 import storage
 import tasks
 import worker
+import ./glide
 import ./rules/advice { Advice, Answer }
 import ./rules/attempt { Attempt }
 import ./rules/bay { Hold }
@@ -11,6 +12,7 @@ import ./rules/pennants { Pennants, is_earned_by }
 import ./rules/sitting { Sitting }
 import ./rules/stage { Stage }
 import ./rules/wave { Passage }
+import ./scene/route { Frame }
 import ./sound
 
 const wave_ms = 1900.0
@@ -39,10 +41,18 @@ pub live is_seeking = seek_hint.running
 pub var breaking: Passage? = none
 pub var progress = 0.0
 
+// Where the boats are on the screen.
+pub live drawn: Frame = if @breaking is some(passage) {
+  route.in_wave(passage, @waves_spent, @progress)
+} else {
+  glide.frame else route.at_rest(@game)
+}
+
 // The panels don't run ahead of the picture, so they describe the bay as it was before that wave.
 pub live bay = if @breaking is some(passage) { passage.before } else { @game.bay() }
 pub live waves_spent = @game.waves_used() - if @breaking is none { 0 } else { 1 }
 pub live can_choose = @breaking is none and @game.outcome() == :playing
+pub live is_awaiting_choice = @can_choose and not glide.is_under_way
 pub live can_restart = not @sitting.attempt.is_fresh()
 pub live can_undo = @sitting.can_undo()
 pub live can_redo = @sitting.attempt.can_redo()
@@ -50,7 +60,7 @@ pub live is_helped = @sitting.attempt.is_helped
 pub live is_unaided_win = is_earned_by(@sitting.attempt)
 
 // Once the rope is on an end, that's what is previewed, since that's what the wave would do.
-pub live preview: Passage? = if @can_choose and (@chosen else @pointed) is some(hold) {
+pub live preview: Passage? = if @is_awaiting_choice and (@chosen else @pointed) is some(hold) {
   @game.preview(hold)
 } else {
   none
@@ -60,6 +70,9 @@ pub live preview: Passage? = if @can_choose and (@chosen else @pointed) is some(
 tested claim @breaking is none or @breaking == @game.passages.last()
 tested claim if @chosen is some(hold) { @can_choose and hold.boat < @bay.boats.size }
 
+// Nothing else goes on in the picture during a glide.
+tested claim if glide.is_under_way { @breaking is none and @chosen is none and @hint is none }
+
 // A hint says "this way", so it's never on show with the rope on another end.
 tested claim if @hint is some(:hold(first, _)) { @chosen == first }
 tested claim @hint is none or @is_helped
@@ -67,6 +80,7 @@ tested claim @hint is none or @is_helped
 pub fn point_at(hold: Hold?) { @pointed = hold }
 
 pub fn choose(hold: Hold) {
+  glide.finish()
   if not @can_choose { return }
   @chosen = hold
   drop_hint()
@@ -84,6 +98,8 @@ pub fn let_go() {
 }
 
 pub fn ask_for_hint() {
+  glide.finish()
+
   // The search can take seconds, and a hint that's still on show is still the answer.
   if @can_choose and @hint is none { seek_hint(@game) }
 }
@@ -160,16 +176,20 @@ fn animate(passage: Passage) {
 // With nothing to do, these three save nothing, since another tab may have played on.
 pub fn undo() {
   if not @can_undo { return }
+  (from, is_undoing_restart) = (@drawn, @game.waves_used() == 0)
   settle()
   @sitting.undo()
   save()
+  if not is_undoing_restart { glide.start(from, @sitting.attempt, 1) }
 }
 
 pub fn redo() {
   if not @can_redo { return }
+  from = @drawn
   settle()
   @sitting.redo()
   save()
+  glide.start(from, @sitting.attempt, 1)
 }
 
 pub fn restart() {
@@ -180,9 +200,11 @@ pub fn restart() {
 }
 
 pub fn go_back(waves: Size) {
+  from = @drawn
   settle()
   @sitting.go_back(waves)
   save()
+  glide.start(from, @sitting.attempt, waves)
 }
 
 // Goes back to the game that was left there, unless it was won. Choosing the stage that's already
@@ -219,6 +241,7 @@ fn record_if_won() {
 // Forgets whatever belonged to the position that's about to change.
 fn settle() {
   show_wave.stop()
+  glide.finish()
   @breaking = none
   @pointed = none
   let_go()

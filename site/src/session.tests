@@ -1,7 +1,8 @@
 import random
 import test_tabs { BrowserTab, css, open_blank_tab, open_tab, role, wait }
 import ./helpers {
-  coming_strengths, drawn_boats, lying, open_game, play, sail, spoken_waves, three_at_kafountine,
+  coming_strengths, drawn_boats, glide_time, lying, open_game, play, sail, spoken_waves,
+  three_at_kafountine,
 }
 import ./rules/bay { Bay }
 import ./rules/boat { Boat, End }
@@ -90,6 +91,7 @@ test "a game that's left for another beach is there on coming back, and can stil
   sail(tab, "Cap Skirring, 0 of 3 stars")
   expect drawn_boats(tab) == [lying(2, 6, 90), lying(6, 2, 180)]
   tab.click("Undo")
+  wait(glide_time)
   expect drawn_boats(tab) == [lying(2, 6, 90), lying(6, 2, 90)]
 }
 
@@ -287,6 +289,12 @@ fn listen(edit model: Model, time: Duration) {
   if model.word().0 != "" and not model.now.holds.is_empty() { model.note_help() }
 }
 
+// The tide changes at the press, and the boats follow. glide.tests has glides that are cut short.
+fn watch_glide(tab: BrowserTab, model: Model) {
+  expect helpers.tally(tab) == "{model.now.holds.size} of {levels[model.beach].par + 3} waves"
+  wait(1250ms)
+}
+
 fn take_step(tab: BrowserTab, edit model: Model, step: Step) {
   was_breaking = replace(edit model.is_breaking, false)
   match step {
@@ -309,6 +317,7 @@ fn take_step(tab: BrowserTab, edit model: Model, step: Step) {
       tab.press("z")
       if model.now.holds.pop() is some(hold) {
         model.now.ahead.insert(0, hold)
+        watch_glide(tab, model)
       } else if model.wiped.take() is some(earlier) {
         model.now = earlier
       }
@@ -319,6 +328,7 @@ fn take_step(tab: BrowserTab, edit model: Model, step: Step) {
         model.is_breaking = was_breaking
       } else {
         model.now.holds.push(model.now.ahead.remove(0))
+        watch_glide(tab, model)
       }
     }
     :hint => {
@@ -340,6 +350,7 @@ fn take_step(tab: BrowserTab, edit model: Model, step: Step) {
       if model.word().1 is some(kept) {
         model.now.ahead = model.now.holds[kept..] + model.now.ahead
         model.now.holds.truncate(kept)
+        watch_glide(tab, model)
       }
     }
     :restart => {

@@ -1,11 +1,9 @@
 // The whole picture, in layers from the sea bed up.
-import ../rules/boat { Boat }
 import ../session
 import ./crew { Crew }
 import ./ends { Ends }
-import ./motion
 import ./pirogue { Pirogue }
-import ./pose { Pose }
+import ./pose
 import ./preview { Ghosts, Sweep }
 import ./shore { Obstacle, Place, SeaAndSand }
 import ./surf { Surf }
@@ -42,7 +40,7 @@ pub view Board(children: view()) {
         <Pirogue
           number={number}
           length={boat.length}
-          at={pose_of(number, boat)}
+          at={session.drawn.poses[number]}
           is_bobbing={@hold?.boat != number and not @beach.grounds(boat)}
         />
       }
@@ -52,9 +50,4 @@ pub view Board(children: view()) {
     <Ends/>
     children()
   </div>
-}
-
-fn pose_of(number: Size, boat: Boat) -> Pose {
-  passage = session.breaking else return pose.at_rest(boat)
-  motion.pose_during(passage, number, session.progress)
 }

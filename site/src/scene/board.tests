@@ -2,6 +2,7 @@ import test_tabs { BoundingBox, BrowserTab, css, open_tab, wait }
 import ../fleet
 import ../helpers { drawn_boats, lying, play }
 import ../rules/bay { Hold }
+import ../rules/boat { Boat }
 import ../rules/game { Game }
 import ../rules/levels { levels }
 import ../rules/stage { Stage }
@@ -9,7 +10,7 @@ import ../words
 import ./helpers as picture {
   are_apart, drawn_hull, hull_radius, is_near, keel, open_stage, read, squares_under,
 }
-import ./pose { Point }
+import ./pose { Point, Pose }
 
 with test_tabs
 

@@ -10,7 +10,7 @@ pub view Ends() {
   <div
     class="ends"
     class.untouched={session.waves_spent == 0 and session.preview is none}
-    class.idle={not session.can_choose}
+    class.idle={not session.is_awaiting_choice}
     role="group"
     aria-label="Ends to hold"
   >
