@@ -1,9 +1,11 @@
 // How the boats glide after Undo, Redo and Go back.
+import random
 import test_tabs { BrowserTab, css, open_tab, wait }
 import ./helpers {
   drawn_boats, glide_time, honors, lying, open_game, par_at_cap_skirring, play, sail, tally,
   unaided,
 }
+import ./rules/levels { levels }
 import ./scene/helpers as picture
 
 with test_tabs
@@ -138,4 +140,74 @@ test "there's nothing to wait for if no boat has to move" {
   tab = open_tab("/")
   for key in ["1", "w", "z"] { tab.press(key) }
   expect drawn_boats(tab) == at_start() and has_rings(tab)
+}
+
+// Plays at random, and gives all that's shown and saved at the end. A hurried player cuts waves and
+// glides short, and a patient one lets each finish.
+fn play_at_random(seed: Int, is_hurried: Bool) -> List<Text?> {
+  tab = open_tab("/", browser: if is_hurried { "hurried" } else { "patient" })
+  tab.set_frame_rate(if is_hurried { 20 } else { 2 })
+  var rng = random.new(seed)
+  sail(tab, "{levels[rng.below(4)].name}, 0 of 3 stars")
+  for _ in 0..40 {
+    key = ["1", "2", "z", "z", "y"][rng.below(5)]
+    is_wave = key is "1" | "2"
+    if is_wave {
+      // No end can be picked while a wave is breaking.
+      if tab.count(css(".surf")) > 0 { wait(2s) }
+      for _ in 0..=rng.below(2) { tab.press(key) }
+      tab.press("w")
+    } else {
+      press_without_a_jump(tab, key)
+    }
+
+    pause = Duration.from_ms(rng.below(if is_wave { 1900 } else { 400 }))
+    wait(if is_hurried { pause } else { 3s })
+  }
+
+  wait(2s)
+  saves = ["bookmark", "logbook", "pennants"].map(slot => tab.stored(:local, slot))
+  saves + [some(tab.screen()), some(drawn_boats(tab).join(", "))]
+}
+
+test "cutting waves and glides short makes no boat jump, and changes no game, save or result" {
+  set_time_limit(120s)
+  seed = each(0..4)
+  expect play_at_random(seed, true) == play_at_random(seed, false)
+}
+
+test "Redo during a wave that was played again by hand goes on through the next, with no jump" {
+  tab = open_tab("/")
+  play(tab, par_at_cap_skirring)
+  for key in ["z", "z", "1", "w"] { tab.press(key) }
+  wait(each(400ms, 1000ms, 1700ms))
+  press_without_a_jump(tab, "y")
+  wait(glide_time)
+  expect drawn_boats(tab) == [lying(2, 6, 90), lying(6, 6, 90)] and honors(tab) == unaided
+}
+
+test "the boats arrive within half a second of the last press, however many waves it follows" {
+  set_time_limit(120s)
+  ends = List.filled(14, "Teranga's stern")
+  tab = open_game("Guet Ndar", ends.map(end => end[..]))
+  for _ in ends {
+    press_without_a_jump(tab, "z")
+    wait(30ms)
+  }
+
+  wait(glide_time - 30ms)
+  expect drawn_boats(tab) == drawn_boats(open_game("Guet Ndar", [])) and has_rings(tab)
+}
+
+test "Go back takes no more than a second, even over a whole tide" {
+  set_time_limit(120s)
+
+  // The game is lost from its first wave.
+  tab = open_game("Guet Ndar", List.filled(13, "Fatou's bow"))
+  tab.press("l")
+  wait(1s)
+  press_without_a_jump(tab, "b")
+  expect tally(tab) == "0 of 14 waves" and not has_rings(tab)
+  wait(1s)
+  expect drawn_boats(tab) == drawn_boats(open_game("Guet Ndar", [])) and has_rings(tab)
 }
