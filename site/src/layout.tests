@@ -184,11 +184,11 @@ test "on any screen, the map has room for every pennant" {
   }
 }
 
-test "on a phone, the card for a win is clear of the landed boats and the tide" {
+test "on any screen, the card for a win is in view, and clear of the landed boats and the panels" {
   set_time_limit(120s)
 
   // Guet Ndar has a boat as far out as one can land, and Bargny has the widest button.
-  beach = each(5, 11)
+  beach = each(0, 5, 11)
   tab = open_blank_tab()
   if each(true, false) { tab.add_touch_screen() }
   puzzle = Stage.beach(beach).puzzle()
@@ -199,13 +199,15 @@ test "on a phone, the card for a win is clear of the landed boats and the tide" 
   tab.visit("/")
   expect tab.is_visible("Unaided!")
 
-  for (width, height) in screens.filter(((across, down)) => across < 800 or across < down) {
+  for (width, height) in screens + [(900, 640), (1024, 768), (1099, 640)] {
     tab.resize(width, height)
     expect becomes_true(1s, () => {
       card = tab.bounding_box(css(".result"))
-      not tab.bounding_boxes(css(".pirogue, .forecast")).any(box => box.overlaps(card))
+      not tab.bounding_boxes(css(".pirogue, .masthead, .forecast, .controls"))
+        .any(box => box.overlaps(card))
     })
 
-    expect not tab.overflows_horizontally(css(".result"))
+    expect_on_screen(tab, ".result", width, height)
+    expect not tab.overflows_horizontally(css(".result, .result button"))
   }
 }

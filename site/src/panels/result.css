@@ -23,11 +23,25 @@ button { min-height: 2.6rem }
 /* A small phone's board is narrow, and a card that kept within it would run on over the buttons. */
 @media (max-width: 799px), (orientation: portrait) {
   .result { inset: 3% calc(50% - 50vw + 0.75rem) auto }
+}
 
-  /* The sand begins at row 7 or later, so no landed boat reaches into the five rows out at sea. */
+/* The sand begins at row 7 or later, so no landed boat reaches into the five rows out at sea. A
+   window that's too low for the whole game may have no room for the card above those boats. */
+@media (max-width: 799px), (orientation: portrait), (min-height: 640px) {
+  .won { top: auto; bottom: calc(100% * 6 / 11 + 2px) }
+}
+
+/* In a narrow window, the card also takes the gaps between the board and the panels. A second
+   row of buttons would push it off the screen, so in a wider font it's their words that wrap. */
+@media (800px <= width < 1100px) and (orientation: landscape) and (min-height: 640px) {
+  .won { inset-inline: -0.75rem }
+  .won .buttons { flex-wrap: nowrap }
+  .won button { flex: 0 1 auto; line-height: 1.1; white-space: normal }
+}
+
+/* A smaller card, for where the board is small. */
+@media (max-width: 799px), (orientation: portrait), (width < 1100px) and (min-height: 640px) {
   .won {
-    top: auto;
-    bottom: calc(100% * 6 / 11 + 2px);
     grid-template: "rating title" "rating text" "buttons buttons" / auto 1fr;
     gap: 0 0.5rem;
     padding: 1rem 0.75rem 0.5rem;
