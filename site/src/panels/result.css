@@ -56,7 +56,7 @@ button { min-height: 2.6rem }
 
 @media (prefers-reduced-motion: no-preference) {
   .result { animation: float-in 0.35s ease-out }
-  .rating { animation: swell 0.5s 0.15s cubic-bezier(0.3, 1.8, 0.6, 1) backwards }
+  .rating { animation: swell 0.5s cubic-bezier(0.3, 1.8, 0.6, 1) backwards }
 }
 
 @keyframes float-in { from { opacity: 0; translate: 0 -1.5rem } }
