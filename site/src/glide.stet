@@ -2,6 +2,7 @@
 // so a glide can be cut short at any moment and nothing is lost.
 import ./rules/attempt { Attempt }
 import ./scene/route { Frame, Route }
+import ./sound
 
 const time_per_wave = 360ms
 const longest_time = 900ms
@@ -13,6 +14,10 @@ pub live is_under_way = @frame is not none
 // `waves` is how many the press has undone or redone.
 pub action start(from: Frame, to: Attempt, waves: Size) {
   restart if running
+
+  claim never uses Storage
+  claim never uses sound.surf
+  claim never uses sound.pluck
 
   @frame = none
   if Window.matches_media("(prefers-reduced-motion: reduce)") { return }

@@ -6,6 +6,7 @@
 import ../rules/attempt { Attempt }
 import ../rules/bay { Bay }
 import ../rules/boat { Boat, End }
+import ../rules/flow { keeps_order }
 import ../rules/game { Game }
 import ../rules/wave { Passage }
 import ./motion
@@ -30,15 +31,45 @@ pub fn in_wave(passage: Passage, earlier: Size, progress: F64) -> Frame {
 }
 
 fn bay_at(game: Game, stop: Size) -> read Bay {
+  require stop <= 2 * game.waves_used()
+
   if stop == 0 { return game.puzzle.start }
   passage = game.passages[(stop - 1) / 2]
   if stop % 2 == 1 { passage.swung } else { passage.after }
+}
+
+// The stop that a route makes for has the boats just where the game has them.
+pub proof fn the_last_stop_is_the_game(attempt: Attempt) {
+  claim bay_at(attempt.furthest, 2 * attempt.game.waves_used()) == attempt.game.bay()
+}
+
+// A leg is a swing that the rules made, or else each boat goes straight in or out, and none gets to
+// the other side of a boat or an obstacle. That holds whichever way the leg is taken.
+pub proof fn no_leg_takes_a_boat_through_anything(game: Game, leg: Size) {
+  require leg < 2 * game.waves_used()
+
+  spec passage = game.passages[leg / 2]
+  spec near = bay_at(game, leg)
+  spec far = bay_at(game, leg + 1)
+  claim if leg % 2 == 0 { far == near.swung(passage.hold, passage.wave.lean) }
+  claim if leg % 2 == 1 {
+    keeps_order(near.beach, near.boats, far.boats)
+      and keeps_order(near.beach, far.boats, near.boats)
+      and every i, boat in near.boats {
+        far.boats[i].stern.column == boat.stern.column and far.boats[i].heading == boat.heading
+      }
+  }
 }
 
 // Going along a leg, to the stop at one of its ends.
 data Step { leg: Size, stop: Size }
 
 fn steps(from_leg: Size, to_stop: Size) -> List<Step> {
+  // They begin on the leg that the boats are on, end at that stop, and leave out no leg between.
+  claim result.first()?.leg == from_leg and result.last()?.stop == to_stop
+  claim every step in result { step.leg <= step.stop <= step.leg + 1 }
+  claim every i in 1..result.size { result[i].leg <= result[i - 1].stop <= result[i].leg + 1 }
+
   if from_leg < to_stop {
     List.filled_by(to_stop - from_leg, i => Step { leg: from_leg + i, stop: from_leg + i + 1 })
   } else {
