@@ -92,7 +92,8 @@ The page has rules of its own.
 - **The game, the tide and the save change at the press,** and a glide changes no game, save or
   result. The rings, a preview, the lookout's word and the result card wait until the boats arrive.
 - **Undo and Redo work during a glide or a breaking wave.** The boats go on from where they're
-  drawn, and arrive within half a second of the last press.
+  drawn, and arrive within half a second of the last press. A wave that's cut short loses its surf at
+  once, but a sound that has already begun dies away by itself.
 - **Picking an end by its key, or asking for a hint, ends a glide** with the boats in place, and then
   works as usual. So does Enter on a ring that has the focus. Restart, undoing a Restart, a change
   of beach and a reload are instant, and end any glide.
@@ -113,8 +114,8 @@ The page has rules of its own.
 
 ## What's proved
 
-These hold for every position, hold and wave. The claims are in site/src/rules, where squares.stet
-says what "room" means, a square at a time.
+These hold for every position, hold and wave. Most of the claims are in site/src/rules, where
+squares.stet says what "room" means, a square at a time.
 
 - **The held end never moves.** It's on the same square after the swing, the surge and the backwash.
 - **Boats never pass through one another.** No boat ever shares a square with another boat or an
@@ -150,6 +151,10 @@ says what "room" means, a square at a time.
   takes one away or gives one elsewhere. No wave, Undo, Redo or Go back clears the mark. Setting it
   when help is shown is only tested. The compiler checks that only playing a wave records a result
   or awards a pennant.
+- **A glide's route leaves out no wave, and its last stop has the boats where the game has them.**
+  From one stop to the next, either the held boat swings as the rules swung her, or boats go straight
+  in or out, and none gets to the other side of a boat or an obstacle. Drawing that route is only
+  tested. The compiler checks that the glide itself saves nothing and starts no sound.
 - Saving one beach's game, or one day's, leaves every other's as it was, with its waves ahead and
   its help.
 - Only a win is recorded, with the waves that it took. That never makes a best result worse, and
@@ -168,8 +173,8 @@ finds one, is only tested.
   where Go back goes, and whether Undo, Redo and Restart are on offer. What's said of each beach,
   and of twenty days', is read back into its squares.
 - **That everything fits,** on fifteen screens, by touch and by mouse, with a hint, the lookout's
-  word and the longest previews that were found. The card for a win is tried on the phones and
-  tablets among them. Only the test machine's fonts have been tried.
+  word and the longest previews that were found. The card for a win is tried on those and three
+  more. Only the test machine's fonts have been tried.
 - **Which waves look spent, next and beyond par.** test/forecast.mjs reads the pixels through a
   whole tide, on two screens, in light, dark and high-contrast modes.
 - **Seeking a hint,** and each way of dropping one. test/hint.mjs uses real workers, to see that
@@ -183,6 +188,10 @@ finds one, is only tested.
 - **The movement between squares.** On generated games, the held end is still, nothing jumps, and no
   hull touches another or an obstacle, at any of 51 moments in each wave. The page's own boats are
   watched through three waves, at 80 moments in each.
+- **Gliding.** On generated games, with waves and glides cut short at any moment, nothing jumps, no
+  hull touches another or an obstacle, and every boat arrives. The page is tested for how long a
+  glide takes, what waits for it and what ends it. A player who cuts glides short ends with the same
+  screen and saves as one who waits.
 - **What the page passes to the rules:** the end that was picked, the game that a hint is matched
   with, and which game is saved under which beach's name. After each event of a page test, the wave
   on show has to be the last one played, and the rope has to be on a real end, which is the hint's
@@ -209,6 +218,7 @@ off.
 | rules/proofs/ | Why the solver misses nothing |
 | session.stet | The game that's on the screen, and what the player can do to it |
 | lookout.stet | The lookout's switch and its search. Its word is worked out in rules/sighting.stet |
+| glide.stet | The glide after Undo, Redo and Go back. Its route is worked out in scene/route.stet |
 | scene/ | The picture, and how it moves |
 | panels/ | The forecast, the controls, the result, the map and the help |
 | words.stet | Positions and previews as sentences, which screen readers get too |
