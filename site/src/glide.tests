@@ -2,8 +2,8 @@
 import random
 import test_tabs { BrowserTab, css, open_tab, wait }
 import ./helpers {
-  drawn_boats, glide_time, honors, lying, open_game, par_at_cap_skirring, play, sail, tally,
-  unaided,
+  drawn_boats, glide_time, has_rings, honors, lying, open_game, par_at_cap_skirring, play, sail,
+  tally, unaided,
 }
 import ./rules/levels { levels }
 import ./scene/helpers as picture
@@ -19,8 +19,6 @@ fn open_after_one_wave() -> BrowserTab {
   play(tab, ["Teranga's stern"])
   tab
 }
-
-fn has_rings(tab: BrowserTab) -> Bool { tab.count(css(".ends.idle")) == 0 }
 
 fn is_turning(tab: BrowserTab) -> Bool { 0.0 < picture.numbers_in(drawn_boats(tab)[0])[2] < 90.0 }
 

@@ -30,6 +30,8 @@ pub fn play(tab: BrowserTab, ends: [Str]) {
 // The longest that the boats may take to arrive after Undo or Redo.
 pub const glide_time = 500ms
 
+pub fn has_rings(tab: BrowserTab) -> Bool { tab.count(css(".ends.idle")) == 0 }
+
 pub fn sail(tab: BrowserTab, destination: Str) {
   tab.click("The coast")
   tab.click(destination)

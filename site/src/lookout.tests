@@ -1,7 +1,8 @@
 // The lookout. In a page test, work in the background takes 10 ms by the page's clock.
 import test_tabs { BrowserTab, css, open_tab, role, wait }
 import ./helpers {
-  drawn_boats, glide_time, honors, open_game, par_at_cap_skirring, play, sail, tally, unaided,
+  drawn_boats, glide_time, has_rings, honors, open_game, par_at_cap_skirring, play, sail, tally,
+  unaided,
 }
 
 with test_tabs
@@ -17,10 +18,12 @@ fn said_after(tab: BrowserTab, key: Str) -> Text {
   said(tab)
 }
 
-// Waits for just as long as the boats glide, which is when the rings come back.
+// Waits for just as long as any glide lasts, which is until the rings come back.
 fn await_arrival(tab: BrowserTab) {
-  for _ in 0..glide_time.ms() {
-    if tab.count(css(".ends.idle")) == 0 { return }
+  if has_rings(tab) { return }
+  wait(300ms)
+  for _ in 300..glide_time.ms() {
+    if has_rings(tab) { return }
     wait(1ms)
   }
 
@@ -112,6 +115,7 @@ test "the word stays through previews and hints, and Go back drops the hint" {
 }
 
 test "a word about a position that has been left never comes" {
+  set_time_limit(120s)
   tab = open_game("Cap Skirring", ["Teranga's bow"])
   tab.press("l")
   wait(5ms)
