@@ -114,8 +114,10 @@ The page has rules of its own.
 
 ## What's proved
 
-These hold for every position, hold and wave. Most of the claims are in site/src/rules, where
-squares.stet says what "room" means, a square at a time.
+These are true for every position and wave, whichever end is held. They're about the game's rules.
+What the page passes to those rules, what it draws, and what it writes to the browser's storage and
+reads back are only tested. Most of the claims are in site/src/rules, where squares.stet says what
+"room" means, a square at a time.
 
 - **The held end never moves.** It's on the same square after the swing, the surge and the backwash.
 - **Boats never pass through one another.** No boat ever shares a square with another boat or an
@@ -132,37 +134,36 @@ squares.stet says what "room" means, a square at a time.
   unless she grounds or is blocked, and does just what its preview worked out.
 - A boat that's home is never moved by a wave. A game is won just when all of them are home, and
   lost just when the tide has run out without that. Stars are earned as the rules say.
-- **Replaying a game's holds gives that same game,** which is how a reload works. A list of holds
-  is played up to the first that can't be, and never makes the replay panic.
+- **Replaying a game's moves gives that same game,** with the same waves ahead for Redo, which is
+  how a reload works. If a saved move can't be played, the replay stops there and doesn't crash.
 - **The solver finds a shortest way home whenever there is one.** So a hint begins a shortest way,
   or gives the fewest waves to undo. A day's par is the fewest waves possible and is from six to
   eight, and its tide has three more.
-- **A search's answer advises only on the game that it's right for,** however late it comes.
-- **The lookout's word is true of the game that it's given for,** however late it comes. Its best is
-  the fewest waves possible, and the waves that it gives Go back lead to the latest position that
-  can be won, or that has par in reach. It has a word for any game that isn't won, so long as the
-  puzzle can be done in its par. Going back takes off just the waves that it's asked to.
+- **A hint or the lookout's word is never given for the wrong position,** however late it comes.
+- **The lookout tells the truth,** and its "best" is the fewest waves possible. It has a word for
+  any game that isn't won, so long as the puzzle can be done in its par. Go back undoes to the
+  latest position that can be won, or, if only par is gone, to the latest with par in reach.
 - **Undoing any number of waves and redoing as many gives back exactly the same game,** whether
-  they're undone one by one or by Go back. Playing the next hold ahead keeps the rest, and any other
-  drops them. Replaying the holds played and the holds ahead gives back both.
+  they're undone one by one or by Go back. Making by hand the move that Redo would make keeps the
+  other waves ahead, and any other move drops them.
 - **Restart and then Undo gives back exactly the game that was there,** with its waves ahead and its
-  help, after any number of Restarts, and playing a wave ends that offer.
+  help, after any number of Restarts in a row. Playing a wave ends that offer. A hint between the
+  Restart and the Undo is the exception: the game then comes back marked as helped.
 - **A pennant is awarded just for a win at par in a game that isn't marked as helped,** and no award
   takes one away or gives one elsewhere. No wave, Undo, Redo or Go back clears the mark. Setting it
   when help is shown is only tested. The compiler checks that only playing a wave records a result
   or awards a pennant.
-- **A glide's route leaves out no wave, and its last stop has the boats where the game has them.**
-  From one stop to the next, either the held boat swings as the rules swung her, or boats go straight
-  in or out, and none gets to the other side of a boat or an obstacle. Drawing that route is only
-  tested. The compiler checks that the glide itself saves nothing and starts no sound.
+- **Retracing a wave takes no boat past a boat or an obstacle,** forward or backward. The held boat
+  swings as the rules swung her, and the others go straight in or out. That a glide keeps to those
+  moves, leaves out no wave, and ends where the game has the boats is only tested. The compiler
+  checks that the glide itself saves nothing and starts no sound.
 - Saving one beach's game, or one day's, leaves every other's as it was, with its waves ahead and
   its help.
 - Only a win is recorded, with the waves that it took. That never makes a best result worse, and
   changes no other beach's.
 
-The proofs stop at the rules' squares, and are about calls that return. A wave is proved to end
-without a panic, given the memory. That the solver does, and that the search for a day's puzzle ever
-finds one, is only tested.
+A wave is proved to finish without crashing, given the memory. The searches are proved right only
+if they finish: that the solver does, and that a puzzle is found for each day, is only tested.
 
 ## What's only tested
 
@@ -202,7 +203,7 @@ finds one, is only tested.
   date, and would be spoiled if that day's puzzle changed.
 - **Saving,** with reloads, changes of beach, full storage, two tabs and old saves. If the saved
   games can't be read at all, the page opens at the first beach without them. Best results are saved
-  separately, and so are pennants.
+  separately, and so are pennants, and either starts again from nothing if it can't be read.
 - **That holding a key down doesn't freeze the page.**
 
 No test looks at any colors but the forecast's.
