@@ -38,3 +38,61 @@ README.md allows each of these, but a player could be hurt. Each was seen, and t
    reload: finishing in par there says "Unaided!".
 5. **Hint fails if the player goes offline before the first search.** It says so, and works once
    they're back. After one search had run, later ones worked offline.
+
+## 9 January 2027, a second look, of fd44a00
+
+**One bug was found.** This review tried what the first didn't, on the released site in Chromium.
+
+### The bug: with larger text, the board shrinks or vanishes
+
+**Input.** Set the browser's font size to "Large" (20 pixels) or "Very large" (24), with no zoom. In
+a script, that's `{"webkit":{"webprefs":{"default_font_size":24}}}` in the profile's
+Default/Preferences. Open Cap Skirring with nothing saved, and play Teranga's stern twice.
+
+**The right answer.** README.md promises the whole game on any screen of 360 by 640 or more, "in
+squares at least 24 pixels wide". It admits that only one machine's fonts were tried, but these are
+those fonts. Even if large text had to scroll, the player should have a board, and see the result.
+
+**What it did.** Each of these is fine at the usual 16 pixels. What's above the top of the page
+can't be scrolled to.
+
+| Font | Window | A square, in pixels | What the player sees |
+|-|-|-|-|
+| 24 | 800 by 640 | 0 | No board at all. The rings are one dot, and a click on it holds Jàmm's stern |
+| 24 | 900 by 700 | 9 | A thumbnail of a board, between the two panels |
+| 24 | 1024 by 768 | 23 | The card's stars, "Unaided!" and heading are above the top of the page |
+| 24 | 1280 by 720 | 50 | The card's stars and "Unaided!" are cut off by the top of the page |
+| 20 | 800 by 640 | 13 | Only the card's buttons show, and "Play again" lies over the tide's heading |
+| 20 | 900 by 700 | 26 | The card's stars and heading are above the top of the page |
+| 20 | 360 by 640 | 30 | The preview's sentence is below the screen, and "beyond par" overprints the tally |
+
+### What held
+
+- **Previews,** against a model written afresh: about 3,000 off-center taps on rings at 360 by 640,
+  on all twelve beaches. Each picked the right end, and the sentence, the swing's block and arrow,
+  the ghosts, their marks and what a screen reader gets of each boat all agreed.
+- **Real saves from two older releases** opened with their best result, and the day's boats in
+  place. A tab left on an older release couldn't overwrite the newer games, and said so.
+- **Input:** keys behind both dialogs, with Ctrl, Alt or ⌘, and on the lookout's switch; double
+  clicks and taps on rings, buttons and the map; and the order of Tab.
+- **The browser:** Back in mid-wave, in mid-search and after another tab's win; ten languages; eight
+  time zone settings, some broken; and the map, the help and the card in dark and high-contrast modes.
+- **Time:** the lookout took at most 1.6 s on 772 games of three waves or more, at the last three
+  beaches. With the processor slowed six times, Undo's glide took 0.39 s.
+- **The card for a win** fitted at the usual font size, for every beach and a day, on 14 screens.
+
+### For the owner to decide
+
+Each was seen, and the worst is first. The first review's five are still open.
+
+1. **A browser crash can take back a win and its pennant.** Win Cap Skirring unaided, and crash the
+   browser 20 seconds later: it reopens at "1 of 5 waves" with no pennant. After 70 seconds the win
+   was kept. `stet doc storage -v` warns of this, but README.md says that a pennant is never lost.
+2. **Arriving with the lookout on costs a waiting game its pennant.** Leave Kafountine unhelped after
+   Teranga's bow, Teranga's stern and Jàmm's stern. Win Cap Skirring with the lookout on, and press
+   "On to Kafountine". The word comes at once, so winning there in par earns no pennant, and nothing
+   says why. A hint that comes while the map is open counts too. Both follow README.md's rules.
+3. **A release can break Hint in a tab that's already open.** Open the page, replace the site with
+   another release, and press H. It says "Try Hint again." each time, and never suggests a reload.
+4. **On a French keyboard, as in Senegal, the boats' keys need Shift.** With a Russian layout, the Y
+   key didn't redo. The rings and buttons don't depend on the layout.
