@@ -178,3 +178,35 @@ test "holding L down flips the switch just once" {
   tab.key_up("l")
   expect tab.is_checked("Lookout")
 }
+
+const standing_down = "Off, to keep this game unaided."
+
+// Leaves Kafountine after these waves, and comes back from a win at Cap Skirring with the lookout
+// on.
+fn return_to_kafountine(ends: [Str]) -> BrowserTab {
+  tab = open_game("Kafountine", [])
+  play(tab, ends)
+  sail(tab, "Cap Skirring, 0 of 3 stars")
+  tab.click("Lookout")
+  play(tab, par_at_cap_skirring)
+  tab.click("On to Kafountine")
+  wait(1s)
+  tab
+}
+
+test "arriving at an unhelped game switches the lookout off, so it can still earn its pennant" {
+  set_time_limit(120s)
+  tab = return_to_kafountine(helpers.three_at_kafountine)
+  expect tally(tab) == "3 of 7 waves" and not tab.is_checked("Lookout")
+  expect said(tab) == standing_down
+
+  wants_help = each(true, false)
+  if wants_help { expect said_after(tab, "l") == in_reach }
+  play(tab, ["Teranga's bow"])
+  expect honors(tab) == (if wants_help { "3 of 3 stars" } else { unaided }) and said(tab) == ""
+}
+
+test "arriving at a game with no wave played leaves the lookout on" {
+  tab = return_to_kafountine([])
+  expect tab.is_checked("Lookout") and said(tab) == in_reach
+}
