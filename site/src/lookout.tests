@@ -1,9 +1,14 @@
 // The lookout. In a page test, work in the background takes 10 ms by the page's clock.
-import test_tabs { BrowserTab, css, open_tab, role, wait }
+import json
+import test_tabs { BrowserTab, css, open_blank_tab, open_tab, role, wait }
 import ./helpers {
   drawn_boats, glide_time, has_rings, honors, open_game, par_at_cap_skirring, play, sail, tally,
   unaided,
 }
+import ./rules/attempt { Attempt }
+import ./rules/bay { Hold }
+import ./rules/logbook { Bookmark }
+import ./rules/stage { Stage }
 
 with test_tabs
 
@@ -209,4 +214,44 @@ test "arriving at an unhelped game switches the lookout off, so it can still ear
 test "arriving at a game with no wave played leaves the lookout on" {
   tab = return_to_kafountine([])
   expect tab.is_checked("Lookout") and said(tab) == in_reach
+}
+
+test "opening a game never helps it, and switches the lookout off only to keep it unaided" {
+  set_time_limit(240s)
+
+  // Cap Skirring's game is unplayed, undone, under way, lost or won. Each number is a boat whose
+  // stern is held.
+  games: List<(List<Size>, List<Size>, Bool)> = [
+    ([], [], false),
+    ([], [0], false),
+    ([0], [], true),
+    ([0, 1, 1, 1, 1], [], true),
+    ([0, 0], [], false),
+  ]
+  (played, ahead, is_unfinished) = each(games)
+  (is_helped, is_by_map) = (each(true, false), each(true, false))
+  var saved = Bookmark {}
+  saved.keep(
+    "Cap Skirring",
+    Attempt.replaying(
+      Stage.beach(0).puzzle(),
+      played.map(boat => Hold { boat, end: :stern }),
+      ahead.map(boat => Hold { boat, end: :stern }),
+      is_helped,
+    ),
+  )
+  if is_by_map { saved.keep("Kafountine", Attempt(Stage.beach(1).puzzle())) }
+
+  tab = open_blank_tab()
+  tab.store(:local, "bookmark", json.encode(saved))
+  tab.store(:local, "lookout", "true")
+  tab.visit("/")
+  if is_by_map { sail(tab, "Cap Skirring, 0 of 3 stars") }
+  wait(1s)
+
+  after = json.decode<Bookmark>(tab.stored(:local, "bookmark") else panic("nothing is saved"))
+  expect is_helped or not after.read_attempt().is_helped
+  stays_on = is_helped or not is_unfinished
+  expect tab.is_checked("Lookout") == stays_on and tab.stored(:local, "lookout") == "{stays_on}"
+  expect (said(tab) == standing_down) == not stays_on
 }

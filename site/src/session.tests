@@ -243,6 +243,7 @@ data Model {
   wiped: Line? = none,
   is_breaking: Bool = false,
   has_lookout: Bool = false,
+  is_standing_down: Bool = false,
   left: Map<Size, Line> = Map(),
 }
 
@@ -263,6 +264,14 @@ fn Model.note_help(edit self) {
   if edit @wiped is some(earlier) { earlier.is_helped = true }
 }
 
+fn Model.open(edit self) {
+  @is_standing_down = @has_lookout
+    and not @now.is_helped
+    and not @now.holds.is_empty()
+    and not @bay_after(@now.holds.size).is_all_home()
+  if @is_standing_down { @has_lookout = false }
+}
+
 // The fewest waves that the whole game could take after its first `waves`, or 99 if it's lost.
 fn Model.best_after(self, waves: Size) -> Int {
   rest = solver.solve(@bay_after(waves), Stage.beach(@beach).puzzle().tide[waves..]) else return 99
@@ -271,6 +280,7 @@ fn Model.best_after(self, waves: Size) -> Int {
 
 // The lookout's word, and how many waves Go back would leave played.
 fn Model.word(self) -> (Text, Size?) {
+  if @is_standing_down { return ("Off, to keep this game unaided.", none) }
   if not @has_lookout or @is_breaking or @is_over() { return ("", none) }
   bests = List.filled_by(@now.holds.size + 1, waves => @best_after(waves))
   (best, par) = (bests[@now.holds.size], levels[@beach].par)
@@ -286,7 +296,9 @@ fn Model.word(self) -> (Text, Size?) {
 // Lets enough time pass for the lookout to speak.
 fn listen(edit model: Model, time: Duration) {
   wait(time)
-  if model.word().0 != "" and not model.now.holds.is_empty() { model.note_help() }
+  if model.has_lookout and model.word().0 != "" and not model.now.holds.is_empty() {
+    model.note_help()
+  }
 }
 
 // The tide changes at the press, and the boats follow. glide.tests has glides that are cut short.
@@ -297,6 +309,7 @@ fn watch_glide(tab: BrowserTab, model: Model) {
 
 fn take_step(tab: BrowserTab, edit model: Model, step: Step) {
   was_breaking = replace(edit model.is_breaking, false)
+  position = copy model.now.holds
   match step {
     :wave(boat, end) => {
       if was_breaking { listen(edit model, 2s) }
@@ -361,6 +374,7 @@ fn take_step(tab: BrowserTab, edit model: Model, step: Step) {
     :reload => {
       tab.reload()
       model.wiped = none
+      model.open()
     }
     :sail(number) => {
       tab.click("The coast")
@@ -373,9 +387,13 @@ fn take_step(tab: BrowserTab, edit model: Model, step: Step) {
         model.beach = number
         model.wiped = none
         model.now = model.left.get(number) else Line {}
+        model.open()
+        return
       }
     }
   }
+
+  if model.has_lookout or model.now.holds != position { model.is_standing_down = false }
 }
 
 fn pose_text(boat: Boat) -> Text {
@@ -435,6 +453,7 @@ fn expect_page_to_show(tab: BrowserTab, model: Model) {
   expect tab.is_disabled("Restart") == (model.now == Line {})
 
   (word, way_back) = model.word()
+  expect tab.is_checked("Lookout") == model.has_lookout
   expect tab.texts(css(".word")).join("") == word
   expect (tab.count(role(:button, "Go back")) == 1) == (way_back is not none)
 
@@ -573,4 +592,19 @@ test "whatever the player does, the lookout's word is true and Go back goes wher
   }
 
   follow(steps)
+}
+
+test "the lookout says why it's off just until the position, the beach or its switch changes" {
+  set_time_limit(120s)
+  next = each(
+    Step.wave(1, :bow),
+    Step.undo,
+    Step.hint,
+    Step.lookout,
+    Step.restart,
+    Step.reload,
+    Step.sail(0),
+    Step.sail(2),
+  )
+  follow([:wave(0, :stern), :sail(1), :lookout, :sail(0), next, :redo, :reload])
 }
