@@ -72,6 +72,11 @@ The page has rules of its own.
   wave is breaking or the boats are gliding. If the search can't be run it says so, and tries again
   when the position changes or it's next switched on. It never names an end or moves the rope, and
   its word stays through previews and hints.
+- **Opening an unhelped game leaves it unhelped.** If that game has a wave played and isn't won, the
+  lookout is switched off, whether it's opened by "On to", the map or a reload, and that's
+  remembered. It says "Off, to keep this game unaided." until the position or the beach changes, or
+  it's switched on. One that was off already says nothing, as after a second reload. Opening any
+  other game leaves the switch alone.
 - **"Go back" (B) comes with the last two words.** From a lost game it undoes to the latest position
   that can be won, and otherwise to the latest with par in reach.
 
@@ -184,7 +189,8 @@ if they finish: that the solver does, and that a puzzle is found for each day, i
 - **When the lookout searches and speaks.** test/lookout.mjs does the same for its worker, which may
   fail offline too.
 - **What counts as help.** After each event of a page test, a hint on show, or the lookout's word
-  anywhere but at the start, has to have marked the game as helped.
+  anywhere but at the start, has to have marked the game as helped. Each kind of game is opened with
+  the lookout on, by the map and by a reload, and none may be helped by that.
 - **The date of today's tide,** on each side of midnight in three time zones, and its stars.
 - **The movement between squares.** On generated games, the held end is still, nothing jumps, and no
   hull touches another or an obstacle, at any of 51 moments in each wave. The page's own boats are

@@ -10,16 +10,36 @@ import ./session
 live setting = storage.slot("lookout", false)
 pub var is_on = @setting.value
 
+// Whether it was switched off on opening the position that's still on the screen.
+pub var is_standing_down = false
+
 var latest: Sighting? = none
 pub var has_failed = false
 pub live is_watching = @is_on and session.is_awaiting_choice
 pub live word: Word? = if @is_watching { @latest?.word_on(session.game) } else { none }
 
 tested claim @word is none or session.game.waves_used() == 0 or session.is_helped
+tested claim if @is_standing_down { not @is_on }
 
 pub fn toggle() {
   @is_on = not @is_on
+  @is_standing_down = false
   @setting.set(@is_on)
+}
+
+// The word would come before the player could stop it, and would cost them the game's pennant.
+task stand_down_on_opening {
+  restart on session.stage
+
+  @is_standing_down = false
+  opened = session.game
+  is_at_stake = not session.is_helped and opened.waves_used() > 0 and opened.outcome() != :won
+  if not (@is_on and is_at_stake) { return }
+
+  toggle()
+  @is_standing_down = true
+  await until session.game != opened
+  @is_standing_down = false
 }
 
 // This waits for a wave or a glide to finish, so a word is on show as soon as it's found.

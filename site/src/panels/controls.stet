@@ -38,6 +38,8 @@ view Lookout() {
     <p class="word" role="status">
       if lookout.word is some(word) {
         {words.lookout(word)}
+      } else if lookout.is_standing_down {
+        "Off, to keep this game unaided."
       } else if lookout.is_watching {
         if lookout.has_failed { "The lookout's search couldn't be run." } else { "Looking out…" }
       }
