@@ -1,7 +1,7 @@
 #!/usr/bin/env node
 // Asks for hints with real workers, which a page test only imitates.
 import assert from "node:assert/strict";
-import { withPage } from "./support/page.mjs";
+import { noNetwork, withPage } from "./support/page.mjs";
 
 const poorStart = [{ boat: 3, end: "bow" }, { boat: 0, end: "bow" }];
 const goBack = "They can't all be landed from here. Undo 2 waves.";
@@ -10,7 +10,7 @@ await withPage(async page => {
   await page.open("Guet Ndar", poorStart);
 
   // The worker's script is fetched at the first hint.
-  page.isOffline = true;
+  page.fault = noNetwork;
   await page.press("h");
   await page.waitFor(".hint", "The search couldn't be run. Try Hint again.");
   await page.press("Escape");
@@ -19,7 +19,7 @@ await withPage(async page => {
   await page.waitFor(".hint", "The search couldn't be run. Try Hint again.");
 
   // Frames go on being drawn during the search.
-  page.isOffline = false;
+  page.fault = null;
   const frames = await page.run(async () => {
     [...document.querySelectorAll("button")].find(button => button.textContent === "Hint").click();
     for (let count = 0; ; count++) {

@@ -1,7 +1,7 @@
 #!/usr/bin/env node
 // Posts the lookout with real workers, which a page test only imitates.
 import assert from "node:assert/strict";
-import { withPage } from "./support/page.mjs";
+import { noNetwork, withPage } from "./support/page.mjs";
 
 const failed = "The lookout's search couldn't be run.";
 const lost = "They can't all be landed from here.";
@@ -12,7 +12,7 @@ await withPage(async page => {
 
   // The worker's script is fetched at the first search, and one that fails isn't help.
   await page.open("Cap Skirring", []);
-  page.isOffline = true;
+  page.fault = noNetwork;
   await page.press("1", "w", "l");
   await page.waitFor(".word", failed);
   await page.press("1", "w");
@@ -21,17 +21,17 @@ await withPage(async page => {
   // It tries again when the position changes, or when it's next switched on.
   await page.press("z");
   await page.waitFor(".word", failed);
-  page.isOffline = false;
+  page.fault = null;
   await page.press("z");
   await page.waitFor(".word", "Par is still in reach.");
   await page.press("l");
 
   await page.open("Guet Ndar", [{ boat: 3, end: "bow" }, { boat: 0, end: "bow" }]);
-  page.isOffline = true;
+  page.fault = noNetwork;
   await page.press("l");
   await page.waitFor(".word", failed);
   await page.press("l");
-  page.isOffline = false;
+  page.fault = null;
 
   // Frames go on being drawn during the search.
   const frames = await page.run(async () => {

@@ -15,6 +15,8 @@ const contentTypes = {
   ".svg": "image/svg+xml",
 };
 
+export const noNetwork = response => response.destroy();
+
 // Calls `check` with a page, and then closes the browser and the server.
 export async function withPage(check) {
   const profile = await mkdtemp(join(tmpdir(), "pirogues-"));
@@ -61,9 +63,10 @@ function connect(chromium) {
 }
 
 class Page {
-  isOffline = false;
+  // While this is set, it's given each response in place of the site.
+  fault = null;
   server = createServer(async (request, response) => {
-    if (this.isOffline) return response.destroy();
+    if (this.fault) return this.fault(response);
     const path = new URL(request.url, "http://localhost").pathname.replace(/\/$/, "/index.html");
     const body = await readFile(join(process.env.SITE, path)).catch(() => null);
     response.writeHead(body ? 200 : 404, { "content-type": contentTypes[extname(path)] ?? "" });
