@@ -46,7 +46,10 @@ The page has rules of its own.
 - **A hint is sought in the background,** while the page says "Looking for a way…" and goes on
   answering. Picking another end, Escape, a wave, Undo, Redo, Go back, Restart or a change of beach
   drops a hint, whether it's on show or still being sought. A second press starts no second search.
-  If the search can't be run, the page says so, and Hint tries again.
+- **Once the page has opened, Hint and the lookout need no network.** If a search can't be run in the
+  background, as when the player is offline or the site has had a new release, the page runs it
+  itself, and pauses meanwhile. The answer is the usual one, and counts as help as usual. Each search
+  tries the background first, so on a network that stalls it waits until the browser gives up.
 - **Just the waves that have broken are faded, and the next has a frame,** in high-contrast mode
   too. After a win no wave is next, and the forecast says "All the boats are home." The three waves
   beyond par have a dashed edge, which a key explains, and a screen reader is told of each.
@@ -69,9 +72,8 @@ The page has rules of its own.
   over, it says "Par is still in reach.", "Par is gone. The best now is 6 waves.", which includes
   the waves played, or "They can't all be landed from here." Screen readers are told too.
 - **It searches in the background,** and says "Looking out…" until it knows. It says nothing while a
-  wave is breaking or the boats are gliding. If the search can't be run it says so, and tries again
-  when the position changes or it's next switched on. It never names an end or moves the rope, and
-  its word stays through previews and hints.
+  wave is breaking or the boats are gliding. It never names an end or moves the rope, and its word
+  stays through previews and hints.
 - **Opening an unhelped game leaves it unhelped.** If that game has a wave played and isn't won, the
   lookout is switched off, whether it's opened by "On to", the map or a reload, and that's
   remembered. It says "Off, to keep this game unaided." until the position or the beach changes, or
@@ -106,7 +108,7 @@ The page has rules of its own.
 ### Pennants
 
 - **A game is helped** once it has shown a hint, or the lookout's word on any position but the
-  start. A search that was dropped or failed doesn't count. Undo, Redo, a reload and leaving the
+  start. A search that was dropped doesn't count. Undo, Redo, a reload and leaving the
   beach don't clear that.
 - **A win at par in an unhelped game earns a pennant,** which is never lost. The result card shows
   it and says "Unaided!", for as long as that game is unhelped. The map shows it beside the beach's
@@ -184,10 +186,10 @@ if they finish: that the solver does, and that a puzzle is found for each day, i
 - **Which waves look spent, next and beyond par.** test/forecast.mjs reads the pixels through a
   whole tide, on two screens, in light, dark and high-contrast modes.
 - **Seeking a hint,** and each way of dropping one. test/hint.mjs uses real workers, to see that
-  frames go on being drawn and that a failure is told. The worker's script is fetched when it's
-  needed, so Hint may fail while the player is offline.
-- **When the lookout searches and speaks.** test/lookout.mjs does the same for its worker, which may
-  fail offline too.
+  frames go on being drawn.
+- **When the lookout searches and speaks.** test/lookout.mjs does the same for its worker.
+- **Searching without a worker.** test/offline.mjs asks for each kind of answer with the network
+  gone, with the worker's script missing or broken, and with a worker that dies.
 - **What counts as help.** After each event of a page test, a hint on show, or the lookout's word
   anywhere but at the start, has to have marked the game as helped. Each kind of game is opened with
   the lookout on, by the map and by a reload, and none may be helped by that.
@@ -225,6 +227,7 @@ off.
 | rules/proofs/ | Why the solver misses nothing |
 | session.stet | The game that's on the screen, and what the player can do to it |
 | lookout.stet | The lookout's switch and its search. Its word is worked out in rules/sighting.stet |
+| search.stet | Runs a hint's or the lookout's search, in the background if it can |
 | glide.stet | The glide after Undo, Redo and Go back. Its route is worked out in scene/route.stet |
 | scene/ | The picture, and how it moves |
 | panels/ | The forecast, the controls, the result, the map and the help |

@@ -9,25 +9,16 @@ const goBack = "They can't all be landed from here. Undo 2 waves.";
 await withPage(async page => {
   await page.open("Guet Ndar", poorStart);
 
-  // The worker's script is fetched at the first hint.
+  // The worker's script is fetched at the first hint, so the page has to run this search itself.
   page.fault = noNetwork;
   await page.press("h");
-  await page.waitFor(".hint", "The search couldn't be run. Try Hint again.");
+  await page.waitFor(".hint", goBack);
   await page.press("Escape");
   assert.equal(await page.text(".hint"), undefined);
-  await page.press("h");
-  await page.waitFor(".hint", "The search couldn't be run. Try Hint again.");
 
-  // Frames go on being drawn during the search.
+  // With the network back, frames go on being drawn during the search.
   page.fault = null;
-  const frames = await page.run(async () => {
-    [...document.querySelectorAll("button")].find(button => button.textContent === "Hint").click();
-    for (let count = 0; ; count++) {
-      await new Promise(requestAnimationFrame);
-      if (document.querySelector(".hint").textContent !== "Looking for a way…") return count;
-    }
-  });
-  assert.ok(frames >= 3, `only ${frames} frames were drawn during the search`);
+  await page.expectNoPause(".buttons button:last-child", ".hint", "Looking for a way…");
   assert.equal(await page.text(".hint"), goBack);
 
   // Stopping a search ends its worker, and the next search still runs.

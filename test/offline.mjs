@@ -58,4 +58,19 @@ await withPage(async page => {
       assert.equal(await page.text(".unaided"), honors);
     }
   }
+
+  // A press that's made during the pause drops the search, which then isn't help.
+  page.fault = null;
+  await page.open("Guet Ndar", []);
+  page.fault = noNetwork;
+  await page.run(() => {
+    // This can only run once the pause is over.
+    new PerformanceObserver(() => {
+      const escape = new KeyboardEvent("keydown", { key: "Escape", bubbles: true });
+      document.querySelector("main").dispatchEvent(escape);
+    }).observe({ type: "longtask" });
+  });
+  await page.press("h");
+  await page.waitFor(".outlook", "Pick the ring");
+  assert.equal(await page.text(".buttons button:enabled"), "Hint");
 });

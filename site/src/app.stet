@@ -18,13 +18,9 @@ import ./scene/ends
 import ./session
 import ./sound
 
-// A search can take seconds, so none runs on the page's own thread, but for the short ones that
-// make a day's puzzle.
-claim never uses solver.solve except [
-  session.advise_in_background,
-  lookout.look_in_background,
-  Stage.puzzle,
-]
+// A search can take seconds, so each goes through `search.run`, but for the short ones that make a
+// day's puzzle.
+claim never uses solver.solve except [session.find_advice, lookout.find_word, Stage.puzzle]
 
 // Only playing a wave can earn a result, so Restart, Undo and Redo never change one.
 claim never uses Logbook.record except [session.let_wave_come]

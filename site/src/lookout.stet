@@ -1,9 +1,8 @@
 // The lookout's switch, and its search of the position that's on the screen.
 import storage
-import tasks
-import worker
 import ./rules/game { Game }
 import ./rules/sighting { Sighting, Word }
+import ./search
 import ./session
 
 // This doesn't follow the saved setting, or switching in one tab would cost another its pennant.
@@ -14,7 +13,6 @@ pub var is_on = @setting.value
 pub var is_standing_down = false
 
 var latest: Sighting? = none
-pub var has_failed = false
 pub live is_watching = @is_on and session.is_awaiting_choice
 pub live word: Word? = if @is_watching { @latest?.word_on(session.game) } else { none }
 
@@ -48,16 +46,12 @@ task keep_watch {
   restart on session.game
 
   @latest = none
-  @has_failed = false
   seen = session.game
-
-  // The worker's script may not load, or the worker may die.
-  @latest = await tasks.isolated(() => await look_in_background(seen)) catch _ { none }
-  @has_failed = @word is none
+  @latest = await find_word(seen)
   if @word is not none and seen.waves_used() > 0 { session.note_help() }
 }
 
-pub fn look_in_background(seen: Game) -> Sighting? { await worker.run(() => Sighting.seek(seen)) }
+pub fn find_word(seen: Game) -> Sighting { await search.run(() => Sighting.seek(seen)) }
 
 pub fn go_back() {
   if @word?.waves_back() is some(waves) { session.go_back(waves) }

@@ -1,7 +1,5 @@
 // The game that's on the screen, and everything that the player can do to it.
 import storage
-import tasks
-import worker
 import ./glide
 import ./rules/advice { Advice, Answer }
 import ./rules/attempt { Attempt }
@@ -13,6 +11,7 @@ import ./rules/sitting { Sitting }
 import ./rules/stage { Stage }
 import ./rules/wave { Passage }
 import ./scene/route { Frame }
+import ./search
 import ./sound
 
 const wave_ms = 1900.0
@@ -32,7 +31,6 @@ pub var chosen: Hold? = none
 var pointed: Hold? = none
 
 var answer: Answer? = none
-pub var has_search_failed = false
 pub live hint: Advice? = @answer?.advice_for(@game)
 pub live is_seeking = seek_hint.running
 
@@ -107,15 +105,7 @@ pub fn ask_for_hint() {
 action seek_hint(asked: Game) {
   skip if running
 
-  @has_search_failed = false
-
-  // The worker's script may not load, or the worker may die.
-  @answer = await tasks.isolated(() => await advise_in_background(asked)) catch _ { none }
-  if @answer is none {
-    @has_search_failed = true
-    return
-  }
-
+  @answer = await find_advice(asked)
   @chosen = if @hint is some(:hold(first, _)) { first } else { none }
   @pointed = none
   if @hint is not none { note_help() }
@@ -128,12 +118,11 @@ pub fn note_help() {
   @bookmark.change(it => it.note_help(id, shown))
 }
 
-pub fn advise_in_background(asked: Game) -> Answer? { await worker.run(() => Answer.seek(asked)) }
+pub fn find_advice(asked: Game) -> Answer { await search.run(() => Answer.seek(asked)) }
 
 fn drop_hint() {
   seek_hint.stop()
   @answer = none
-  @has_search_failed = false
 }
 
 // The first press on an end puts the rope on it, and the second lets the wave come.

@@ -1,5 +1,6 @@
 // Opens the built site in Chromium, for what a page test can't see: pixels, high-contrast mode and
 // real workers. `stet test --scripts` runs the scripts that use this.
+import assert from "node:assert/strict";
 import { spawn } from "node:child_process";
 import { once } from "node:events";
 import { mkdtemp, readFile, rm } from "node:fs/promises";
@@ -118,6 +119,25 @@ class Page {
       }
       await sleep(20);
     }
+  }
+
+  // Clicks a control, and expects frames to be drawn for as long as `status` says `waiting`.
+  async expectNoPause(control, status, waiting) {
+    const gaps = await this.run(async (control, status, waiting) => {
+      document.querySelector(control).click();
+      const gaps = [];
+      do {
+        const began = performance.now();
+        await new Promise(requestAnimationFrame);
+        gaps.push(performance.now() - began);
+      } while (document.querySelector(status).textContent === waiting);
+      return gaps;
+    }, control, status, waiting);
+    assert.ok(gaps.length > 3, `only ${gaps.length} frames were drawn during the search`);
+
+    // A few frames come before and after a search that pauses the page, too.
+    const [longest, whole] = [Math.max(...gaps), gaps.reduce((sum, gap) => sum + gap)];
+    assert.ok(longest < whole * 2 / 3, `the page paused for ${longest} of the search's ${whole} ms`);
   }
 
   async press(...keys) {

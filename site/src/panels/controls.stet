@@ -41,7 +41,7 @@ view Lookout() {
       } else if lookout.is_standing_down {
         "Off, to keep this game unaided."
       } else if lookout.is_watching {
-        if lookout.has_failed { "The lookout's search couldn't be run." } else { "Looking out…" }
+        "Looking out…"
       }
     </p>
     if lookout.word?.waves_back() is not none {
@@ -53,8 +53,6 @@ view Lookout() {
 view Status() {
   live hint: Text? = if session.is_seeking {
     "Looking for a way…"
-  } else if session.has_search_failed {
-    "The search couldn't be run. Try Hint again."
   } else {
     session.hint.map(words.advice)
   }
