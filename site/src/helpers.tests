@@ -37,6 +37,14 @@ pub fn sail(tab: BrowserTab, destination: Str) {
   tab.click(destination)
 }
 
+// What the map counts, as in "3 of 36 stars" and "1 of 12 pennants".
+pub fn totals(tab: BrowserTab) -> List<Text> {
+  tab.click("The coast")
+  shown = tab.texts(css(".total, .total-pennants"))
+  tab.click("Close")
+  shown
+}
+
 // How much of the tide has gone, as in "2 of 7 waves".
 pub fn tally(tab: BrowserTab) -> Text { tab.texts(css(".tally"))[0].cut_text(" · ").0 }
 

@@ -1,6 +1,6 @@
 // Earning a pennant, and keeping it.
 import test_tabs { BrowserTab, css, open_blank_tab, open_tab, wait }
-import ./helpers { honors, par_at_cap_skirring, play, sail, unaided }
+import ./helpers { honors, par_at_cap_skirring, play, sail, totals, unaided }
 
 with test_tabs
 
@@ -8,13 +8,6 @@ fn get_hint(tab: BrowserTab) {
   tab.click("Hint")
   wait(1s)
   tab.press("escape")
-}
-
-fn totals(tab: BrowserTab) -> List<Text> {
-  tab.click("The coast")
-  shown = tab.texts(css(".total, .total-pennants"))
-  tab.click("Close")
-  shown
 }
 
 test "a hint costs the pennant until the game is begun again, and never takes one away" {
