@@ -1,10 +1,12 @@
 // Opening the page on saves that have been damaged.
 import test_tabs { BrowserTab, css, open_blank_tab }
+import time
 import ./helpers { par_at_cap_skirring, play, sail, tally, totals }
+import ./rules/stage { Stage }
 
 with test_tabs
 
-fn open_on(saves: [(Str, Str)]) -> BrowserTab {
+fn open_on(saves: [(Text, Text)]) -> BrowserTab {
   tab = open_blank_tab()
   for (key, text) in saves { tab.store(:local, key, text) }
   tab.visit("/")
@@ -50,4 +52,117 @@ test "a best below par is no result, and the next win replaces it" {
   play(tab, par_at_cap_skirring)
   expect tab.texts(css("hgroup p")) == ["Beach 1 of 12 · your best is 2 waves"]
   expect totals(tab)[0] == "6 of 36 stars"
+}
+
+const sound_saves: List<(Text, Text)> = [
+  (
+    "bookmark",
+    `{"stage":"Kafountine","holds":[{"boat":0,"end":"bow"},{"boat":0,"end":"stern"}],`
+      + `"elsewhere":{"Joal":[{"boat":1,"end":"bow"}],"Mbour":[{"boat":2,"end":"bow"}]},`
+      + `"extras":{"Kafountine":{"ahead":[{"boat":1,"end":"stern"}],"is_helped":false},`
+      + `"Joal":{"ahead":[{"boat":0,"end":"bow"}],"is_helped":true}}}`,
+  ),
+  ("logbook", `{"bests":{"Djiffer":5,"Yoff":8,"2027-03-01":9},"pars":{"Yoff":8,"Djiffer":4}}`),
+  ("pennants", `{"stages":["Yoff","Kayar","2027-03-01"]}`),
+]
+
+// All the progress that the page shows, at the places that those saves name.
+fn progress(tab: BrowserTab) -> List<Text> {
+  var found = List<Text>()
+  for (number, name) in [(2, "Kafountine"), (4, "Joal"), (5, "Mbour")] {
+    sail(tab, css(".coast li:nth-child({number}) button"))
+    if not tally(tab).starts_with("0") { found.push("{name}: {tally(tab)}") }
+    if tab.is_enabled("Redo") { found.push("{name}: a wave ahead") }
+  }
+
+  tab.click("The coast")
+  for (name, button) in [
+    ("Djiffer", "li:nth-child(3)"),
+    ("Yoff", "li:nth-child(9)"),
+    ("Kayar", "li:nth-child(10)"),
+    ("Today", ".today"),
+  ] {
+    if tab.count(css(".coast {button} .earned")) > 0 { found.push("{name}: stars") }
+    if tab.count(css(".coast {button} .award")) > 0 { found.push("{name}: a pennant") }
+  }
+
+  found
+}
+
+const all_progress: List<Text> = [
+  "Kafountine: 2 of 7 waves", "Kafountine: a wave ahead", "Joal: 1 of 7 waves",
+  "Joal: a wave ahead", "Mbour: 1 of 8 waves", "Djiffer: stars", "Yoff: stars", "Yoff: a pennant",
+  "Kayar: a pennant", "Today: stars", "Today: a pennant",
+]
+
+// Each has the text before a value in those saves, that value, and how the progress that may be
+// lost with it begins.
+const spots: List<(Text, Text, Text?)> = [
+  (`"stage":`, `"Kafountine"`, "Kafountine: 2"),
+  (`"holds":`, `[{"boat":0,"end":"bow"},{"boat":0,"end":"stern"}]`, "Kafountine"),
+  (`{"boat":0,"end":`, `"stern"`, "Kafountine"),
+  (`"Joal":`, `[{"boat":1,"end":"bow"}]`, "Joal"),
+  (`"Joal":[{"boat":`, `1`, "Joal"),
+  (`"Mbour":[`, `{"boat":2,"end":"bow"}`, "Mbour"),
+  (`"ahead":[{"boat":1,"end":`, `"stern"`, "Kafountine: a wave ahead"),
+  (`"Joal":`, `{"ahead":[{"boat":0,"end":"bow"}],"is_helped":true}`, "Joal: a wave ahead"),
+  (`"is_helped":`, `false`, none),
+  (`"Djiffer":`, `5`, "Djiffer"),
+  (`"2027-03-01":`, `9`, "Today: stars"),
+  (`"pars":`, `{"Yoff":8,"Djiffer":4}`, none),
+  (`"Djiffer":`, `4`, none),
+  (`"Yoff",`, `"Kayar"`, "Kayar"),
+]
+
+test "whichever value is damaged, the page says so, and only its own entry is lost" {
+  set_time_limit(240s)
+  (before, value, lost) = each(spots)
+  junk = each("-1.5e999", `[{"a":null,"a":"\ud800"}]`)
+  tab = open_on(
+    sound_saves.map(((key, text)) => (key, text.replace(before + value, before + junk)))
+  )
+  expect gives_notice(tab)
+  expect progress(tab)
+    == all_progress.filter(it => not (lost is some(name) and it.starts_with(name)))
+}
+
+test "sound saves give no notice, and lose nothing" {
+  tab = open_on(sound_saves)
+  expect not gives_notice(tab) and progress(tab) == all_progress
+}
+
+test "whichever save is damaged, the notice lasts until a wave is played, and doesn't come back" {
+  set_time_limit(120s)
+  save = each(
+    ("bookmark", `{"stage":"Atlantis","holds":[{"boat":0,"end":"stern"}]}`),
+    ("bookmark", `{"elsewhere":{"Joal":[{"boat":2,"end":"bow"}]}}`),
+    ("bookmark", `{"elsewhere":{"2027-03-01":[{"boat":3,"end":"bow"}]}}`),
+    ("bookmark", `{"stage":"Jo`),
+    ("logbook", `{"bests":[4]}`),
+    ("logbook", `[]`),
+    ("pennants", `{"stages":[null]}`),
+    ("pennants", ""),
+  )
+  tab = open_on([save])
+  tab.reload()
+  tab.click("Teranga's stern")
+  expect gives_notice(tab)
+  tab.click("Let the wave come")
+  expect not gives_notice(tab)
+  tab.reload()
+  expect not gives_notice(tab) and tally(tab) == "1 of 5 waves"
+}
+
+test "at a beach or on a day, a best counts just if it's par or more, whatever par was saved" {
+  set_time_limit(120s)
+  stage = each(Stage.beach(3), Stage.day(time.date(Clock.now())))
+  (over, stars) = each((-1, 0), (0, 3), (1, 2))
+  (id, par) = (stage.id(), stage.puzzle().par)
+  pars = each("", "\"{id}\":0", "\"{id}\":{par}", "\"{id}\":99")
+  tab = open_on([("logbook", "\{\"bests\":\{\"{id}\":{par + over}},\"pars\":\{{pars}}}")])
+  tab.click("The coast")
+  button = if stage is :day(_) { ".today" } else { ".coast li:nth-child(4) button" }
+  expect tab.count(css("{button} .earned")) == stars
+  tab.click(css(button))
+  expect tab.has_text(css("hgroup p"), "your best") == (stars > 0) and not gives_notice(tab)
 }
