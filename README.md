@@ -119,6 +119,16 @@ The page has rules of its own.
 - So **a solution remembered from a helped game can still earn a pennant.**
 - **Old saves** open with their stars and no pennants. An old game with a wave played is helped.
 
+### Saving
+
+- **Only a damaged game, best or pennant is dropped.** A save that can't be read at all, as when
+  it's cut short, starts from nothing. The games, the bests and the pennants are three saves.
+- **Either way, the page opens saying "Some saved progress couldn't be read."** That's in the hint's
+  place, until a wave is played. Then the damaged text is put aside, so the notice doesn't come back.
+- A game is kept up to a hold on a boat that isn't there, with the notice. Damage to its waves ahead
+  loses only those. If its help can't be read, it's helped, unless it has no wave at all.
+- **A best below par is no result.** It gives no notice, and the next win replaces it.
+
 ## What's proved
 
 These are true for every position and wave, whichever end is held. They're about the game's rules.
@@ -166,8 +176,9 @@ reads back are only tested. Most of the claims are in site/src/rules, where squa
   checks that the glide itself saves nothing and starts no sound.
 - Saving one beach's game, or one day's, leaves every other's as it was, with its waves ahead and
   its help.
-- Only a win is recorded, with the waves that it took. That never makes a best result worse, and
-  changes no other beach's.
+- Only a win is recorded, with the waves that it took. That never makes a best of par or more
+  worse, and changes no other beach's. A best below the par that it's compared with is never given
+  as a result, and a win replaces it. Finding that par is only tested.
 
 A wave is proved to finish without crashing, given the memory. The searches are proved right only
 if they finish: that the solver does, and that a puzzle is found for each day, is only tested.
@@ -209,9 +220,9 @@ if they finish: that the solver does, and that a puzzle is found for each day, i
 - **The twelve beaches' pars,** which are written by hand, and each checked against the solver.
 - **A day's fleet and obstacles.** One day's puzzle is pinned whole, because a save names only the
   date, and would be spoiled if that day's puzzle changed.
-- **Saving,** with reloads, changes of beach, full storage, two tabs and old saves. If the saved
-  games can't be read at all, the page opens at the first beach without them. Best results are saved
-  separately, and so are pennants, and either starts again from nothing if it can't be read.
+- **Saving,** with reloads, changes of beach, full storage, two tabs and old saves.
+- **Damaged saves.** Each kind of value is damaged in turn, and the page has to give its notice, and
+  show all the progress but that entry's.
 - **That holding a key down doesn't freeze the page.**
 
 No test looks at any colors but the forecast's.
@@ -227,6 +238,7 @@ off.
 | rules/proofs/ | Why the solver misses nothing |
 | session.stet | The game that's on the screen, and what the player can do to it |
 | lookout.stet | The lookout's switch and its search. Its word is worked out in rules/sighting.stet |
+| damage.stet | Whether a save was damaged. What's sound in it is read with rules/salvage.stet |
 | search.stet | Runs a hint's or the lookout's search, in the background if it can |
 | glide.stet | The glide after Undo, Redo and Go back. Its route is worked out in scene/route.stet |
 | scene/ | The picture, and how it moves |
@@ -236,4 +248,4 @@ off.
 The page uses Stet's look, icons, dialogs and shortcuts. It leaves out extra/undo, because a game is
 saved as its holds played and ahead, which are already a history and last through a reload. It
 leaves out toasts too, because a hint or the lookout's word has to stay beside the buttons until the
-player acts on it.
+player acts on it, and on a phone a toast about a damaged save would cover the preview's words.

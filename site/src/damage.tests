@@ -151,6 +151,7 @@ test "whichever save is damaged, the notice lasts until a wave is played, and do
   expect not gives_notice(tab)
   tab.reload()
   expect not gives_notice(tab) and tally(tab) == "1 of 5 waves"
+  expect tab.stored(:local, "{save.0}.unread") == save.1
 }
 
 test "at a beach or on a day, a best counts just if it's par or more, whatever par was saved" {

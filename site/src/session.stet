@@ -1,10 +1,12 @@
 // The game that's on the screen, and everything that the player can do to it.
 import storage
+import ./damage
 import ./glide
 import ./rules/advice { Advice, Answer }
 import ./rules/attempt { Attempt }
 import ./rules/bay { Hold }
-import ./rules/game { Game }
+import ./rules/game { Game, stars }
+import ./rules/levels { levels }
 import ./rules/logbook { Bookmark, Logbook }
 import ./rules/pennants { Pennants, is_earned_by }
 import ./rules/sitting { Sitting }
@@ -16,9 +18,9 @@ import ./sound
 
 const wave_ms = 1900.0
 
-live records = storage.slot("logbook", Logbook {})
-live flown = storage.slot("pennants", Pennants())
-live bookmark = storage.slot("bookmark", Bookmark {})
+live records = storage.slot("logbook", Logbook {}, from_text: Logbook.salvage)
+live flown = storage.slot("pennants", Pennants(), from_text: Pennants.salvage)
+live bookmark = storage.slot("bookmark", Bookmark {}, from_text: Bookmark.salvage)
 
 pub var stage = @bookmark.value.read_stage()
 var sitting = Sitting(@bookmark.value.read_attempt())
@@ -55,6 +57,7 @@ pub live can_restart = not @sitting.attempt.is_fresh()
 pub live can_undo = @sitting.can_undo()
 pub live can_redo = @sitting.attempt.can_redo()
 pub live is_helped = @sitting.attempt.is_helped
+pub live best_here = @records.value.best_at(@stage.id(), @game.puzzle.par)
 pub live is_unaided_win = is_earned_by(@sitting.attempt)
 
 // Once the rope is on an end, that's what is previewed, since that's what the wave would do.
@@ -134,6 +137,7 @@ pub fn let_wave_come() {
   hold = @chosen else return
   passage = @game.preview(hold) else return
   settle()
+  damage.put_aside()
   _ = @sitting.play(hold)
   save()
   record_if_won()
@@ -207,10 +211,17 @@ pub fn sail_to(destination: Stage) {
   save()
 }
 
-pub fn best_at(place: Stage) -> Size? { @records.value.bests.get(place.id()) }
+pub fn stars_at(place: Stage) -> Int {
+  if not @records.value.bests.has(place.id()) { return 0 }
 
-// Making a day's puzzle can take half a second, so the par that was saved with a win comes first.
-pub fn par_at(place: Stage) -> Size { @records.value.pars.get(place.id()) else place.puzzle().par }
+  // Making a day's puzzle can take half a second, so the par that was saved with a win comes first.
+  par = match place {
+    :beach(number) => levels[number].par
+    :day(_) => @records.value.daily_par(place.id()) else place.puzzle().par
+  }
+
+  stars(@records.value.best_at(place.id(), par) else return 0, par)
+}
 
 pub fn has_pennant(place: Stage) -> Bool { @flown.value.has(place.id()) }
 

@@ -24,7 +24,7 @@ pub view Heading() {
     <h2>{@title}</h2>
     <p>
       {@kind}
-      if session.best_at(session.stage) is some(best) { " · your best is {best} waves" }
+      if session.best_here is some(best) { " · your best is {best} waves" }
     </p>
   </hgroup>
 }

@@ -2,7 +2,6 @@
 import icons { Icon }
 import locale
 import widgets/dialog
-import ../rules/game
 import ../rules/levels { levels }
 import ../rules/stage { Stage }
 import ../session
@@ -71,7 +70,7 @@ pub view CoastMap(on.close) {
 
 view TodaysTide(on.choose) {
   var day = today()
-  live earned = stars_on(@day)
+  live earned = session.stars_at(@day)
 
   // The map may be left open past midnight, which in any time zone is at a whole minute.
   task follow_the_date {
@@ -96,19 +95,11 @@ view TodaysTide(on.choose) {
   </button>
 }
 
-fn stars_on(day: Stage) -> Int {
-  best = session.best_at(day) else return 0
-  game.stars(best, session.par_at(day))
-}
-
 fn today() -> Stage {
   :day(locale.local_date(Clock.now()) else panic("the browser doesn't know its own date"))
 }
 
-fn stars_at(number: Size) -> Int {
-  best = session.best_at(:beach(number)) else return 0
-  game.stars(best, levels[number].par)
-}
+fn stars_at(number: Size) -> Int { session.stars_at(:beach(number)) }
 
 // The land, with a line from each beach to its button.
 view Land() {

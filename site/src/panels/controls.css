@@ -3,7 +3,8 @@
 /* The words come last and their room is kept, so that nothing moves as they change. */
 .outlook { min-height: 6lh; font-size: 0.95rem; line-height: 1.35 }
 
-.hint { display: block; margin-bottom: 0.25rem; padding: 0.2rem 0.5rem; border-radius: 6px; background: #ffe9a8; color: var(--ink) }
+.hint, .notice { display: block; margin-bottom: 0.25rem; padding: 0.2rem 0.5rem; border-radius: 6px; background: #ffe9a8; color: var(--ink) }
+.notice { background: #ffd9cc }
 
 .primary { min-height: 3rem; font-size: 1.05rem; font-weight: 700 }
 .buttons { display: flex; gap: 0.4rem }
@@ -33,7 +34,7 @@
   .lookout label { gap: 0.25rem; font-size: 0.8125rem }
   .word { display: grid; align-items: center; font-size: 0.8125rem; font-weight: 400 }
   .outlook { grid-column: 1 / -1; min-height: var(--words-height); font-size: clamp(0.8125rem, 3.6vw, 0.95rem); line-height: 1.25 }
-  .hint { margin-bottom: 0.1rem; padding: 0.1rem 0.3rem }
+  .hint, .notice { margin-bottom: 0.1rem; padding: 0.1rem 0.3rem }
   .primary { min-height: 2.75rem; padding-inline: 0.3rem; font-size: 0.9rem; line-height: 1.1; white-space: normal }
   .buttons { gap: 0.3rem }
 }

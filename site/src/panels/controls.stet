@@ -1,5 +1,6 @@
 // What the crew is about to do, and the buttons that make it happen.
 import icons { Icon }
+import ../damage
 import ../lookout
 import ../session
 import ../words
@@ -57,7 +58,9 @@ view Status() {
     session.hint.map(words.advice)
   }
 
-  if @hint is some(hint) { <span class="hint">{hint}</span> }
+  if @hint is some(hint) { <span class="hint">{hint}</span> } else if damage.is_found {
+    <span class="notice">"Some saved progress couldn't be read."</span>
+  }
   if session.breaking is not none {
     "Hold fast!"
   } else if session.preview is some(passage) {

@@ -3,31 +3,58 @@ import json { Json }
 import ./attempt { Attempt }
 import ./bay { Hold }
 import ./game { Game }
-import ./stage { Stage }
+import ./salvage { sound, sound_entries }
+import ./stage { Stage, lowest_daily_par }
 
 // The fewest waves in which each stage has been won, and its par, which older releases didn't save.
 pub data Logbook { bests: Map<Text, Size> = Map(), pars: Map<Text, Size> = Map() }
 Logbook is Json
 
+pub fn Logbook.salvage(text: Str) -> Logbook? {
+  saved = try salvage.parse(text)
+  Logbook {
+    bests: sound_entries<Size>(saved.at("bests")),
+    pars: sound_entries<Size>(saved.at("pars")),
+  }
+}
+
+// Nobody can beat par, so a best that does is no result.
+pub fn Logbook.best_at(self, id: Str, par: Size) -> Size? {
+  claim if result is some(best) { best >= par and @bests.get(id) == some(best) }
+  claim if @bests.get(id) is some(best) and best >= par { result == some(best) }
+
+  best = try @bests.get(id)
+  if best >= par { best } else { none }
+}
+
+// The par that was saved with a day's best, unless one of the two has to be wrong.
+pub fn Logbook.daily_par(self, id: Str) -> Size? {
+  (par, best) = (try @pars.get(id), try @bests.get(id))
+  if lowest_daily_par <= par <= best { par } else { none }
+}
+
 pub fn Logbook.record(edit self, id: Str, played: Game) {
   spec used = played.passages.size
+  spec par = played.puzzle.par
   claim if played.outcome() == :won {
-    @bests.get(id) == some(min(used, old @bests.get(id) else used))
-      and @pars.get(id) == some(played.puzzle.par)
+    @bests.get(id) == some(min(used, old @best_at(id, par) else used))
+      and @pars.get(id) == some(par)
   }
 
   // A game that's lost or unfinished earns nothing.
   claim if played.outcome() != :won { identical(self, old self) }
 
   // Playing again never costs the player a result.
-  claim every other, best in old @bests { @bests.get(other) is some(now) and now <= best }
+  claim every other, best in old @bests {
+    (other == id and best < par) or (@bests.get(other) is some(now) and now <= best)
+  }
 
   // Nor does it earn one anywhere else.
   claim every other, now in @bests { other == id or old @bests.get(other) == some(now) }
 
   if played.outcome() != :won { return }
   waves = played.waves_used()
-  @bests[id] = min(waves, @bests.get(id) else waves)
+  @bests[id] = min(waves, @best_at(id, played.puzzle.par) else waves)
   @pars[id] = played.puzzle.par
 }
 
@@ -46,6 +73,51 @@ pub data Bookmark {
 }
 
 Bookmark is Json
+
+pub fn Bookmark.salvage(text: Str) -> Bookmark? {
+  saved = try salvage.parse(text)
+  var kept = Bookmark {}
+
+  // Damage to these costs no wave that was played. A game whose help can't be read counts as
+  // helped, unless it has no wave at all.
+  for entry in salvage.entries(saved.at("extras")) {
+    ahead = with_real_boats(entry.name, sound<List<Hold>>(entry.value.at("ahead")) else [])
+    is_helped = entry.value.at("is_helped").as_bool()
+    if is_helped is none and ahead.is_empty() { continue }
+    kept.extras[entry.name] = Extras { ahead, is_helped: is_helped else true }
+  }
+
+  for entry in salvage.entries(saved.at("elsewhere")) {
+    holds = kept.salvage_holds(entry.name, entry.value)
+    kept.elsewhere[entry.name] = holds
+  }
+
+  if saved.at("stage").as_text() is some(id) and Stage.from_id(id) is not none {
+    kept.stage = id
+    if saved.root().get("holds") is some(holds) { kept.holds = kept.salvage_holds(id, holds) }
+  }
+
+  kept
+}
+
+// A game that can't be read is dropped with its extras, and one that's cut short has nothing ahead.
+fn Bookmark.salvage_holds(edit self, id: Str, saved: json.Node) -> List<Hold> {
+  holds = sound<List<Hold>>(saved) else {
+    _ = @extras.swap_remove(id)
+    return []
+  }
+
+  kept = with_real_boats(id, holds)
+  if kept != holds and edit @extras.get(id) is some(extras) { extras.ahead.clear() }
+  kept
+}
+
+// The holds before the first that's on a boat which the stage doesn't have.
+fn with_real_boats(id: Str, holds: [Hold]) -> List<Hold> {
+  if holds.is_empty() { return [] }
+  boats = Stage.from_id(id)?.fleet_size() else return holds
+  holds[..holds.find_where(hold => hold.boat >= boats) else holds.size]
+}
 
 // A stage that has never been played has no holds.
 pub fn Bookmark.holds_at(self, id: Str) -> List<Hold> {

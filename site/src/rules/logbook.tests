@@ -30,6 +30,23 @@ test "so are the waves ahead and the help" (
   var bookmark = Bookmark {}
   bookmark.keep(stage.id(), played)
   expect json.decode<Bookmark>(json.encode(bookmark)).read_attempt() == played
+  expect Bookmark.salvage(json.encode(bookmark)) == bookmark
+}
+
+test "salvaging sound bests loses none" (logbook: Logbook) {
+  expect Logbook.salvage(json.encode(logbook)) == logbook
+}
+
+test "a game whose help can't be read is helped, unless it has no wave" {
+  holds = `[{"boat":0,"end":"bow"}]`
+  (played, extras, is_helped) = each(
+    (holds, `{"is_helped":"no"}`, true),
+    ("[]", "\{\"ahead\":{holds},\"is_helped\":0}", true),
+    ("[]", "7", false),
+    (holds, `{"ahead":7,"is_helped":false}`, false),
+  )
+  text = "\{\"stage\":\"Joal\",\"holds\":{played},\"extras\":\{\"Joal\":{extras}}}"
+  expect Bookmark.salvage(text)?.read_attempt().is_helped == is_helped
 }
 
 test "an old game is helped just if it has a wave played, wherever the player goes next" {

@@ -1,6 +1,7 @@
 // The stages that have been won in par without help, named by their ids.
 import json { Json }
 import ./attempt { Attempt }
+import ./salvage
 
 // These aren't in the Logbook, which a tab that's still on an older release would save without
 // them.
@@ -11,6 +12,12 @@ pub fn Pennants.new() -> Pennants {
   claim every id: Text { not result.has(id) }
 
   Pennants {}
+}
+
+pub fn Pennants.salvage(text: Str) -> Pennants? {
+  saved = try salvage.parse(text)
+  stages = saved.at("stages").as_list() else json.no_items
+  Pennants { stages: stages.filter_map(id => salvage.sound<Text>(id)) }
 }
 
 pub fn Pennants.has(self, id: Str) -> Bool { @stages.has(id) }

@@ -9,11 +9,13 @@ import ./solver
 // A beach is a position in `levels`.
 pub type Stage = beach(Size) | day(Date)
 
+pub const lowest_daily_par = 6
+
 const daily_recipe = Recipe {
   lengths: [3, 2, 4],
   rocks: 1,
   neighbors: 3,
-  lowest_par: 6,
+  lowest_par: lowest_daily_par,
   highest_par: 8,
 }
 
@@ -37,6 +39,11 @@ pub fn Stage.puzzle(self) -> Puzzle {
     :day(date) =>
       generator.generate(daily_recipe, Int(date.year) * 10_000 + Int(date.month) * 100 + date.day)
   }
+}
+
+// This doesn't make a day's puzzle, which can take half a second.
+pub fn Stage.fleet_size(self) -> Size {
+  if self is :day(_) { daily_recipe.lengths.size } else { @puzzle().start.boats.size }
 }
 
 // The name under which a stage's progress is saved.
