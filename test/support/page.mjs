@@ -20,26 +20,16 @@ export const noNetwork = response => response.destroy();
 
 // Calls `check` with a page, and then closes the browser and the server.
 export async function withPage(check) {
-  const profile = await mkdtemp(join(tmpdir(), "pirogues-"));
-  const flags = ["--headless", "--remote-debugging-pipe", `--user-data-dir=${profile}`];
-
-  // Chromium has no sandbox for root. It's only ever shown this site.
-  if (process.getuid?.() === 0) flags.push("--no-sandbox");
-  const chromium = spawn(process.env.CHROME_PATH || "chromium", flags, {
-    stdio: ["ignore", "ignore", "ignore", "pipe", "pipe"],
-    timeout: 300_000,
-  });
-  const exited = once(chromium, "exit");
-  const send = connect(chromium);
-  const page = new Page(send);
+  const page = new Page(await mkdtemp(join(tmpdir(), "pirogues-")));
   try {
-    await page.start();
+    await once(page.server.listen(0, "127.0.0.1"), "listening");
+    await page.launch();
     await check(page);
   } finally {
-    send("Browser.close").catch(() => {});
-    await exited;
+    page.sendToBrowser?.("Browser.close").catch(() => {});
+    await page.exited;
     page.server.close();
-    await rm(profile, { recursive: true, force: true, maxRetries: 10 });
+    await rm(page.profile, { recursive: true, force: true, maxRetries: 10 });
   }
 }
 
@@ -74,16 +64,41 @@ class Page {
     response.end(body);
   });
 
-  constructor(sendToBrowser) {
-    this.send = (method, params) => sendToBrowser(method, params, this.sessionId);
+  constructor(profile) {
+    this.profile = profile;
   }
 
-  async start() {
-    await once(this.server.listen(0, "127.0.0.1"), "listening");
-    const { targetId } = await this.send("Target.createTarget", { url: "about:blank" });
-    const { sessionId } = await this.send("Target.attachToTarget", { targetId, flatten: true });
-    this.sessionId = sessionId;
+  async launch() {
+    const flags = ["--headless", "--remote-debugging-pipe", `--user-data-dir=${this.profile}`];
+
+    // Chromium has no sandbox for root. It's only ever shown this site.
+    if (process.getuid?.() === 0) flags.push("--no-sandbox");
+
+    // It gets a process group of its own, so that a crash can take all of it at once.
+    this.chromium = spawn(process.env.CHROME_PATH || "chromium", flags, {
+      stdio: ["ignore", "ignore", "ignore", "pipe", "pipe"],
+      timeout: 300_000,
+      detached: true,
+    });
+    this.exited = once(this.chromium, "exit");
+    const send = this.sendToBrowser = connect(this.chromium);
+    const { targetId } = await send("Target.createTarget", { url: "about:blank" });
+    const { sessionId } = await send("Target.attachToTarget", { targetId, flatten: true });
+    this.send = (method, params) => send(method, params, sessionId);
     await this.send("Page.enable");
+  }
+
+  // Kills the browser, and opens the page again on whatever had reached the disk.
+  async crash() {
+    process.kill(-this.chromium.pid, "SIGKILL");
+    await this.exited;
+    await this.launch();
+    await this.visit();
+  }
+
+  async visit() {
+    await this.send("Page.navigate", { url: `http://127.0.0.1:${this.server.address().port}/` });
+    await this.waitFor(".tally", "");
   }
 
   // Loads the page on a saved game. Each hold is like { boat: 0, end: "bow" }.
@@ -91,7 +106,7 @@ class Page {
     const bookmark = JSON.stringify({ stage, holds });
     const source = `localStorage.bookmark = ${JSON.stringify(bookmark)}`;
     const script = await this.send("Page.addScriptToEvaluateOnNewDocument", { source });
-    await this.send("Page.navigate", { url: `http://127.0.0.1:${this.server.address().port}/` });
+    await this.visit();
     await this.waitFor(".tally", `${holds.length} of`);
     await this.send("Page.removeScriptToEvaluateOnNewDocument", script);
   }
