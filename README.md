@@ -121,6 +121,10 @@ The page has rules of its own.
 
 ### Saving
 
+- **A best result and a pennant outlast a crash** that comes two seconds or more after the card
+  appears, a day's included. Each win is saved twice for that, and a result in either save counts.
+- **A crash can still take about the last minute of a game:** its latest waves, and its mark of
+  help. The same goes for the choice of beach, and the switches.
 - **Only a damaged game, best or pennant is dropped.** A save that can't be read at all, as when
   it's cut short, starts from nothing. The games, the bests and the pennants are three saves.
 - **Either way, the page opens saying "Some saved progress couldn't be read."** That's in the hint's
@@ -221,6 +225,8 @@ if they finish: that the solver does, and that a puzzle is found for each day, i
 - **A day's fleet and obstacles.** One day's puzzle is pinned whole, because a save names only the
   date, and would be spoiled if that day's puzzle changed.
 - **Saving,** with reloads, changes of beach, full storage, two tabs and old saves.
+- **Crashes.** test/crash.mjs kills Chromium two seconds after each kind of win. A power cut hasn't
+  been tried.
 - **Damaged saves.** Each kind of value is damaged in turn, and the page has to give its notice, and
   show all the progress but that entry's.
 - **That holding a key down doesn't freeze the page.**
@@ -238,6 +244,7 @@ off.
 | rules/proofs/ | Why the solver misses nothing |
 | session.stet | The game that's on the screen, and what the player can do to it |
 | lookout.stet | The lookout's switch and its search. Its word is worked out in rules/sighting.stet |
+| honors.stet | The saved best results and pennants |
 | damage.stet | Whether a save was damaged. What's sound in it is read with rules/salvage.stet |
 | search.stet | Runs a hint's or the lookout's search, in the background if it can |
 | glide.stet | The glide after Undo, Redo and Go back. Its route is worked out in scene/route.stet |

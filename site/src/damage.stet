@@ -1,29 +1,35 @@
-// Whether the page opened on a damaged save. The slots in session.stet have read what's sound.
+// Whether the page opened on a damaged save. The slots themselves read what's sound in it.
 import json { Json }
+import page { StorageArea }
 import ./rules/logbook { Bookmark, Logbook }
 import ./rules/pennants { Pennants }
 
-pub var is_found = damaged_text("bookmark", Bookmark.salvage) is not none
-  or damaged_text("logbook", Logbook.salvage) is not none
-  or damaged_text("pennants", Pennants.salvage) is not none
+// `sound` is what's left of `text`, unless none of it could be read.
+data Damage { area: StorageArea, key: Text, text: Text, sound: Text? }
 
-// Once the player has been told, the damage is put aside so that they aren't told at every visit.
+var found: List<Damage> = [
+  inspect(:local, "bookmark", Bookmark.salvage),
+  inspect(:local, "logbook", Logbook.salvage),
+  inspect(:local, "pennants", Pennants.salvage),
+  inspect(:unsent, "spare-logbook", Logbook.salvage),
+  inspect(:unsent, "spare-pennants", Pennants.salvage),
+].filter_map(it => it)
+
+pub live is_found = not @found.is_empty()
+
+fn inspect<T: Json + Equal>(area: StorageArea, key: Str, salvage: fn(Str) -> T?) -> Damage? {
+  text = try Storage.get(area, key)
+  kept = salvage(text)
+  if kept is not none and kept == json.try_decode<T>(text) { return none }
+  Damage { area, key, text, sound: kept.map(it => json.encode(it)) }
+}
+
+// This is so that the player isn't told at every visit. A slot keeps unreadable text under the same
+// name, but only once its value changes.
 pub fn put_aside() {
-  if not @is_found { return }
-  @is_found = false
-  mend("bookmark", Bookmark.salvage)
-  mend("logbook", Logbook.salvage)
-  mend("pennants", Pennants.salvage)
-}
-
-fn damaged_text<T: Json + Equal>(key: Str, read: fn(Str) -> T?) -> Text? {
-  text = try Storage.get(:local, key)
-  if read(text) is some(kept) and json.try_decode<T>(text) == kept { none } else { text }
-}
-
-// A slot wouldn't save a value that it has already. It too keeps unreadable text under this name.
-fn mend<T: Json + Equal>(key: Str, read: fn(Str) -> T?) {
-  text = damaged_text(key, read) else return
-  _ = Storage.set(:local, "{key}.unread", text)
-  _ = Storage.set(:local, key, read(text).map(kept => json.encode(kept)))
+  for damage in replace(edit @found, []) {
+    (area, key) = (damage.area, damage.key)
+    _ = Storage.set(area, "{key}.unread", damage.text)
+    if Storage.get(area, key) == damage.text { _ = Storage.set(area, key, damage.sound) }
+  }
 }

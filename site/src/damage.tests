@@ -1,5 +1,5 @@
 // Opening the page on saves that have been damaged.
-import test_tabs { BrowserTab, css, open_blank_tab }
+import test_tabs { BrowserTab, TabStorageArea, css, open_blank_tab }
 import time
 import ./helpers { par_at_cap_skirring, play, sail, tally, totals }
 import ./rules/stage { Stage }
@@ -68,11 +68,11 @@ const sound_saves: List<(Text, Text)> = [
 
 // All the progress that the page shows, at the places that those saves name.
 fn progress(tab: BrowserTab) -> List<Text> {
-  var found = List<Text>()
+  var shown = List<Text>()
   for (number, name) in [(2, "Kafountine"), (4, "Joal"), (5, "Mbour")] {
     sail(tab, css(".coast li:nth-child({number}) button"))
-    if not tally(tab).starts_with("0") { found.push("{name}: {tally(tab)}") }
-    if tab.is_enabled("Redo") { found.push("{name}: a wave ahead") }
+    if not tally(tab).starts_with("0") { shown.push("{name}: {tally(tab)}") }
+    if tab.is_enabled("Redo") { shown.push("{name}: a wave ahead") }
   }
 
   tab.click("The coast")
@@ -82,11 +82,11 @@ fn progress(tab: BrowserTab) -> List<Text> {
     ("Kayar", "li:nth-child(10)"),
     ("Today", ".today"),
   ] {
-    if tab.count(css(".coast {button} .earned")) > 0 { found.push("{name}: stars") }
-    if tab.count(css(".coast {button} .award")) > 0 { found.push("{name}: a pennant") }
+    if tab.count(css(".coast {button} .earned")) > 0 { shown.push("{name}: stars") }
+    if tab.count(css(".coast {button} .award")) > 0 { shown.push("{name}: a pennant") }
   }
 
-  found
+  shown
 }
 
 const all_progress: List<Text> = [
@@ -166,4 +166,18 @@ test "at a beach or on a day, a best counts just if it's par or more, whatever p
   expect tab.count(css("{button} .earned")) == stars
   tab.click(css(button))
   expect tab.has_text(css("hgroup p"), "your best") == (stars > 0) and not gives_notice(tab)
+}
+
+test "a win's second save is salvaged too, and either save makes up for the other" {
+  tab = open_on([])
+  play(tab, par_at_cap_skirring)
+  (area, prefix) = each((TabStorageArea.local, ""), (TabStorageArea.unsent, "spare-"))
+  tab.store(area, "{prefix}logbook", `{"bests":{"Cap Skirring":"x","Joal":4}}`)
+  tab.store(area, "{prefix}pennants", `{"stages":[7,"Joal"]}`)
+  for is_told in [true, false] {
+    tab.reload()
+    expect gives_notice(tab) == is_told and totals(tab) == ["6 of 36 stars", "2 of 12 pennants"]
+    tab.press("r")
+    play(tab, ["Teranga's stern"])
+  }
 }

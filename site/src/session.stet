@@ -2,13 +2,13 @@
 import storage
 import ./damage
 import ./glide
+import ./honors
 import ./rules/advice { Advice, Answer }
 import ./rules/attempt { Attempt }
 import ./rules/bay { Hold }
-import ./rules/game { Game, stars }
-import ./rules/levels { levels }
-import ./rules/logbook { Bookmark, Logbook }
-import ./rules/pennants { Pennants, is_earned_by }
+import ./rules/game { Game }
+import ./rules/logbook { Bookmark }
+import ./rules/pennants { is_earned_by }
 import ./rules/sitting { Sitting }
 import ./rules/stage { Stage }
 import ./rules/wave { Passage }
@@ -18,8 +18,6 @@ import ./sound
 
 const wave_ms = 1900.0
 
-live records = storage.slot("logbook", Logbook {}, from_text: Logbook.salvage)
-live flown = storage.slot("pennants", Pennants(), from_text: Pennants.salvage)
 live bookmark = storage.slot("bookmark", Bookmark {}, from_text: Bookmark.salvage)
 
 pub var stage = @bookmark.value.read_stage()
@@ -57,7 +55,7 @@ pub live can_restart = not @sitting.attempt.is_fresh()
 pub live can_undo = @sitting.can_undo()
 pub live can_redo = @sitting.attempt.can_redo()
 pub live is_helped = @sitting.attempt.is_helped
-pub live best_here = @records.value.best_at(@stage.id(), @game.puzzle.par)
+pub live best_here = honors.best_at(@stage.id(), @game.puzzle.par)
 pub live is_unaided_win = is_earned_by(@sitting.attempt)
 
 // Once the rope is on an end, that's what is previewed, since that's what the wave would do.
@@ -140,7 +138,7 @@ pub fn let_wave_come() {
   damage.put_aside()
   _ = @sitting.play(hold)
   save()
-  record_if_won()
+  honors.record_if_won(@stage.id(), @sitting.attempt)
   show_wave(passage)
 }
 
@@ -211,31 +209,9 @@ pub fn sail_to(destination: Stage) {
   save()
 }
 
-pub fn stars_at(place: Stage) -> Int {
-  if not @records.value.bests.has(place.id()) { return 0 }
-
-  // Making a day's puzzle can take half a second, so the par that was saved with a win comes first.
-  par = match place {
-    :beach(number) => levels[number].par
-    :day(_) => @records.value.daily_par(place.id()) else place.puzzle().par
-  }
-
-  stars(@records.value.best_at(place.id(), par) else return 0, par)
-}
-
-pub fn has_pennant(place: Stage) -> Bool { @flown.value.has(place.id()) }
-
 fn save() {
   (id, played) = (@stage.id(), @sitting.attempt)
   @bookmark.change(it => it.keep(id, played))
-}
-
-fn record_if_won() {
-  (id, played) = (@stage.id(), @sitting.attempt)
-
-  // Other games would change nothing, and needless saves could collide with another tab's.
-  if @game.outcome() == :won { @records.change(it => it.record(id, played.game)) }
-  if @is_unaided_win { @flown.change(it => it.award(id, played)) }
 }
 
 // Forgets whatever belonged to the position that's about to change.

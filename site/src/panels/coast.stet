@@ -2,6 +2,7 @@
 import icons { Icon }
 import locale
 import widgets/dialog
+import ../honors
 import ../rules/levels { levels }
 import ../rules/stage { Stage }
 import ../session
@@ -24,7 +25,7 @@ pub view CoastMap(on.close) {
   live earned = List.filled_by(levels.size, number => stars_at(number)).sum()
   live pennants = List
     .filled_by(levels.size, number => Stage.beach(number))
-    .count(stage => session.has_pennant(stage))
+    .count(stage => honors.has_pennant(stage))
 
   fn go(stage: Stage) {
     session.sail_to(stage)
@@ -47,7 +48,7 @@ pub view CoastMap(on.close) {
       <Land/>
       <ol>
         for number, level in levels key number {
-          has_pennant = session.has_pennant(:beach(number))
+          has_pennant = honors.has_pennant(:beach(number))
           <li>
             <button
               class="plain stop"
@@ -70,7 +71,7 @@ pub view CoastMap(on.close) {
 
 view TodaysTide(on.choose) {
   var day = today()
-  live earned = session.stars_at(@day)
+  live earned = honors.stars_at(@day)
 
   // The map may be left open past midnight, which in any time zone is at a whole minute.
   task follow_the_date {
@@ -90,7 +91,7 @@ view TodaysTide(on.choose) {
     <span>"Today's tide"</span>
     <span id="today-earned" class="honors">
       <Stars earned={@earned}/>
-      if session.has_pennant(@day) { <Pennant/> }
+      if honors.has_pennant(@day) { <Pennant/> }
     </span>
   </button>
 }
@@ -99,7 +100,7 @@ fn today() -> Stage {
   :day(locale.local_date(Clock.now()) else panic("the browser doesn't know its own date"))
 }
 
-fn stars_at(number: Size) -> Int { session.stars_at(:beach(number)) }
+fn stars_at(number: Size) -> Int { honors.stars_at(:beach(number)) }
 
 // The land, with a line from each beach to its button.
 view Land() {

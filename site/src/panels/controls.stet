@@ -58,7 +58,9 @@ view Status() {
     session.hint.map(words.advice)
   }
 
-  if @hint is some(hint) { <span class="hint">{hint}</span> } else if damage.is_found {
+  if @hint is some(hint) {
+    <span class="hint">{hint}</span>
+  } else if damage.is_found {
     <span class="notice">"Some saved progress couldn't be read."</span>
   }
   if session.breaking is not none {

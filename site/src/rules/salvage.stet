@@ -8,7 +8,9 @@ pub fn parse(text: Str) -> json.Doc? {
 }
 
 // Returns none if the value is missing or damaged.
-pub fn sound<T: Json + Owned>(value: Node) -> T? { value.decode<T>() catch _ { none } }
+pub fn sound<T: Json + Owned>(value: Node) -> T? {
+  value.decode<T>() catch _ { none }
+}
 
 // There are none if it's missing, or isn't an object.
 pub fn entries(object: Node) -> json.Members { object.as_object() else json.no_members }
