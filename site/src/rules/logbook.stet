@@ -3,7 +3,7 @@ import json { Json }
 import ./attempt { Attempt }
 import ./bay { Hold }
 import ./game { Game }
-import ./salvage { sound, sound_entries }
+import ./salvage { members, sound, sound_members }
 import ./stage { Stage, lowest_daily_par }
 
 // The fewest waves in which each stage has been won, and its par, which older releases didn't save.
@@ -11,10 +11,11 @@ pub data Logbook { bests: Map<Text, Size> = Map(), pars: Map<Text, Size> = Map()
 Logbook is Json
 
 pub fn Logbook.salvage(text: Str) -> Logbook? {
-  saved = try salvage.parse(text)
+  if not salvage.is_json(text) { return none }
+  saved = members(text)
   Logbook {
-    bests: sound_entries<Size>(saved.at("bests")),
-    pars: sound_entries<Size>(saved.at("pars")),
+    bests: sound_members<Size>(saved.get("bests")),
+    pars: sound_members<Size>(saved.get("pars")),
   }
 }
 
@@ -75,33 +76,35 @@ pub data Bookmark {
 Bookmark is Json
 
 pub fn Bookmark.salvage(text: Str) -> Bookmark? {
-  saved = try salvage.parse(text)
+  if not salvage.is_json(text) { return none }
+  saved = members(text)
   var kept = Bookmark {}
 
   // Damage to these costs no wave that was played. A game whose help can't be read counts as
   // helped, unless it has no wave at all.
-  for entry in salvage.entries(saved.at("extras")) {
-    ahead = with_real_boats(entry.name, sound<List<Hold>>(entry.value.at("ahead")) else [])
-    is_helped = entry.value.at("is_helped").as_bool()
+  for id, value in members(saved.get("extras")) {
+    extras = members(value)
+    ahead = with_real_boats(id, sound<List<Hold>>(extras.get("ahead")) else [])
+    is_helped = sound<Bool>(extras.get("is_helped"))
     if is_helped is none and ahead.is_empty() { continue }
-    kept.extras[entry.name] = Extras { ahead, is_helped: is_helped else true }
+    kept.extras[id] = Extras { ahead, is_helped: is_helped else true }
   }
 
-  for entry in salvage.entries(saved.at("elsewhere")) {
-    holds = kept.salvage_holds(entry.name, entry.value)
-    kept.elsewhere[entry.name] = holds
+  for id, value in members(saved.get("elsewhere")) {
+    holds = kept.salvage_holds(id, value)
+    kept.elsewhere[id] = holds
   }
 
-  if saved.at("stage").as_text() is some(id) and Stage.from_id(id) is not none {
+  if sound<Text>(saved.get("stage")) is some(id) and Stage.from_id(id) is not none {
     kept.stage = id
-    if saved.root().get("holds") is some(holds) { kept.holds = kept.salvage_holds(id, holds) }
+    if saved.get("holds") is some(holds) { kept.holds = kept.salvage_holds(id, holds) }
   }
 
   kept
 }
 
 // A game that can't be read is dropped with its extras, and one that's cut short has nothing ahead.
-fn Bookmark.salvage_holds(edit self, id: Str, saved: json.Node) -> List<Hold> {
+fn Bookmark.salvage_holds(edit self, id: Str, saved: Str) -> List<Hold> {
   holds = sound<List<Hold>>(saved) else {
     _ = @extras.swap_remove(id)
     return []

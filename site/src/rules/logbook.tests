@@ -58,3 +58,23 @@ test "an old game is helped just if it has a wave played, wherever the player go
   expect [1, 2, 3, 4].map(number => saved.attempt_at(:beach(number)).is_helped)
     == [false, true, true, false]
 }
+
+const two_games = `{"stage":"Joal","holds":[{"boat":0,"end":"bow"}],`
+  + `"elsewhere":{"Yoff":[{"boat":3,"end":"stern"}]},`
+  + `"extras":{"Joal":{"ahead":[{"boat":1,"end":"bow"}],"is_helped":false}}}`
+
+test "neither spaces nor a repeated name lose a game" {
+  text = each(" {json.pretty(two_games)}\n", two_games.replace(`"Yoff":`, `"Yoff":7,"Yoff":`))
+  expect Bookmark.salvage(text) == json.decode<Bookmark>(two_games)
+}
+
+test "whichever letter of a save is changed, what's salvaged is sound" {
+  at = each(0..two_games.size)
+  text = two_games[..at] + each("", "9", "\"", "}", ",", "\\") + two_games[at + 1..]
+  kept = Bookmark.salvage(text) else {
+    expect json.parse(text) fails _
+    return
+  }
+
+  expect Bookmark.salvage(json.encode(kept)) == kept
+}

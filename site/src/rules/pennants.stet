@@ -1,7 +1,7 @@
 // The stages that have been won in par without help, named by their ids.
 import json { Json }
 import ./attempt { Attempt }
-import ./salvage
+import ./salvage { sound }
 
 // These aren't in the Logbook, which a tab that's still on an older release would save without
 // them.
@@ -15,9 +15,9 @@ pub fn Pennants.new() -> Pennants {
 }
 
 pub fn Pennants.salvage(text: Str) -> Pennants? {
-  saved = try salvage.parse(text)
-  stages = saved.at("stages").as_list() else json.no_items
-  Pennants { stages: stages.filter_map(id => salvage.sound<Text>(id)) }
+  if not salvage.is_json(text) { return none }
+  stages = sound<List<json.RawJson>>(salvage.members(text).get("stages")) else []
+  Pennants { stages: stages.filter_map(id => sound<Text>(id.text())) }
 }
 
 pub fn Pennants.has(self, id: Str) -> Bool { @stages.has(id) }

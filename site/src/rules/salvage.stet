@@ -1,24 +1,27 @@
-// Reading a save an entry at a time, so that damage to one costs none of the others.
-import json { Json, Node }
+// Reading a save an entry at a time, so that damage to one costs none of the others. This doesn't
+// use json.parse, which would add a quarter to the page's download.
+import json { Json, RawJson }
 
-// Returns none if the text isn't JSON at all, as when it's cut short.
-pub fn parse(text: Str) -> json.Doc? {
-  options = json.Options { allow_duplicates: true, keep_deeper_raw: true }
-  json.parse_with(text, options) catch _ { none }
+// Whether it can be taken apart, which it can't if it's cut short.
+pub fn is_json(text: Str) -> Bool { json.try_decode<RawJson>(text) is not none }
+
+// The members of a JSON object, each still as JSON. Anything else has none.
+pub fn members(object: Str?) -> Map<Text, Text> {
+  var found = Map<Text, Text>()
+  text = (object else "").trim()
+  if not text.starts_with("\{") { return found }
+  var parts = json.Parts.of(text)
+  while parts.next_member() is some((name, value)) { found[name] = value }
+  found
 }
 
 // Returns none if the value is missing or damaged.
-pub fn sound<T: Json + Owned>(value: Node) -> T? {
-  value.decode<T>() catch _ { none }
-}
+pub fn sound<T: Json>(value: Str?) -> T? { json.try_decode<T>(try value) }
 
-// There are none if it's missing, or isn't an object.
-pub fn entries(object: Node) -> json.Members { object.as_object() else json.no_members }
-
-pub fn sound_entries<T: Json + Owned>(object: Node) -> Map<Text, T> {
+pub fn sound_members<T: Json + Owned>(object: Str?) -> Map<Text, T> {
   var kept = Map<Text, T>()
-  for entry in entries(object) {
-    if sound<T>(entry.value) is some(value) { kept[entry.name] = value }
+  for name, value in members(object) {
+    if sound<T>(value) is some(it) { kept[name] = it }
   }
 
   kept
