@@ -111,6 +111,13 @@ class Page {
     await this.send("Page.removeScriptToEvaluateOnNewDocument", script);
   }
 
+  // `fontSize` is the browser's setting, which is usually 16.
+  async setScreen(width, height, fontSize) {
+    const screen = { width, height, deviceScaleFactor: 1, mobile: false };
+    await this.send("Emulation.setDeviceMetricsOverride", screen);
+    await this.send("Page.setFontSizes", { fontSizes: { standard: fontSize } });
+  }
+
   // Calls a function in the page.
   async run(action, ...values) {
     const { result, exceptionDetails } = await this.send("Runtime.evaluate", {
