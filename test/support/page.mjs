@@ -102,9 +102,10 @@ class Page {
   }
 
   // Loads the page on a saved game. Each hold is like { boat: 0, end: "bow" }.
-  async open(stage, holds) {
-    const bookmark = JSON.stringify({ stage, holds });
-    const source = `localStorage.bookmark = ${JSON.stringify(bookmark)}`;
+  async open(stage, holds, { extras, ...otherSaves } = {}) {
+    const source = Object.entries({ bookmark: { stage, holds, extras }, ...otherSaves })
+      .map(([key, value]) => `localStorage.${key} = ${JSON.stringify(JSON.stringify(value))}`)
+      .join(";");
     const script = await this.send("Page.addScriptToEvaluateOnNewDocument", { source });
     await this.visit();
     await this.waitFor(".tally", `${holds.length} of`);
