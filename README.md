@@ -43,6 +43,10 @@ The page has rules of its own.
   hint, the lookout's word and the preview's sentence, in squares at least 24 pixels wide. The words
   cover no boat, and move no ring or button as they change. On all those screens, the card for a win
   keeps off the landed boats.
+- **With the browser's font size up to 24 pixels, the whole game can be seen and played** on those
+  screens, the map, the help and both cards included. The words grow with the setting, so above 16
+  the page may scroll down, but never sideways. No words or buttons are overprinted or cut off, and
+  the squares are still at least 24 pixels wide. A card that needs more room pushes the board down.
 - **A hint is sought in the background,** while the page says "Looking for a way…" and goes on
   answering. Picking another end, Escape, a wave, Undo, Redo, Go back, Restart or a change of beach
   drops a hint, whether it's on show or still being sought. A second press starts no second search.
@@ -198,6 +202,9 @@ if they finish: that the solver does, and that a puzzle is found for each day, i
 - **That everything fits,** on fifteen screens, by touch and by mouse, with a hint, the lookout's
   word and the longest previews that were found. The card for a win is tried on those and three
   more. Only the test machine's fonts have been tried.
+- **Larger text.** test/large-text.mjs plays a game by mouse at 20 and 24 pixels.
+  test/large-text-everywhere.mjs measures every line of text and every button at 16, 17, 20 and 24,
+  in nine states of the page, on common screens and on each side of each change of layout.
 - **Which waves look spent, next and beyond par.** test/forecast.mjs reads the pixels through a
   whole tide, on two screens, in light, dark and high-contrast modes.
 - **Seeking a hint,** and each way of dropping one. test/hint.mjs uses real workers, to see that

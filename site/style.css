@@ -12,6 +12,9 @@
   --good: #15803d;
   --bad: #b93a16;
 
+  /* A size that follows the window's width adds this, so that it follows the setting too. */
+  --growth: calc(1rem - 16px);
+
   /* The row of triangles that runs along a pirogue's side. */
   --bunting:
     conic-gradient(from -45deg at 50% 100%, #ffc21a 90deg, #0000 0) 0 0 / 20px 10px repeat-x,
@@ -24,14 +27,17 @@ p { margin: 0 }
 
 /* On a wide screen the board is as tall as the window allows, with a panel on each side. */
 .game {
+  /* The open sea above the board, which a card may reach into. */
+  --offing: 3.5dvh;
+
   display: grid;
   grid-template-areas: "about board helm";
-  grid-template-columns: clamp(13rem, 23vw, 19.5rem) minmax(0, 70dvh) clamp(16.5rem, 24vw, 19.5rem);
+  grid-template-columns: clamp(13rem, 23vw + 3 * var(--growth), 19.5rem) minmax(0, 70dvh) clamp(16.5rem, 24vw, 19.5rem);
   justify-content: center;
   align-items: start;
   gap: clamp(1rem, 2.2vw, 2.5rem);
   min-height: 100dvh;
-  padding: 3.5dvh 1rem 1rem;
+  padding: var(--offing) 1rem 1rem;
   overflow: clip;
   color: var(--ink);
 }
@@ -52,9 +58,27 @@ p { margin: 0 }
 .masthead nav { display: flex; flex-wrap: wrap; gap: 0.3rem }
 .masthead button { padding-inline: 0.55rem }
 
+/* Larger text may leave no room for two panels, so the first one's pieces go above and below. Like
+   each range that's from pixels to ems, this one is empty at the usual font size. */
+@media (800px <= width < 50em) and (orientation: landscape) {
+  .game {
+    grid-template: "masthead masthead" "board helm" "notes notes" 1fr / minmax(0, 70dvh) 16.5rem;
+    gap: var(--offing) 1rem;
+    padding-top: 0;
+  }
+
+  .about { display: contents }
+  .masthead, .notes { z-index: 1; padding: 0.5rem 1.1rem; background: var(--paper); box-shadow: 0 6px 24px #04202e59 }
+  .masthead { grid-area: masthead; display: flex; justify-content: space-between; align-items: center; border-radius: 0 0 14px 14px }
+  .masthead nav { flex: none }
+  .notes { grid-area: notes; border-radius: 14px }
+}
+
 /* On a tall screen the panels come apart, and their pieces go above and below the board. */
 @media (max-width: 799px), (orientation: portrait) {
   .game {
+    --offing: 0.9rem;
+
     /* Enough for a hint and the longest preview, with a line to spare for a wider font. */
     --words-height: 6.5rem;
 
@@ -78,7 +102,12 @@ p { margin: 0 }
   .notes { grid-area: notes; align-self: stretch; padding-bottom: 1.5rem }
 
   /* The places' pennants hang 0.6 of a square below the grid's 11 rows. */
-  .game .board { justify-self: center; width: var(--board-width); margin: 0.9rem 0 calc(var(--board-width) * 0.6 / 9) }
+  .game .bay { justify-self: center; width: var(--board-width); margin: var(--offing) 0 calc(var(--board-width) * 0.6 / 9) }
+}
+
+/* A phone with larger text. */
+@media (360px <= width < 22.5em) {
+  .masthead { flex-wrap: wrap; gap: 0.2rem }
 }
 
 dialog { border: 0; border-radius: 4px 4px 14px 14px; background: var(--bunting), var(--paper); color: var(--ink) }

@@ -6,10 +6,12 @@ import { inspect } from "./support/layout.mjs";
 import { withPage } from "./support/page.mjs";
 
 const fontSizes = [16, 17, 20, 24];
-const common = [[360, 640], [390, 844], [799, 640], [768, 1024], [800, 640], [1280, 720], [1920, 1080]];
+const common = [
+  [360, 640], [390, 844], [799, 640], [768, 1024], [800, 640], [1280, 720], [1366, 768], [1920, 1080],
+];
 
 // The layout changes at these widths, in ems.
-const changes = [22.5, 30, 40, 50, 68.75];
+const changes = [22.5, 40, 50, 68.75];
 
 const holds = text => text.split(" ").map(
   ([boat, end]) => ({ boat: Number(boat), end: end === "b" ? "bow" : "stern" }),
@@ -18,6 +20,11 @@ const holds = text => text.split(" ").map(
 const faults = [];
 
 async function check(page, state) {
+  // A dialog fades in.
+  await page.run(() => Promise.all(
+    document.querySelector("dialog")?.getAnimations().map(fade => fade.finished) ?? [],
+  ));
+
   const usual = {};
   for (const fontSize of fontSizes) {
     const tightest = changes.flatMap(ems => [-1, 0].map(less => Math.ceil(ems * fontSize) + less));

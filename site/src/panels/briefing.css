@@ -1,7 +1,7 @@
 hgroup { display: grid; gap: 0; min-width: 0 }
 hgroup > * { margin: 0 }
 h1 { color: var(--primary-text); font-size: 1rem; letter-spacing: 0 }
-h2 { margin-top: 0.3rem; font-size: clamp(1.3rem, 2.2vw, 1.9rem); line-height: 1.15 }
+h2 { margin-top: 0.3rem; font-size: clamp(1.3rem, 2.2vw + var(--growth) / 4, 1.9rem); line-height: 1.15 }
 hgroup p { color: var(--soft-ink); font-size: 0.875rem }
 
 .briefing { display: grid; gap: 0.6rem; line-height: 1.4 }

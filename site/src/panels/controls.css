@@ -33,8 +33,14 @@
   .lookout { grid-column: 1 / -1; grid-template: "switch word back" auto / auto 1fr auto; column-gap: 0.6rem }
   .lookout label { gap: 0.25rem; font-size: 0.8125rem }
   .word { display: grid; align-items: center; font-size: 0.8125rem; font-weight: 400 }
-  .outlook { grid-column: 1 / -1; min-height: var(--words-height); font-size: clamp(0.8125rem, 3.6vw, 0.95rem); line-height: 1.25 }
+  .outlook { grid-column: 1 / -1; min-height: var(--words-height); font-size: clamp(0.8125rem, 3.6vw + var(--growth), 0.95rem); line-height: 1.25 }
   .hint, .notice { margin-bottom: 0.1rem; padding: 0.1rem 0.3rem }
   .primary { min-height: 2.75rem; padding-inline: 0.3rem; font-size: 0.9rem; line-height: 1.1; white-space: normal }
   .buttons { gap: 0.3rem }
+}
+
+/* With larger text, a phone has no room for that. */
+@media (360px <= width < 22.5em) {
+  .controls { grid-template-columns: 100% }
+  .lookout { grid-template: "switch back" 2rem "word word" auto / 1fr auto }
 }

@@ -1,6 +1,6 @@
 .forecast { display: grid; gap: 0.5rem }
 header { display: flex; justify-content: space-between; align-items: baseline; gap: 0.25rem; white-space: nowrap }
-h2 { font-size: clamp(1rem, 1.5vw, 1.1rem) }
+h2 { font-size: clamp(1rem, 1.5vw + var(--growth), 1.1rem) }
 .tally, .next { color: var(--soft-ink); font-size: 0.875rem }
 
 /* It may wrap, and the buttons below mustn't move when it does. */
@@ -30,12 +30,19 @@ text { fill: currentColor; font: 800 19px var(--font-sans); text-anchor: middle 
   .forecast { gap: 0.25rem }
   h2 { font-size: 0.95rem }
   ol { display: flex; gap: 2px }
-  li { flex: 0 1 28px }
+  li { flex: 0 1 1.75rem }
 
   /* There's no line to spare, so the key goes between the heading and the tally. */
   header { grid-area: 1 / 1 }
   .key { grid-area: 1 / 1; justify-self: start; margin: 0 0 0 5.5rem }
   .next { display: none }
+}
+
+/* With larger text, the key gets its line back, and a long tide takes two. */
+@media (360px <= width < 22.5em) {
+  header { flex-wrap: wrap; row-gap: 0 }
+  ol { flex-wrap: wrap; row-gap: 4px }
+  .key { grid-area: auto; justify-self: end; margin: 0 }
 }
 
 @media (max-height: 560px) {

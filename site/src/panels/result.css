@@ -1,11 +1,13 @@
+/* A margin's percent is of the board's width, which is nine squares. */
 .result {
-  position: absolute;
-  inset: 7% 4% auto;
+  grid-area: 1 / 1;
+  place-self: start center;
   z-index: 2;
   display: grid;
   gap: 0.6rem;
+  width: 92%;
   max-width: 25rem;
-  margin-inline: auto;
+  margin-top: calc(7% * 11 / 9);
   padding: 1.6rem 1rem 1.2rem;
   border-radius: 4px 4px 14px 14px;
   background: var(--bunting), var(--paper);
@@ -18,25 +20,25 @@ h2 { font-size: 1.45rem }
 .unaided { display: flex; align-items: center; font: 700 max(0.4em, 0.85rem) / 1 var(--font-heading) }
 .unaided :global(.award) { font-size: 1.5em }
 .buttons { display: flex; flex-wrap: wrap; justify-content: center; gap: 0.5rem; margin-top: 0.3rem }
-button { min-height: 2.6rem }
+button { min-height: 2.6rem; white-space: normal }
 
 /* A small phone's board is narrow, and a card that kept within it would run on over the buttons. */
 @media (max-width: 799px), (orientation: portrait) {
-  .result { inset: 3% calc(50% - 50vw + 0.75rem) auto }
+  .result { width: calc(100vw - 1.5rem); margin-top: calc(3% * 11 / 9) }
 }
 
 /* The sand begins at row 7 or later, so no landed boat reaches into the five rows out at sea. A
    window that's too low for the whole game may have no room for the card above those boats. */
 @media (max-width: 799px), (orientation: portrait), (min-height: 640px) {
-  .won { top: auto; bottom: calc(100% * 6 / 11 + 2px) }
+  .won { align-self: end; margin-block: calc(2px - var(--offing)) calc(100% * 6 / 9 + 2px) }
 }
 
 /* In a narrow window, the card also takes the gaps between the board and the panels. A second
-   row of buttons would push it off the screen, so in a wider font it's their words that wrap. */
+   row of buttons would push the board down, so in a wider font it's their words that wrap. */
 @media (800px <= width < 1100px) and (orientation: landscape) and (min-height: 640px) {
-  .won { inset-inline: -0.75rem }
+  .won { width: calc(100% + 1.5rem) }
   .won .buttons { flex-wrap: nowrap }
-  .won button { flex: 0 1 auto; line-height: 1.1; white-space: normal }
+  .won button { flex: 0 1 auto; line-height: 1.1 }
 }
 
 /* A smaller card, for where the board is small. */

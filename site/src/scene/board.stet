@@ -9,8 +9,13 @@ import ./shore { Obstacle, Place, SeaAndSand }
 import ./surf { Surf }
 import ./village { Village }
 
-// What moves has layers of its own, so that the scenery isn't painted again for each frame.
+// The children are laid over the picture.
 pub view Board(children: view()) {
+  <div class="bay"><Picture/>children()</div>
+}
+
+// What moves has layers of its own, so that the scenery isn't painted again for each frame.
+view Picture() {
   live beach = session.game.puzzle.start.beach
   live hold = session.breaking?.hold else session.chosen
   live held_end = @hold.map(held => pose.middle(session.bay.boats[held.boat].end(held.end)))
@@ -48,6 +53,5 @@ pub view Board(children: view()) {
       <Crew held={@held_end} is_hauling={session.breaking is not none}/>
     </svg>
     <Ends/>
-    children()
   </div>
 }
