@@ -132,7 +132,8 @@ The page has rules of its own.
 - **Only a damaged game, best or pennant is dropped.** A save that can't be read at all, as when
   it's cut short, starts from nothing. The games, the bests and the pennants are three saves.
 - **Either way, the page opens saying "Some saved progress couldn't be read."** That's in the hint's
-  place, until a wave is played. Then the damaged text is put aside, so the notice doesn't come back.
+  place, and has the focus at first. It lasts until a wave is played. Then the damaged text is put
+  aside, so the notice doesn't come back.
 - A game is kept up to a hold on a boat that isn't there, with the notice. Damage to its waves ahead
   loses only those. If its help can't be read, it's helped, unless it has no wave at all.
 - **A best below par is no result.** It gives no notice, and the next win replaces it.

@@ -57,4 +57,15 @@ await withPage(async page => {
   await page.open("Cap Skirring", []);
   await click(page, "#end-0-stern");
   assert.ok(!overlap(...await boxes(page, ".tally, .key")), "the key overprints the tally");
+
+  // The notice of a damaged save is in view, and keys still work once it has gone.
+  await page.setScreen(360, 640, 24);
+  await page.open("Cap Skirring", [], { pennants: { stages: [7] } });
+  await page.run(() => new Promise(requestAnimationFrame));
+  const [[notice], scrolled] = [await boxes(page, ".notice"), await page.run(() => scrollY)];
+  assert.ok(scrolled <= notice.top && notice.bottom <= scrolled + 640, "the notice is out of view");
+  await page.press("h");
+  await page.waitFor(".hint", "This way");
+  await page.press("w", "z", "y");
+  await page.waitFor(".tally", "1 of 5");
 });

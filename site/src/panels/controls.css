@@ -4,7 +4,7 @@
 .outlook { min-height: 6lh; font-size: 0.95rem; line-height: 1.35 }
 
 .hint, .notice { display: block; margin-bottom: 0.25rem; padding: 0.2rem 0.5rem; border-radius: 6px; background: #ffe9a8; color: var(--ink) }
-.notice { background: #ffd9cc }
+.notice { background: #ffd9cc; outline: none }
 
 .primary { min-height: 3rem; font-size: 1.05rem; font-weight: 700 }
 .buttons { display: flex; gap: 0.4rem }

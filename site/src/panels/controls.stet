@@ -58,10 +58,17 @@ view Status() {
     session.hint.map(words.advice)
   }
 
+  // Otherwise a screen reader wouldn't say it, and with larger text it may be below the screen.
+  task show_notice {
+    if damage.is_found { Window.focus("damage-notice") }
+  }
+
   if @hint is some(hint) {
     <span class="hint">{hint}</span>
   } else if damage.is_found {
-    <span class="notice">"Some saved progress couldn't be read."</span>
+    <span id="damage-notice" class="notice" tabindex="-1">
+      "Some saved progress couldn't be read."
+    </span>
   }
   if session.breaking is not none {
     "Hold fast!"
