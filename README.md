@@ -187,7 +187,8 @@ reads back are only tested. Most of the claims are in site/src/rules, where squa
   its help.
 - Only a win is recorded, with the waves that it took. That never makes a best of par or more
   worse, and changes no other beach's. A best below the par that it's compared with is never given
-  as a result, and a win replaces it. Finding that par is only tested.
+  as a result, and a win replaces it. Finding that par, and choosing between a win's two saves, are
+  only tested.
 
 A wave is proved to finish without crashing, given the memory. The searches are proved right only
 if they finish: that the solver does, and that a puzzle is found for each day, is only tested.

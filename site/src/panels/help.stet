@@ -51,7 +51,8 @@ pub view Help(on.close) {
       "Switch the lookout on to be told whether par is still in reach, what the best is if it's gone, "
       "or that the boats can't all be landed. It never says which end to hold. "
       "From a lost game, Go back undoes to the latest position that can be won, "
-      "and otherwise to the latest with par in reach."
+      "and otherwise to the latest with par in reach. "
+      "It's switched off when you come back to a game that's had no help so far."
     </p>
     <h3 class="topic">"Pennants"</h3>
     <p>
