@@ -52,7 +52,9 @@ test "Escape takes the rope off" {
 
 // A hint from here is the longest search that's been found, and takes a second or two. The page's
 // clock stands still meanwhile, so it's a test's time limit that notices if the work is repeated.
-fn open_a_poor_start() -> BrowserTab { open_game("Guet Ndar", ["Fatou's bow", "Teranga's bow"]) }
+fn open_a_poor_start() -> BrowserTab {
+  open_game("Guet Ndar", ["Fatou's bow", "Teranga's bow"], is_helped: true)
+}
 
 fn hold_down(tab: BrowserTab, key: Str) {
   tab.key_down(key)

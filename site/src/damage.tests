@@ -1,17 +1,10 @@
 // Opening the page on saves that have been damaged.
-import test_tabs { BrowserTab, TabStorageArea, css, open_blank_tab }
+import test_tabs { BrowserTab, TabStorageArea, css }
 import time
-import ./helpers { par_at_cap_skirring, play, sail, tally, totals }
+import ./helpers { open_on, par_at_cap_skirring, play, sail, tally, totals }
 import ./rules/stage { Stage }
 
 with test_tabs
-
-fn open_on(saves: [(Text, Text)]) -> BrowserTab {
-  tab = open_blank_tab()
-  for (key, text) in saves { tab.store(:local, key, text) }
-  tab.visit("/")
-  tab
-}
 
 fn gives_notice(tab: BrowserTab) -> Bool {
   tab.has_text(css("body"), "Some saved progress couldn't be read.")

@@ -55,7 +55,7 @@ test "redoing a win has no surf, and its card waits for the boats" {
 }
 
 test "Go back glides within a second, and the lookout's word waits for it" {
-  tab = open_game("Kafountine", [])
+  tab = open_game("Kafountine")
   boats = drawn_boats(tab)
   play(tab, ["Teranga's stern", "Jàmm's stern", "Teranga's stern"])
   tab.press("l")
@@ -187,25 +187,25 @@ test "Redo during a wave that was played again by hand goes on through the next,
 test "the boats arrive within half a second of the last press, however many waves it follows" {
   set_time_limit(120s)
   ends = List.filled(14, "Teranga's stern")
-  tab = open_game("Guet Ndar", ends.map(end => end[..]))
+  tab = open_game("Guet Ndar", ends.map(end => end[..]), is_helped: true)
   for _ in ends {
     press_without_a_jump(tab, "z")
     wait(30ms)
   }
 
   wait(glide_time - 30ms)
-  expect drawn_boats(tab) == drawn_boats(open_game("Guet Ndar", [])) and has_rings(tab)
+  expect drawn_boats(tab) == drawn_boats(open_game("Guet Ndar")) and has_rings(tab)
 }
 
 test "Go back takes no more than a second, even over a whole tide" {
   set_time_limit(120s)
 
   // The game is lost from its first wave.
-  tab = open_game("Guet Ndar", List.filled(13, "Fatou's bow"))
+  tab = open_game("Guet Ndar", List.filled(13, "Fatou's bow"), is_helped: true)
   tab.press("l")
   wait(1s)
   press_without_a_jump(tab, "b")
   expect tally(tab) == "0 of 14 waves" and not has_rings(tab)
   wait(1s)
-  expect drawn_boats(tab) == drawn_boats(open_game("Guet Ndar", [])) and has_rings(tab)
+  expect drawn_boats(tab) == drawn_boats(open_game("Guet Ndar")) and has_rings(tab)
 }

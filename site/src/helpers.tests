@@ -1,21 +1,34 @@
 import json
 import test_tabs { BrowserTab, css, open_blank_tab, wait }
+import ./rules/logbook { Bookmark, Extras }
 import ./rules/stage { Stage }
 import ./words
 
+// Opens the page on these saves, each of which is a key and its text.
+pub fn open_on(saves: [(Text, Text)], has_touch: Bool = false) -> BrowserTab {
+  tab = open_blank_tab()
+  if has_touch { tab.add_touch_screen() }
+  for (key, text) in saves { tab.store(:local, key, text) }
+  tab.visit("/")
+  tab
+}
+
 // Opens the page on a saved game, in which each of these ends has been held in turn.
-pub fn open_game(id: Str, ends: [Str], has_touch: Bool = false) -> BrowserTab {
+pub fn open_game(
+  id: Str,
+  ends: [Str] = [],
+  is_helped: Bool = false,
+  has_touch: Bool = false,
+) -> BrowserTab {
   place = Stage.from_id(id) else panic("there's no such stage")
   choices = place.puzzle().start.holds()
   holds = ends.map(
     end => choices.first_where(hold => words.hold(hold) == end) else panic("there's no such end")
   )
 
-  tab = open_blank_tab()
-  if has_touch { tab.add_touch_screen() }
-  tab.store(:local, "bookmark", "\{\"stage\":\"{id}\",\"holds\":{json.encode(holds)}}")
-  tab.visit("/")
-  tab
+  var bookmark = Bookmark { stage: id, holds }
+  bookmark.extras[id] = Extras { is_helped }
+  open_on([("bookmark", json.encode(bookmark))], has_touch: has_touch)
 }
 
 // Holds each end in turn, and lets a wave come.

@@ -8,7 +8,7 @@ fn hint(tab: BrowserTab) -> List<Text> { tab.texts(css(".hint")) }
 
 test "the page answers while a hint is sought, and Undo drops it" {
   set_time_limit(120s)
-  tab = open_game("Guet Ndar", ["Fatou's bow", "Teranga's bow"])
+  tab = open_game("Guet Ndar", ["Fatou's bow", "Teranga's bow"], is_helped: true)
   tab.click("Hint")
   expect hint(tab) == ["Looking for a way…"]
   tab.click("Undo")
@@ -40,7 +40,7 @@ fn interrupt(tab: BrowserTab, interruption: Interruption) {
 test "whatever takes a hint away drops one that's being sought, and its answer never comes" {
   set_time_limit(120s)
   interruption = each(Interruption.all)
-  tab = open_game("Cap Skirring", ["Teranga's stern", "Jàmm's stern"])
+  tab = open_game("Cap Skirring", ["Teranga's stern", "Jàmm's stern"], is_helped: true)
   tab.set_frame_rate(4)
   tab.click("Undo")
   wait(1s)

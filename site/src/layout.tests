@@ -1,10 +1,8 @@
 // What fits on the screen. These run in Chromium.
 import json
-import test_tabs { BoundingBox, BrowserTab, becomes_true, css, open_blank_tab, open_tab, wait }
-import ./helpers { open_game, play }
-import ./rules/attempt { Attempt }
+import test_tabs { BoundingBox, BrowserTab, becomes_true, css, open_tab, wait }
+import ./helpers { open_game, open_on, play }
 import ./rules/levels { levels }
-import ./rules/logbook { Bookmark }
 import ./rules/solver
 import ./rules/stage { Stage }
 import ./words
@@ -82,7 +80,12 @@ const wordiest: List<(Text, Text, Text)> = [
 test "on any screen, the most words fit beside the whole game, and move no ring or button" {
   set_time_limit(120s)
   (beach, ends, end) = each(wordiest)
-  tab = open_game(beach, ends.split_text(", ").list(), has_touch: each(true, false))
+  tab = open_game(
+    beach,
+    ends.split_text(", ").list(),
+    is_helped: true,
+    has_touch: each(true, false),
+  )
   var places = List<List<BoundingBox>>()
   for (width, height) in screens {
     tab.resize(width, height)
@@ -104,7 +107,12 @@ test "on any screen, the most words fit beside the whole game, and move no ring 
 
 test "on a small phone, the lookout's word comes beside a preview, and leaves the rope alone" {
   set_time_limit(120s)
-  tab = open_game("Guet Ndar", ["Fatou's bow", "Teranga's bow"], has_touch: each(true, false))
+  tab = open_game(
+    "Guet Ndar",
+    ["Fatou's bow", "Teranga's bow"],
+    is_helped: true,
+    has_touch: each(true, false),
+  )
   tab.resize(360, 640)
   tab.press("l")
   tab.click("Jàmm's bow")
@@ -122,7 +130,7 @@ test "on a small phone, the lookout's word comes beside a preview, and leaves th
 
 test "on any screen, the lookout's longest word takes no more room than none" {
   set_time_limit(120s)
-  tab = open_game("Guet Ndar", ["Teranga's bow"], has_touch: each(true, false))
+  tab = open_game("Guet Ndar", ["Teranga's bow"], is_helped: true, has_touch: each(true, false))
   var rooms = List<F64>()
   for (width, height) in screens {
     tab.resize(width, height)
@@ -148,7 +156,7 @@ fn best_way(beach: Size) -> List<Text> {
 test "the buttons keep still through a whole game, whatever the forecast says" {
   set_time_limit(120s)
   ends = best_way(11)
-  tab = open_game("Guet Ndar", ends.map(end => end[..]))
+  tab = open_game("Guet Ndar", ends.map(end => end[..]), is_helped: true)
   var places = Map<Int, List<BoundingBox>>()
   for _ in 0..=ends.size {
     for i, (width, height) in screens {
@@ -163,18 +171,15 @@ test "the buttons keep still through a whole game, whatever the forecast says" {
 
 test "on a small phone, the result covers no button" {
   // The beach after Bargny has the longest name.
-  tab = open_game("Bargny", best_way(5).map(end => end[..]), has_touch: true)
+  tab = open_game("Bargny", best_way(5).map(end => end[..]), is_helped: true, has_touch: true)
   tab.resize(360, 640)
   expect not tab.bounding_box(css(".result")).overlaps(tab.bounding_box(css(".controls")))
 }
 
 test "on any screen, the map has room for every pennant" {
   set_time_limit(120s)
-  tab = open_blank_tab()
-  tab.add_touch_screen()
   stages = json.encode(levels.map(level => level.name) + ["2027-03-01"])
-  tab.store(:local, "pennants", "\{\"stages\":{stages}}")
-  tab.visit("/")
+  tab = open_on([("pennants", "\{\"stages\":{stages}}")], has_touch: true)
   tab.click("The coast")
   expect tab.count(css(".coast .award")) == 13
   for (width, height) in screens {
@@ -189,14 +194,11 @@ test "on any screen, the card for a win is in view, and clear of the landed boat
 
   // Guet Ndar has a boat as far out as one can land, and Bargny has the widest button.
   beach = each(0, 5, 11)
-  tab = open_blank_tab()
-  if each(true, false) { tab.add_touch_screen() }
-  puzzle = Stage.beach(beach).puzzle()
-  var won = Attempt(puzzle), bookmark = Bookmark {}
-  for hold in solver.solve(puzzle.start, puzzle.tide) else [] { _ = won.play(hold) }
-  bookmark.keep(levels[beach].name, won)
-  tab.store(:local, "bookmark", json.encode(bookmark))
-  tab.visit("/")
+  tab = open_game(
+    levels[beach].name,
+    best_way(beach).map(end => end[..]),
+    has_touch: each(true, false),
+  )
   expect tab.is_visible("Unaided!")
 
   for (width, height) in screens + [(900, 640), (1024, 768), (1099, 640)] {

@@ -1,9 +1,9 @@
 // The lookout. In a page test, work in the background takes 10 ms by the page's clock.
 import json
-import test_tabs { BrowserTab, css, open_blank_tab, open_tab, role, wait }
+import test_tabs { BrowserTab, css, open_tab, role, wait }
 import ./helpers {
-  drawn_boats, glide_time, has_rings, honors, open_game, par_at_cap_skirring, play, sail, tally,
-  unaided,
+  drawn_boats, glide_time, has_rings, honors, open_game, open_on, par_at_cap_skirring, play, sail,
+  tally, unaided,
 }
 import ./rules/attempt { Attempt }
 import ./rules/bay { Hold }
@@ -64,7 +64,11 @@ test "Go back goes to a game that can be won, and then to par, and Redo goes for
 }
 
 test "the keys work the lookout, and the switch is remembered either way" {
-  tab = open_game("Kafountine", ["Teranga's bow", "Teranga's bow", "Teranga's stern"])
+  tab = open_game(
+    "Kafountine",
+    ["Teranga's bow", "Teranga's bow", "Teranga's stern"],
+    is_helped: true,
+  )
   expect said_after(tab, "l") == "Par is gone. The best now is 7 waves."
   expect said_after(tab, "b") == in_reach and tally(tab) == "1 of 7 waves"
   expect said_after(tab, "y") == "Par is gone. The best now is 5 waves."
@@ -80,7 +84,7 @@ test "the keys work the lookout, and the switch is remembered either way" {
 }
 
 test "there's no word or way back while a wave is breaking or a search is on, or at the end" {
-  tab = open_game("Cap Skirring", ["Teranga's bow"])
+  tab = open_game("Cap Skirring", ["Teranga's bow"], is_helped: true)
   expect said_after(tab, "l") == "Par is gone. The best now is 3 waves."
   tab.press("1")
   tab.press("1")
@@ -102,7 +106,7 @@ test "there's no word or way back while a wave is breaking or a search is on, or
 }
 
 test "the word stays through previews and hints, and Go back drops the hint" {
-  tab = open_game("Cap Skirring", ["Teranga's bow"])
+  tab = open_game("Cap Skirring", ["Teranga's bow"], is_helped: true)
   tab.press("l")
   tab.press("h")
   wait(1s)
@@ -121,7 +125,7 @@ test "the word stays through previews and hints, and Go back drops the hint" {
 
 test "a word about a position that has been left never comes" {
   set_time_limit(120s)
-  tab = open_game("Cap Skirring", ["Teranga's bow"])
+  tab = open_game("Cap Skirring", ["Teranga's bow"], is_helped: true)
   tab.press("l")
   wait(5ms)
   if each(true, false) { tab.press("z") } else { sail(tab, "Joal, 0 of 3 stars") }
@@ -160,7 +164,7 @@ test "a word that was shown is help after a reload, and one that was dropped isn
 }
 
 test "a word from before a Restart isn't shown again for free" {
-  tab = open_game("Cap Skirring", ["Teranga's stern"])
+  tab = open_game("Cap Skirring", ["Teranga's stern"], is_helped: true)
   expect said_after(tab, "l") == in_reach
   for key in ["l", "r"] { tab.press(key) }
   play(tab, ["Teranga's stern"])
@@ -189,7 +193,7 @@ const standing_down = "Off, to keep this game unaided."
 // Leaves Kafountine after these waves, and comes back from a win at Cap Skirring with the lookout
 // on.
 fn return_to_kafountine(ends: [Str]) -> BrowserTab {
-  tab = open_game("Kafountine", [])
+  tab = open_game("Kafountine")
   play(tab, ends)
   sail(tab, "Cap Skirring, 0 of 3 stars")
   tab.click("Lookout")
@@ -242,10 +246,7 @@ test "opening a game never helps it, and switches the lookout off only to keep i
   )
   if is_by_map { saved.keep("Kafountine", Attempt(Stage.beach(1).puzzle())) }
 
-  tab = open_blank_tab()
-  tab.store(:local, "bookmark", json.encode(saved))
-  tab.store(:local, "lookout", "true")
-  tab.visit("/")
+  tab = open_on([("bookmark", json.encode(saved)), ("lookout", "true")])
   if is_by_map { sail(tab, "Cap Skirring, 0 of 3 stars") }
   wait(1s)
 

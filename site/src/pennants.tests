@@ -1,6 +1,6 @@
 // Earning a pennant, and keeping it.
-import test_tabs { BrowserTab, css, open_blank_tab, open_tab, wait }
-import ./helpers { honors, par_at_cap_skirring, play, sail, totals, unaided }
+import test_tabs { BrowserTab, css, open_tab, wait }
+import ./helpers { honors, open_on, par_at_cap_skirring, play, sail, totals, unaided }
 
 with test_tabs
 
@@ -68,10 +68,10 @@ test "a hint between Restart and Undo counts against the game that comes back" {
 
 test "an old save keeps its stars, and its game counts as helped" {
   holds = `[{"boat":0,"end":"bow"},{"boat":0,"end":"stern"},{"boat":1,"end":"stern"}]`
-  tab = open_blank_tab()
-  tab.store(:local, "logbook", `{"bests":{"Cap Skirring":2}}`)
-  tab.store(:local, "bookmark", "\{\"stage\":\"Kafountine\",\"holds\":{holds},\"elsewhere\":\{}}")
-  tab.visit("/")
+  tab = open_on([
+    ("logbook", `{"bests":{"Cap Skirring":2}}`),
+    ("bookmark", "\{\"stage\":\"Kafountine\",\"holds\":{holds},\"elsewhere\":\{}}"),
+  ])
   expect tab.is_disabled("Redo")
   play(tab, ["Teranga's bow"])
   expect honors(tab) == "3 of 3 stars" and totals(tab) == ["6 of 36 stars", "0 of 12 pennants"]

@@ -1,11 +1,13 @@
 // Bringing back the waves that were undone.
-import test_tabs { css, open_blank_tab, role, wait }
-import ./helpers { drawn_boats, glide_time, open_game, play, sail, tally, three_at_kafountine }
+import test_tabs { role, wait }
+import ./helpers {
+  drawn_boats, glide_time, open_game, open_on, play, sail, tally, three_at_kafountine,
+}
 
 with test_tabs
 
 test "the waves ahead are saved, the same hold keeps them, and another drops them" {
-  tab = open_game("Kafountine", [])
+  tab = open_game("Kafountine")
   play(tab, three_at_kafountine)
   boats = drawn_boats(tab)
   for _ in 0..3 { tab.click("Undo") }
@@ -25,7 +27,7 @@ test "the waves ahead are saved, the same hold keeps them, and another drops the
 }
 
 test "Restart clears the waves ahead, and Undo brings them back with the game" {
-  tab = open_game("Kafountine", [])
+  tab = open_game("Kafountine")
   play(tab, three_at_kafountine)
   tab.click("Undo")
   tab.press("r")
@@ -40,7 +42,7 @@ test "Restart clears the waves ahead, and Undo brings them back with the game" {
 }
 
 test "redoing a win records nothing" {
-  tab = open_game("Cap Skirring", ["Teranga's stern", "Teranga's stern"])
+  tab = open_game("Cap Skirring", ["Teranga's stern", "Teranga's stern"], is_helped: true)
   before = tab.screen()
   tab.click("Undo")
   tab.click("Redo")
@@ -50,9 +52,7 @@ test "redoing a win records nothing" {
 test "saved waves ahead are kept up to the first that can't be played" {
   (good, bad) = (`{"boat":0,"end":"stern"}`, `{"boat":9,"end":"bow"}`)
   extras = "\{\"Cap Skirring\":\{\"ahead\":[{good},{bad},{good}]}}"
-  tab = open_blank_tab()
-  tab.store(:local, "bookmark", "\{\"stage\":\"Cap Skirring\",\"extras\":{extras}}")
-  tab.visit("/")
+  tab = open_on([("bookmark", "\{\"stage\":\"Cap Skirring\",\"extras\":{extras}}")])
   tab.click("Redo")
   expect tally(tab) == "1 of 5 waves" and tab.is_disabled("Redo")
 }

@@ -1,7 +1,7 @@
 import random
-import test_tabs { BrowserTab, css, open_blank_tab, open_tab, role, wait }
+import test_tabs { BrowserTab, css, open_tab, role, wait }
 import ./helpers {
-  coming_strengths, drawn_boats, glide_time, lying, open_game, play, sail, spoken_waves,
+  coming_strengths, drawn_boats, glide_time, lying, open_game, open_on, play, sail, spoken_waves,
   three_at_kafountine,
 }
 import ./rules/bay { Bay }
@@ -57,17 +57,12 @@ test "a reload in the middle of a wave keeps that wave, and Undo still works" {
 }
 
 test "a bookmark that makes no sense gives the first beach, unplayed" {
-  tab = open_blank_tab()
-  tab.store(
-    :local,
-    "bookmark",
-    each(
-      "nonsense",
-      `{"stage":"Atlantis","holds":[{"boat":0,"end":"stern"}]}`,
-      `{"stage":"Cap Skirring","holds":[{"boat":9,"end":"bow"}]}`,
-    ),
+  saved = each(
+    "nonsense",
+    `{"stage":"Atlantis","holds":[{"boat":0,"end":"stern"}]}`,
+    `{"stage":"Cap Skirring","holds":[{"boat":9,"end":"bow"}]}`,
   )
-  tab.visit("/")
+  tab = open_on([("bookmark", saved)])
   expect drawn_boats(tab) == [lying(2, 6, 0), lying(6, 1, 90)]
 }
 
@@ -110,9 +105,7 @@ test "a beach that was won starts afresh on coming back, and one that was lost d
 }
 
 test "a game that was saved by the first release is kept when the player sails away" {
-  tab = open_blank_tab()
-  tab.store(:local, "bookmark", `{"stage":"Joal","holds":[{"boat":1,"end":"bow"}]}`)
-  tab.visit("/")
+  tab = open_on([("bookmark", `{"stage":"Joal","holds":[{"boat":1,"end":"bow"}]}`)])
   sail(tab, "Mbour, 0 of 3 stars")
   sail(tab, "Joal, 0 of 3 stars")
   expect tab.texts(css(".tally")) == ["1 of 7 waves · par 4"]
@@ -149,7 +142,7 @@ test "a key with nothing to take back doesn't erase another tab's game" {
 }
 
 test "Undo brings back a game after two Restarts, and it's saved and can be won" {
-  tab = open_game("Kafountine", [])
+  tab = open_game("Kafountine")
   play(tab, three_at_kafountine)
   boats = drawn_boats(tab)
   for _ in 0..2 { tab.press("r") }
@@ -163,7 +156,7 @@ test "Undo brings back a game after two Restarts, and it's saved and can be won"
 }
 
 test "a wave after Restart ends the offer of the old game" {
-  tab = open_game("Kafountine", three_at_kafountine)
+  tab = open_game("Kafountine", three_at_kafountine, is_helped: true)
   tab.press("r")
   play(tab, ["Jàmm's bow"])
   tab.click("Undo")
@@ -180,7 +173,7 @@ test "Play again and Try again can be undone, which records nothing" {
     )
   }
 
-  tab = open_game("Cap Skirring", ends)
+  tab = open_game("Cap Skirring", ends, is_helped: true)
   before = tab.screen()
   tab.click(button)
   expect tab.count(css(".result")) == 0

@@ -1,6 +1,6 @@
 import test_tabs { BrowserTab, css, open_blank_tab, open_tab, role, wait }
 import time
-import ../helpers { drawn_boats, lying, play }
+import ../helpers { drawn_boats, lying, open_on, play }
 import ../rules/solver
 import ../words
 
@@ -9,13 +9,9 @@ with test_tabs
 expect spots.size == levels.size
 
 test "the map shows the stars that each best has earned" {
-  tab = open_blank_tab()
-  tab.store(
-    :local,
-    "logbook",
-    `{"bests":{"Cap Skirring":2,"Kafountine":5,"Joal":7,"2027-01-08":6}}`,
-  )
-  tab.visit("/")
+  tab = open_on([
+    ("logbook", `{"bests":{"Cap Skirring":2,"Kafountine":5,"Joal":7,"2027-01-08":6}}`),
+  ])
   tab.click("The coast")
   expect tab.texts(css(".total")) == ["6 of 36 stars"]
   for label in ["Cap Skirring, 3", "Kafountine, 2", "Djiffer, 0", "Joal, 1"] {
@@ -154,19 +150,15 @@ test "today's stars and pennant are on its button until midnight, and outside th
 
 test "today's stars go by today's par, in an old save too" {
   (over, stars) = each((0, 3), (1, 2), (2, 1))
-  tab = open_blank_tab()
   day = Stage.day(time.date(Clock.now()))
-  tab.store(:local, "logbook", "\{\"bests\":\{\"{day.id()}\":{day.puzzle().par + over}}}")
-  tab.visit("/")
+  tab = open_on([("logbook", "\{\"bests\":\{\"{day.id()}\":{day.puzzle().par + over}}}")])
   tab.click("The coast")
   expect todays_honors(tab) == ("{stars} of 3 stars", 0)
 }
 
 test "a par that was saved with a win spares the map from making the day's puzzle" {
   // No real day has this par, so these stars can only have come from the save.
-  tab = open_blank_tab()
-  tab.store(:local, "logbook", `{"bests":{"2027-03-01":21},"pars":{"2027-03-01":20}}`)
-  tab.visit("/")
+  tab = open_on([("logbook", `{"bests":{"2027-03-01":21},"pars":{"2027-03-01":20}}`)])
   tab.click("The coast")
   expect todays_honors(tab) == ("2 of 3 stars", 0)
 }

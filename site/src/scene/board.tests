@@ -1,6 +1,6 @@
 import test_tabs { BoundingBox, BrowserTab, css, open_tab, wait }
 import ../fleet
-import ../helpers { drawn_boats, lying, play }
+import ../helpers { drawn_boats, lying, open_game, play }
 import ../rules/bay { Hold }
 import ../rules/boat { Boat }
 import ../rules/game { Game }
@@ -8,7 +8,7 @@ import ../rules/levels { levels }
 import ../rules/stage { Stage }
 import ../words
 import ./helpers as picture {
-  are_apart, drawn_hull, hull_radius, is_near, keel, open_stage, read, squares_under,
+  are_apart, drawn_hull, hull_radius, is_near, keel, read, squares_under,
 }
 import ./pose { Point, Pose }
 
@@ -120,12 +120,12 @@ fn column_of_place(tab: BrowserTab, boat: Int) -> Int {
 
 test "each beach's picture, read back a square at a time, is its chart" {
   level = levels[each(0..12)]
-  expect drawn_chart(open_stage(level.name)) == level.chart
+  expect drawn_chart(open_game(level.name)) == level.chart
 }
 
 test "each place has its boat's name and number, and covers just the dry squares of its column" {
   level = levels[each(0..12)]
-  tab = open_stage(level.name)
+  tab = open_game(level.name)
   for boat in 0..tab.count(css(".pirogue")) {
     place = place_of(tab, boat)
     expect tab.texts(css("{place} text")) == [fleet.name(boat), "{boat + 1}"]
@@ -143,7 +143,7 @@ test "each place has its boat's name and number, and covers just the dry squares
 test "a hull of each length keeps within the radius that the tests of movement allow it" {
   // Djiffer has boats of three squares and four, and Kafountine has one of two.
   (beach, number, length) = each(("Djiffer", 1, 3), ("Djiffer", 2, 4), ("Kafountine", 2, 2))
-  tab = open_stage(beach)
+  tab = open_game(beach)
   boat = ".pirogue[data-number='{number}']"
   [x, y, width, height] = ["x", "y", "width", "height"].map(
     name => picture.numbers_in(read(tab, "{boat} .motor", name))[0]
@@ -214,7 +214,7 @@ fn watch_wave(tab: BrowserTab, edit game: Game, hold: Hold) {
 
 test "on the page, no frame of a wave has a jump, a collision or a held end that has moved" {
   set_time_limit(120s)
-  tab = open_stage("Fass Boye")
+  tab = open_game("Fass Boye")
   var game = Game(Stage.beach(10).puzzle())
 
   // The longest boat has no room, and tugs at the rope. Then Teranga swings on each end.
@@ -235,7 +235,7 @@ test "the grid's lines are the edges of the squares" {
 }
 
 test "in the browser, each hull fills the squares that she lies on, and so do the rocks" {
-  tab = open_stage("Fass Boye")
+  tab = open_game("Fass Boye")
   tab.set_reduced_motion(true)
   if each(true, false) { tab.resize(375, 740) }
   board = tab.bounding_box(css(".board"))
@@ -262,7 +262,7 @@ fn squares_of(box: BoundingBox, board: BoundingBox) -> ((Int, Int), (Int, Int)) 
 }
 
 test "the block that a swing needs is as wide as the boat is long" {
-  tab = open_stage("Fass Boye")
+  tab = open_game("Fass Boye")
   (end, block) = each(("Teranga's bow", "703 203 194 194"), ("Gaïndé's stern", "203 103 394 394"))
   tab.click(end)
   expect ["x", "y", "width", "height"].map(name => read(tab, ".sweep rect", name)).join(" ")

@@ -1,17 +1,10 @@
 // Reads the picture back from the page's own shapes, without the code that drew them.
-import test_tabs { BrowserTab, css, open_blank_tab }
+import test_tabs { BrowserTab, css }
 import ../rules/grid { Area, Square }
 import ./pose { Point, Pose }
 
 // No part of a hull is further than this from the line between its two ends.
 pub const hull_radius = 46.0
-
-pub fn open_stage(id: Str) -> BrowserTab {
-  tab = open_blank_tab()
-  tab.store(:local, "bookmark", "\{\"stage\":\"{id}\",\"holds\":[]}")
-  tab.visit("/")
-  tab
-}
 
 pub fn read(tab: BrowserTab, selector: Str, attribute: Str) -> Text {
   tab.attribute(css(selector), attribute) else panic("the element hasn't got that attribute")
