@@ -1,14 +1,10 @@
 // Opening the page on saves that have been damaged.
-import test_tabs { BrowserTab, TabStorageArea, css }
+import test_tabs { BrowserTab, TabStorageArea, css, wait }
 import time
-import ./helpers { open_on, par_at_cap_skirring, play, sail, tally, totals }
+import ./helpers { gives_notice, open_on, par_at_cap_skirring, play, sail, tally, totals }
 import ./rules/stage { Stage }
 
 with test_tabs
-
-fn gives_notice(tab: BrowserTab) -> Bool {
-  tab.has_text(css("body"), "Some saved progress couldn't be read.")
-}
 
 test "a bad hold in one beach's game doesn't lose another's" {
   has_joal = each(true, false)
@@ -173,4 +169,37 @@ test "a win's second save is salvaged too, and either save makes up for the othe
     tab.press("r")
     play(tab, ["Teranga's stern"])
   }
+}
+
+test "a hint takes the notice's place for a while, and only a wave ends it" {
+  tab = open_on([
+    (
+      "bookmark",
+      `{"stage":"Kafountine","holds":[{"boat":0,"end":"bow"},{"boat":0,"end":"stern"}]}`,
+    ),
+    ("pennants", `{"stages":[7]}`),
+  ])
+  expect gives_notice(tab)
+  tab.press("h")
+  wait(1s)
+  expect tab.is_visible("This way, you can finish in 2 more waves.") and not gives_notice(tab)
+  for key in ["escape", "z", "y", "r"] {
+    tab.press(key)
+    expect gives_notice(tab)
+  }
+
+  sail(tab, "Joal, 0 of 3 stars")
+  expect gives_notice(tab)
+  play(tab, ["Teranga's bow"])
+  expect not gives_notice(tab)
+}
+
+test "if the current beach's name is damaged, the first beach opens and other games are kept" {
+  bookmark = `{"stage":7,"holds":[{"boat":0,"end":"bow"}],`
+    + `"elsewhere":{"Joal":[{"boat":1,"end":"bow"}]}}`
+  tab = open_on([("bookmark", bookmark)])
+  expect tab.texts(css("hgroup h2")) == ["Cap Skirring"] and tally(tab) == "0 of 5 waves"
+  expect gives_notice(tab)
+  sail(tab, "Joal, 0 of 3 stars")
+  expect tally(tab) == "1 of 7 waves"
 }

@@ -105,3 +105,7 @@ pub fn honors(tab: BrowserTab) -> Text {
 pub const unaided = "3 of 3 stars, Pennant, Unaided!"
 
 pub const par_at_cap_skirring = ["Teranga's stern", "Teranga's stern"]
+
+pub fn gives_notice(tab: BrowserTab) -> Bool {
+  tab.has_text(css("body"), "Some saved progress couldn't be read.")
+}

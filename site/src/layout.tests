@@ -1,7 +1,7 @@
 // What fits on the screen. These run in Chromium.
 import json
 import test_tabs { BoundingBox, BrowserTab, becomes_true, css, open_tab, wait }
-import ./helpers { open_game, open_on, play }
+import ./helpers { open_game, open_on, par_at_cap_skirring, play }
 import ./rules/levels { levels }
 import ./rules/solver
 import ./rules/stage { Stage }
@@ -212,4 +212,14 @@ test "on any screen, the card for a win is in view, and clear of the landed boat
     expect_on_screen(tab, ".result", width, height)
     expect not tab.overflows_horizontally(css(".result, .result button"))
   }
+}
+
+test "in a low window the card doesn't move the board, and a very low one hides the next wave" {
+  (width, height, shows_next) = each((1366, 625, true), (844, 390, false))
+  tab = open_tab("/")
+  tab.resize(width, height)
+  expect tab.is_visible("Next: surges 3, leans right, drags back 2") == shows_next
+  board = tab.bounding_box(css(".board"))
+  play(tab, par_at_cap_skirring)
+  expect tab.is_visible("Unaided!") and tab.bounding_box(css(".board")) == board
 }

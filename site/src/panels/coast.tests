@@ -1,6 +1,7 @@
+import clock { FakeClock }
 import test_tabs { BrowserTab, css, open_blank_tab, open_tab, role, wait }
 import time
-import ../helpers { drawn_boats, lying, open_on, play }
+import ../helpers { drawn_boats, lying, open_game, open_on, play, sail }
 import ../rules/solver
 import ../words
 
@@ -85,6 +86,16 @@ test "today's tide lasts through a reload, can be won, and is different tomorrow
   tab.click("Back to the coast")
   tab.click("Today's tide")
   expect drawn_boats(tab) != start and tab.count(css(".result")) == 0
+}
+
+test "yesterday's game is still on the screen the next day, and the map offers today's" {
+  noon = time.parse("2027-01-09T12:00:00Z") else panic("there's no such time")
+  with Clock = FakeClock { ms: noon.ms() } {
+    tab = open_game("2027-01-08", ["Teranga's stern", "Jàmm's stern"])
+    expect tab.texts(css("hgroup h2, .tally")) == ["Jan 8, 2027", "2 of 11 waves · par 8"]
+    sail(tab, "Today's tide")
+    expect tab.texts(css("hgroup h2, .tally")) == ["Jan 9, 2027", "0 of 9 waves · par 6"]
+  }
 }
 
 test "a map that's left open past midnight opens the new day's tide" {
