@@ -1,7 +1,8 @@
 // Whether the page opened on a damaged save. The slots themselves read what's sound in it.
 import json { Json }
 import page { StorageArea }
-import ./rules/logbook { Bookmark, Logbook }
+import ./rules/bookmark { Bookmark }
+import ./rules/logbook { Logbook }
 import ./rules/pennants { Pennants }
 
 // `sound` is what's left of `text`, unless none of it could be read.

@@ -1,6 +1,6 @@
 import json
 import test_tabs { BrowserTab, css, open_blank_tab, wait }
-import ./rules/logbook { Bookmark, Extras }
+import ./rules/bookmark { Bookmark, Extras }
 import ./rules/stage { Stage }
 import ./words
 

@@ -7,7 +7,7 @@ import ./helpers {
 }
 import ./rules/attempt { Attempt }
 import ./rules/bay { Hold }
-import ./rules/logbook { Bookmark }
+import ./rules/bookmark { Bookmark }
 import ./rules/stage { Stage }
 
 with test_tabs

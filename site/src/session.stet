@@ -6,8 +6,8 @@ import ./honors
 import ./rules/advice { Advice, Answer }
 import ./rules/attempt { Attempt }
 import ./rules/bay { Hold }
+import ./rules/bookmark { Bookmark }
 import ./rules/game { Game }
-import ./rules/logbook { Bookmark }
 import ./rules/pennants { is_earned_by }
 import ./rules/sitting { Sitting }
 import ./rules/stage { Stage }
