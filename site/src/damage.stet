@@ -1,36 +1,34 @@
-// Whether the page opened on a damaged save. The slots themselves read what's sound in it.
+// Whether the page opened on a damaged save.
 import json { Json }
 import page { StorageArea }
-import ./rules/bookmark { Bookmark }
-import ./rules/logbook { Logbook }
-import ./rules/pennants { Pennants }
+import storage
 
-// `sound` is what's left of `text`, unless none of it could be read.
-data Damage { area: StorageArea, key: Text, text: Text, sound: Text? }
+// `intact` is what's left of `text`, unless none of it could be read.
+data Damage { area: StorageArea, key: Text, text: Text, intact: Text? }
 
-var found: List<Damage> = [
-  inspect(:local, "bookmark", Bookmark.salvage),
-  inspect(:local, "logbook", Logbook.salvage),
-  inspect(:local, "pennants", Pennants.salvage),
-  inspect(:unsent, "spare-logbook", Logbook.salvage),
-  inspect(:unsent, "spare-pennants", Pennants.salvage),
-].filter_map(it => it)
-
+var found = List<Damage>()
 pub live is_found = not @found.is_empty()
 
-fn inspect<T: Json + Equal>(area: StorageArea, key: Str, salvage: fn(Str) -> T?) -> Damage? {
-  text = try Storage.get(area, key)
-  kept = salvage(text)
-  if kept is not none and kept == json.try_decode<T>(text) { return none }
-  Damage { area, key, text, sound: kept.map(it => json.encode(it)) }
+// A slot keeps what it can salvage, so its save is damaged if that isn't all that the text says.
+pub helper check<T: Json + Copy + Owned + Equal>(
+  slot: storage.slot<T>,
+  key: Str,
+  area: StorageArea = :local,
+) {
+  task inspect_on_opening {
+    text = Storage.get(area, key) else return
+    kept = slot.found
+    if kept is not none and kept == json.try_decode<T>(text) { return }
+    @found.push(Damage { area, key, text, intact: kept.map(it => json.encode(it)) })
+  }
 }
 
-// This is so that the player isn't told at every visit. A slot keeps unreadable text under the same
-// name, but only once its value changes.
-pub fn put_aside() {
+// Leaves only what's intact in each save, so that the player isn't told at every visit. A slot
+// keeps unreadable text under the same name, but only once its value changes.
+pub fn mend_saves() {
   for damage in replace(edit @found, []) {
     (area, key) = (damage.area, damage.key)
     _ = Storage.set(area, "{key}.unread", damage.text)
-    if Storage.get(area, key) == damage.text { _ = Storage.set(area, key, damage.sound) }
+    if Storage.get(area, key) == damage.text { _ = Storage.set(area, key, damage.intact) }
   }
 }

@@ -1,11 +1,10 @@
 // What's saved, and what comes back from it.
-import test_tabs { css, open_tab, wait }
+import test_tabs { BrowserTab, TabStorageArea, css, open_tab, wait }
 import ./helpers { gives_notice, open_game, par_at_cap_skirring, play, totals }
 
 with test_tabs
 
-// Players already have these saves, so no key, area or text may change.
-test "each save has just this key and this text" {
+fn save_everything() -> BrowserTab {
   tab = open_tab("/")
   play(tab, par_at_cap_skirring)
   tab.click("On to Kafountine")
@@ -15,7 +14,12 @@ test "each save has just this key and this text" {
   wait(1s)
   expect tab.texts(css(".word")) == ["Par is still in reach."]
   tab.click("Sound")
+  tab
+}
 
+// Players already have these saves, so no key, area or text may change.
+test "each save has just this key and this text" {
+  tab = save_everything()
   expect tab.stored_keys(:local).sorted() == ["bookmark", "logbook", "lookout", "pennants", "sound"]
   expect tab.stored_keys(:unsent).sorted() == ["spare-logbook", "spare-pennants"]
   expect tab.stored(:local, "bookmark")
@@ -32,6 +36,20 @@ test "each save has just this key and this text" {
   }
 
   expect tab.stored(:local, "lookout") == "true" and tab.stored(:local, "sound") == "true"
+}
+
+test "every save that the page writes is checked for damage, but for the two switches" {
+  set_time_limit(120s)
+  tab = save_everything()
+  for area in TabStorageArea.all {
+    for key in tab.stored_keys(area) {
+      intact = tab.stored(area, key)
+      tab.store(area, key, "nonsense")
+      tab.reload()
+      expect gives_notice(tab) == (key is not "lookout" | "sound")
+      tab.store(area, key, intact)
+    }
+  }
 }
 
 test "of a best's two saves, the lower counts unless it's below par" {

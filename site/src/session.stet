@@ -1,27 +1,24 @@
 // The game that's on the screen, and everything that the player can do to it.
-import storage
 import ./damage
 import ./glide
 import ./honors
 import ./rules/advice { Advice, Answer }
 import ./rules/attempt { Attempt }
 import ./rules/bay { Hold }
-import ./rules/bookmark { Bookmark }
 import ./rules/game { Game }
 import ./rules/pennants { is_earned_by }
 import ./rules/sitting { Sitting }
 import ./rules/stage { Stage }
 import ./rules/wave { Passage }
+import ./saves
 import ./scene/route { Frame }
 import ./search
 import ./sound
 
 const wave_ms = 1900.0
 
-live bookmark = storage.slot("bookmark", Bookmark {}, from_text: Bookmark.salvage)
-
-pub var stage = @bookmark.value.read_stage()
-var sitting = Sitting(@bookmark.value.read_attempt())
+pub var stage = saves.bookmark.value.read_stage()
+var sitting = Sitting(saves.bookmark.value.read_attempt())
 pub live game = @sitting.attempt.game
 
 // The end that the crew has its rope on.
@@ -116,7 +113,7 @@ pub fn note_help() {
   if @is_helped { return }
   @sitting.note_help()
   (id, shown) = (@stage.id(), @game)
-  @bookmark.change(it => it.note_help(id, shown))
+  saves.bookmark.change(it => it.note_help(id, shown))
 }
 
 pub fn find_advice(asked: Game) -> Answer { await search.run(() => Answer.seek(asked)) }
@@ -135,7 +132,7 @@ pub fn let_wave_come() {
   hold = @chosen else return
   passage = @game.preview(hold) else return
   settle()
-  damage.put_aside()
+  damage.mend_saves()
   _ = @sitting.play(hold)
   save()
   honors.record_if_won(@stage.id(), @sitting.attempt)
@@ -204,14 +201,14 @@ pub fn sail_to(destination: Stage) {
   if destination == @stage { return }
   settle()
   @stage = destination
-  left = @bookmark.value.attempt_at(destination)
+  left = saves.bookmark.value.attempt_at(destination)
   @sitting = Sitting(if left.game.outcome() == :won { Attempt(left.game.puzzle) } else { left })
   save()
 }
 
 fn save() {
   (id, played) = (@stage.id(), @sitting.attempt)
-  @bookmark.change(it => it.keep(id, played))
+  saves.bookmark.change(it => it.keep(id, played))
 }
 
 // Forgets whatever belonged to the position that's about to change.
