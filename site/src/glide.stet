@@ -1,5 +1,6 @@
 // The boats' glide after Undo, Redo or Go back. It's only a picture: the game has already changed,
 // so a glide can be cut short at any moment and nothing is lost.
+import ./device
 import ./rules/attempt { Attempt }
 import ./scene/route { Frame, Route }
 import ./sound
@@ -20,7 +21,7 @@ pub action start(from: Frame, to: Attempt, waves: Size) {
   claim never uses sound.pluck
 
   @frame = none
-  if Window.matches_media("(prefers-reduced-motion: reduce)") { return }
+  if device.wants_less_motion() { return }
   way = Route.plan(from, to) else return
 
   // The time counts from the press, so that a slow first frame doesn't make the boats late.

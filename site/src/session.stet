@@ -1,4 +1,5 @@
 // The game that's on the screen, and everything that the player can do to it.
+import ./breaking
 import ./damage
 import ./glide
 import ./honors
@@ -13,9 +14,6 @@ import ./rules/wave { Passage }
 import ./saves
 import ./scene/route { Frame }
 import ./search
-import ./sound
-
-const wave_ms = 1900.0
 
 pub var stage = saves.bookmark.value.read_stage()
 var sitting = Sitting(saves.bookmark.value.read_attempt())
@@ -31,22 +29,17 @@ var answer: Answer? = none
 pub live hint: Advice? = @answer?.advice_for(@game)
 pub live is_seeking = seek_hint.running
 
-// The wave that's being shown, and how much of it has been, from 0 to 1. `game` has already played
-// it, so the showing can be cut short at any moment and nothing is lost.
-pub var breaking: Passage? = none
-pub var progress = 0.0
-
 // Where the boats are on the screen.
-pub live drawn: Frame = if @breaking is some(passage) {
-  route.in_wave(passage, @waves_spent, @progress)
+pub live drawn: Frame = if breaking.passage is some(passage) {
+  route.in_wave(passage, @waves_spent, breaking.progress)
 } else {
   glide.frame else route.at_rest(@game)
 }
 
 // The panels don't run ahead of the picture, so they describe the bay as it was before that wave.
-pub live bay = if @breaking is some(passage) { passage.before } else { @game.bay() }
-pub live waves_spent = @game.waves_used() - if @breaking is none { 0 } else { 1 }
-pub live can_choose = @breaking is none and @game.outcome() == :playing
+pub live bay = if breaking.passage is some(passage) { passage.before } else { @game.bay() }
+pub live waves_spent = @game.waves_used() - if breaking.is_under_way { 1 } else { 0 }
+pub live can_choose = not breaking.is_under_way and @game.outcome() == :playing
 pub live is_awaiting_choice = @can_choose and not glide.is_under_way
 pub live can_restart = not @sitting.attempt.is_fresh()
 pub live can_undo = @sitting.can_undo()
@@ -63,11 +56,13 @@ pub live preview: Passage? = if @is_awaiting_choice and (@chosen else @pointed) 
 }
 
 // The wave on the screen is the one that was just played, and the rope is only ever on a real end.
-tested claim @breaking is none or @breaking == @game.passages.last()
+tested claim not breaking.is_under_way or breaking.passage == @game.passages.last()
 tested claim if @chosen is some(hold) { @can_choose and hold.boat < @bay.boats.size }
 
 // Nothing else goes on in the picture during a glide.
-tested claim if glide.is_under_way { @breaking is none and @chosen is none and @hint is none }
+tested claim if glide.is_under_way {
+  not breaking.is_under_way and @chosen is none and @hint is none
+}
 
 // A hint says "this way", so it's never on show with the rope on another end.
 tested claim if @hint is some(:hold(first, _)) { @chosen == first }
@@ -136,29 +131,7 @@ pub fn let_wave_come() {
   _ = @sitting.play(hold)
   save()
   honors.record_if_won(@stage.id(), @sitting.attempt)
-  show_wave(passage)
-}
-
-action show_wave(passage: Passage) {
-  restart if running
-
-  sound.surf(passage.wave.strength)
-  if not Window.matches_media("(prefers-reduced-motion: reduce)") { await animate(passage) }
-  if passage.after.boats_home() > passage.before.boats_home() {
-    sound.pluck(passage.after.boats_home())
-  }
-}
-
-fn animate(passage: Passage) {
-  @breaking = passage
-  @progress = 0.0
-  began = await Window.next_frame()
-  while @progress < 1.0 {
-    now = await Window.next_frame()
-    @progress = min((now - began) / wave_ms, 1.0)
-  }
-
-  @breaking = none
+  breaking.start(passage)
 }
 
 // With nothing to do, these three save nothing, since another tab may have played on.
@@ -213,9 +186,8 @@ fn save() {
 
 // Forgets whatever belonged to the position that's about to change.
 fn settle() {
-  show_wave.stop()
+  breaking.finish()
   glide.finish()
-  @breaking = none
   @pointed = none
   let_go()
 }

@@ -1,5 +1,6 @@
 // What the crew is about to do, and the buttons that make it happen.
 import icons { Icon }
+import ../breaking
 import ../damage
 import ../lookout
 import ../session
@@ -70,7 +71,7 @@ view Status() {
       "Some saved progress couldn't be read."
     </span>
   }
-  if session.breaking is not none {
+  if breaking.is_under_way {
     "Hold fast!"
   } else if session.preview is some(passage) {
     verb = if session.chosen is none { "If you hold" } else { "Holding" }

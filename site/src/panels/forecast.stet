@@ -1,4 +1,5 @@
 // The whole tide, with the waves that have broken faded out.
+import ../breaking
 import ../rules/wave { Wave }
 import ../session
 import ../words
@@ -29,9 +30,9 @@ pub view Forecast() {
     <p class="key" aria-hidden="true">"beyond par"</p>
     if @is_all_home {
       <p class="next">"All the boats are home."</p>
-    } else if (session.breaking?.wave else session.game.forecast().first()) is some(next) {
+    } else if (breaking.passage?.wave else session.game.forecast().first()) is some(next) {
       <p class="next">
-        if session.breaking is none { "Next" } else { "Now" }
+        if breaking.is_under_way { "Now" } else { "Next" }
         ": surges "
         <b>"{next.strength}"</b>
         ", leans "

@@ -1,11 +1,12 @@
 // The card that's laid on the sea when a game is over.
+import ../breaking
 import ../glide
 import ../rules/game
 import ../session
 import ./stars { Pennant, Stars }
 
 pub view Result(on.open_map) {
-  if session.breaking is not none or glide.is_under_way { return }
+  if breaking.is_under_way or glide.is_under_way { return }
   match session.game.outcome() {
     :playing => {}
     :won => <section class="result won" aria-label="Result">

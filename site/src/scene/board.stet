@@ -1,4 +1,5 @@
 // The whole picture, in layers from the sea bed up.
+import ../breaking
 import ../session
 import ./crew { Crew }
 import ./ends { Ends }
@@ -17,7 +18,7 @@ pub view Board(children: view()) {
 // What moves has layers of its own, so that the scenery isn't painted again for each frame.
 view Picture() {
   live beach = session.game.puzzle.start.beach
-  live hold = session.breaking?.hold else session.chosen
+  live hold = breaking.passage?.hold else session.chosen
   live held_end = @hold.map(held => pose.middle(session.bay.boats[held.boat].end(held.end)))
 
   <div class="board">
@@ -33,7 +34,9 @@ view Picture() {
       }
     </svg>
     <svg class="moving" viewBox="0 0 900 1100" aria-hidden="true">
-      if session.breaking is some(passage) { <Surf of={passage.wave} progress={session.progress}/> }
+      if breaking.passage is some(passage) {
+        <Surf of={passage.wave} progress={breaking.progress}/>
+      }
     </svg>
     <svg viewBox="0 0 900 1100" aria-hidden="true">
       <Village/>
@@ -50,7 +53,7 @@ view Picture() {
         />
       }
       if session.preview is some(passage) { <Ghosts passage={passage}/> }
-      <Crew held={@held_end} is_hauling={session.breaking is not none}/>
+      <Crew held={@held_end} is_hauling={breaking.is_under_way}/>
     </svg>
     <Ends/>
   </div>
