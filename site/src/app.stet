@@ -2,6 +2,7 @@
 import icons { Icon }
 import widgets/shortcuts
 import ./commands { Command, commands }
+import ./hint
 import ./lookout
 import ./panels/briefing { Briefing, Heading }
 import ./panels/coast { CoastMap }
@@ -20,7 +21,7 @@ import ./sound
 
 // A search can take seconds, so each goes through `search.run`, but for the short ones that make a
 // day's puzzle.
-claim never uses solver.solve except [session.find_advice, lookout.find_word, Stage.puzzle]
+claim never uses solver.solve except [hint.find_advice, lookout.find_word, Stage.puzzle]
 
 // Only playing a wave can earn a result, so Restart, Undo and Redo never change one.
 claim never uses Logbook.record except [session.let_wave_come]
@@ -77,7 +78,7 @@ fn run(command: Command) {
     :undo => session.undo()
     :redo => session.redo()
     :restart => session.restart()
-    :hint => session.ask_for_hint()
+    :hint => hint.ask()
     :lookout => lookout.toggle()
     :go_back => lookout.go_back()
     :map => @overlay = :map
@@ -92,6 +93,6 @@ fn run(command: Command) {
 action follow_hint() {
   skip if running
 
-  await until not session.is_seeking
-  if session.hint is some(:hold(first, _)) { Window.focus(ends.id_of(first)) }
+  await until not hint.is_seeking
+  if hint.advised_end is some(hold) { Window.focus(ends.id_of(hold)) }
 }

@@ -4,17 +4,17 @@ import ./helpers { open_game }
 
 with test_tabs
 
-fn hint(tab: BrowserTab) -> List<Text> { tab.texts(css(".hint")) }
+fn said(tab: BrowserTab) -> List<Text> { tab.texts(css(".hint")) }
 
 test "the page answers while a hint is sought, and Undo drops it" {
   set_time_limit(120s)
   tab = open_game("Guet Ndar", ["Fatou's bow", "Teranga's bow"], is_helped: true)
   tab.click("Hint")
-  expect hint(tab) == ["Looking for a way…"]
+  expect said(tab) == ["Looking for a way…"]
   tab.click("Undo")
-  expect tab.texts(css(".tally")) == ["1 of 14 waves · par 11"] and hint(tab) == []
+  expect tab.texts(css(".tally")) == ["1 of 14 waves · par 11"] and said(tab) == []
   wait(1m)
-  expect hint(tab) == [] and tab.count(css(".knot")) == 0
+  expect said(tab) == [] and tab.count(css(".knot")) == 0
 }
 
 // Each of these takes a hint away.
@@ -46,12 +46,12 @@ test "whatever takes a hint away drops one that's being sought, and its answer n
   wait(1s)
   tab.click("Jàmm's bow")
   tab.press("h")
-  expect hint(tab) == ["Looking for a way…"]
+  expect said(tab) == ["Looking for a way…"]
 
   interrupt(tab, interruption)
-  expect hint(tab) == []
+  expect said(tab) == []
   wait(5s)
-  expect hint(tab) == []
+  expect said(tab) == []
   if interruption is :ring | :number {
     expect tab.attribute("Jàmm's stern", "aria-pressed") == "true"
   } else {
@@ -64,12 +64,12 @@ test "pressing Hint again starts no second search" {
   tab.click("Hint")
   wait(6ms)
   tab.press("h")
-  expect hint(tab) == ["Looking for a way…"]
+  expect said(tab) == ["Looking for a way…"]
   wait(6ms)
-  expect hint(tab) == ["This way, you can finish in 2 more waves."]
+  expect said(tab) == ["This way, you can finish in 2 more waves."]
   expect tab.is_focused("Teranga's stern")
   tab.click("Hint")
-  expect hint(tab) == ["This way, you can finish in 2 more waves."]
+  expect said(tab) == ["This way, you can finish in 2 more waves."]
 }
 
 test "a search outlasts whatever leaves a hint on show" {
@@ -78,9 +78,9 @@ test "a search outlasts whatever leaves a hint on show" {
   tab.hover("Jàmm's bow")
   for key in ["z", "y", "r", "w", "c"] { tab.press(key) }
   tab.click("Cap Skirring, 0 of 3 stars")
-  expect hint(tab) == ["Looking for a way…"]
+  expect said(tab) == ["Looking for a way…"]
   wait(1s)
-  expect hint(tab) == ["This way, you can finish in 2 more waves."]
+  expect said(tab) == ["This way, you can finish in 2 more waves."]
 }
 
 test "a search that's dropped isn't help, and so leaves nothing for Restart to clear" {

@@ -2,18 +2,16 @@
 import ./breaking
 import ./damage
 import ./glide
+import ./hint
 import ./honors
-import ./rules/advice { Advice, Answer }
 import ./rules/attempt { Attempt }
 import ./rules/bay { Hold }
-import ./rules/game { Game }
 import ./rules/pennants { is_earned_by }
 import ./rules/sitting { Sitting }
 import ./rules/stage { Stage }
 import ./rules/wave { Passage }
 import ./saves
 import ./scene/route { Frame }
-import ./search
 
 pub var stage = saves.bookmark.value.read_stage()
 var sitting = Sitting(saves.bookmark.value.read_attempt())
@@ -24,10 +22,6 @@ pub var chosen: Hold? = none
 
 // The end that the pointer is over.
 var pointed: Hold? = none
-
-var answer: Answer? = none
-pub live hint: Advice? = @answer?.advice_for(@game)
-pub live is_seeking = seek_hint.running
 
 // Where the boats are on the screen.
 pub live drawn: Frame = if breaking.passage is some(passage) {
@@ -61,12 +55,8 @@ tested claim if @chosen is some(hold) { @can_choose and hold.boat < @bay.boats.s
 
 // Nothing else goes on in the picture during a glide.
 tested claim if glide.is_under_way {
-  not breaking.is_under_way and @chosen is none and @hint is none
+  not breaking.is_under_way and @chosen is none and hint.shown is none
 }
-
-// A hint says "this way", so it's never on show with the rope on another end.
-tested claim if @hint is some(:hold(first, _)) { @chosen == first }
-tested claim @hint is none or @is_helped
 
 pub fn point_at(hold: Hold?) { @pointed = hold }
 
@@ -74,7 +64,7 @@ pub fn choose(hold: Hold) {
   glide.finish()
   if not @can_choose { return }
   @chosen = hold
-  drop_hint()
+  hint.drop()
 }
 
 // Chooses the boat's stern, or her bow if the rope is on her stern already.
@@ -85,23 +75,13 @@ pub fn choose_next_end(boat: Size) {
 
 pub fn let_go() {
   @chosen = none
-  drop_hint()
+  hint.drop()
 }
 
-pub fn ask_for_hint() {
-  glide.finish()
-
-  // The search can take seconds, and a hint that's still on show is still the answer.
-  if @can_choose and @hint is none { seek_hint(@game) }
-}
-
-action seek_hint(asked: Game) {
-  skip if running
-
-  @answer = await find_advice(asked)
-  @chosen = if @hint is some(:hold(first, _)) { first } else { none }
+// Puts the rope on a hint's end, or takes it off, and previews no other.
+pub fn follow_advice(hold: Hold?) {
+  @chosen = hold
   @pointed = none
-  if @hint is not none { note_help() }
 }
 
 pub fn note_help() {
@@ -109,13 +89,6 @@ pub fn note_help() {
   @sitting.note_help()
   (id, shown) = (@stage.id(), @game)
   saves.bookmark.change(it => it.note_help(id, shown))
-}
-
-pub fn find_advice(asked: Game) -> Answer { await search.run(() => Answer.seek(asked)) }
-
-fn drop_hint() {
-  seek_hint.stop()
-  @answer = none
 }
 
 // The first press on an end puts the rope on it, and the second lets the wave come.

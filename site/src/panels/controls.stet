@@ -2,6 +2,7 @@
 import icons { Icon }
 import ../breaking
 import ../damage
+import ../hint
 import ../lookout
 import ../session
 import ../words
@@ -21,7 +22,7 @@ pub view Controls() {
       <button disabled={not session.can_restart} on.click={session.restart()}>
         <Icon name={icons.rotate_ccw}/>"Restart"
       </button>
-      <button disabled={not session.can_choose} on.click={session.ask_for_hint()}>
+      <button disabled={not session.can_choose} on.click={hint.ask()}>
         <Icon name={icons.lightbulb}/>"Hint"
       </button>
     </div>
@@ -53,10 +54,10 @@ view Lookout() {
 }
 
 view Status() {
-  live hint: Text? = if session.is_seeking {
+  live hint_text: Text? = if hint.is_seeking {
     "Looking for a way…"
   } else {
-    session.hint.map(words.advice)
+    hint.shown.map(words.advice)
   }
 
   // Otherwise a screen reader wouldn't say it, and with larger text it may be below the screen.
@@ -64,8 +65,8 @@ view Status() {
     if damage.is_found { Window.focus("damage-notice") }
   }
 
-  if @hint is some(hint) {
-    <span class="hint">{hint}</span>
+  if @hint_text is some(text) {
+    <span class="hint">{text}</span>
   } else if damage.is_found {
     <span id="damage-notice" class="notice" tabindex="-1">
       "Some saved progress couldn't be read."
@@ -77,7 +78,7 @@ view Status() {
     verb = if session.chosen is none { "If you hold" } else { "Holding" }
     <b>"{verb} {words.hold(passage.hold)}: "</b>
     {words.outlook(passage)}
-  } else if session.can_choose and @hint is none {
+  } else if session.can_choose and @hint_text is none {
     "Pick the ring on a bow or a stern, to see what the wave will do."
   }
 }
