@@ -20,22 +20,25 @@ tested claim @word is none or session.game.waves_used() == 0 or session.is_helpe
 tested claim if @is_standing_down { not @is_on }
 
 pub fn toggle() {
-  @is_on = not @is_on
   @is_standing_down = false
-  @setting.set(@is_on)
+  switch_to(not @is_on)
+}
+
+fn switch_to(should_be_on: Bool) {
+  @is_on = should_be_on
+  @setting.set(should_be_on)
 }
 
 // The word would come before the player could stop it, and would cost them the game's pennant.
 task stand_down_on_opening {
   restart on session.stage
 
-  @is_standing_down = false
   opened = session.game
   is_at_stake = not session.is_helped and opened.waves_used() > 0 and opened.outcome() != :won
-  if not (@is_on and is_at_stake) { return }
+  @is_standing_down = @is_on and is_at_stake
+  if not @is_standing_down { return }
 
-  toggle()
-  @is_standing_down = true
+  switch_to(false)
   await until session.game != opened
   @is_standing_down = false
 }

@@ -109,37 +109,22 @@ pub fn let_wave_come() {
 
 // With nothing to do, these three save nothing, since another tab may have played on.
 pub fn undo() {
-  if not @can_undo { return }
-  (from, is_undoing_restart) = (@drawn, @game.waves_used() == 0)
-  settle()
-  @sitting.undo()
-  save()
-  if not is_undoing_restart { glide.start(from, @sitting.attempt, 1) }
+  if @sitting.can_undo_restart() {
+    change_at_once(it => it.undo())
+  } else if @can_undo {
+    change_with_glide(1, it => it.undo())
+  }
 }
 
 pub fn redo() {
-  if not @can_redo { return }
-  from = @drawn
-  settle()
-  @sitting.redo()
-  save()
-  glide.start(from, @sitting.attempt, 1)
+  if @can_redo { change_with_glide(1, it => it.redo()) }
 }
 
 pub fn restart() {
-  if not @can_restart { return }
-  settle()
-  @sitting.restart()
-  save()
+  if @can_restart { change_at_once(it => it.restart()) }
 }
 
-pub fn go_back(waves: Size) {
-  from = @drawn
-  settle()
-  @sitting.go_back(waves)
-  save()
-  glide.start(from, @sitting.attempt, waves)
-}
+pub fn go_back(waves: Size) { change_with_glide(waves, it => it.go_back(waves)) }
 
 // Goes back to the game that was left there, unless it was won. Choosing the stage that's already
 // on the screen leaves its game as it is.
@@ -150,6 +135,19 @@ pub fn sail_to(destination: Stage) {
   left = saves.bookmark.value.attempt_at(destination)
   @sitting = Sitting(if left.game.outcome() == :won { Attempt(left.game.puzzle) } else { left })
   save()
+}
+
+fn change_at_once(make_change: fn(edit Sitting)) {
+  settle()
+  make_change(edit @sitting)
+  save()
+}
+
+// `waves` is how many the change undoes or redoes.
+fn change_with_glide(waves: Size, make_change: fn(edit Sitting)) {
+  from = @drawn
+  change_at_once(make_change)
+  glide.start(from, @sitting.attempt, waves)
 }
 
 fn save() {

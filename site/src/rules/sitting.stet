@@ -44,7 +44,9 @@ pub fn Sitting.restart(edit self) {
   @attempt = Attempt(@attempt.game.puzzle)
 }
 
-pub fn Sitting.can_undo(self) -> Bool { @attempt.game.waves_used() > 0 or @put_aside is not none }
+pub fn Sitting.can_undo_restart(self) -> Bool { @put_aside is not none }
+
+pub fn Sitting.can_undo(self) -> Bool { @attempt.game.waves_used() > 0 or @can_undo_restart() }
 
 // Takes back the last wave or Restart, if there was one.
 pub fn Sitting.undo(edit self) {
