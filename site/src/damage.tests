@@ -1,7 +1,9 @@
 // Opening the page on saves that have been damaged.
 import test_tabs { BrowserTab, TabStorageArea, css, wait }
 import time
-import ./helpers { gives_notice, open_on, par_at_cap_skirring, play, sail, tally, totals }
+import ./helpers {
+  drawn_boats, gives_notice, lying, open_on, par_at_cap_skirring, play, sail, tally, totals,
+}
 import ./rules/stage { Stage }
 
 with test_tabs
@@ -202,4 +204,14 @@ test "if the current beach's name is damaged, the first beach opens and other ga
   expect gives_notice(tab)
   sail(tab, "Joal, 0 of 3 stars")
   expect tally(tab) == "1 of 7 waves"
+}
+
+test "a bookmark that makes no sense gives the first beach, unplayed" {
+  saved = each(
+    "nonsense",
+    `{"stage":"Atlantis","holds":[{"boat":0,"end":"stern"}]}`,
+    `{"stage":"Cap Skirring","holds":[{"boat":9,"end":"bow"}]}`,
+  )
+  tab = open_on([("bookmark", saved)])
+  expect drawn_boats(tab) == [lying(2, 6, 0), lying(6, 1, 90)]
 }

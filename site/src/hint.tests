@@ -1,10 +1,32 @@
 // Asking for a hint. In a page test, work in the background takes 10 ms by the page's clock.
 import test_tabs { BrowserTab, css, open_tab, wait }
-import ./helpers { open_game }
+import ./helpers { open_game, play, sail }
 
 with test_tabs
 
 fn said(tab: BrowserTab) -> List<Text> { tab.texts(css(".hint")) }
+
+test "a hint puts the rope on the right end, and goes when the player picks another" {
+  tab = open_tab("/")
+  tab.click("Hint")
+  wait(1s)
+  expect tab.attribute("Teranga's stern", "aria-pressed") == "true"
+  expect said(tab) == ["This way, you can finish in 2 more waves."]
+  tab.click("Jàmm's bow")
+  expect tab.count(css(".hint")) == 0
+}
+
+test "a hint says how far to go back when the game can't be won" {
+  tab = open_tab("/")
+  play(tab, ["Teranga's stern", "Jàmm's stern", "Jàmm's stern", "Jàmm's stern"])
+  tab.click("Jàmm's bow")
+  tab.click("Hint")
+  wait(1s)
+  expect said(tab) == ["They can't all be landed from here. Undo 1 wave."]
+  expect tab.is_disabled("Let the wave come")
+  tab.click("Undo")
+  expect tab.count(css(".hint")) == 0
+}
 
 test "the page answers while a hint is sought, and Undo drops it" {
   set_time_limit(120s)

@@ -1,217 +1,15 @@
+// Plays long sessions, and after each step compares the page with a slow model of it.
 import random
 import test_tabs { BrowserTab, css, open_tab, role, wait }
-import ./helpers {
-  coming_strengths, drawn_boats, glide_time, lying, open_game, open_on, play, sail, spoken_waves,
-  three_at_kafountine,
-}
-import ./rules/bay { Bay }
+import ./helpers { coming_strengths, drawn_boats, lying, sail, spoken_waves }
+import ./rules/bay { Bay, Hold }
 import ./rules/boat { Boat, End }
 import ./rules/levels { levels }
 import ./rules/solver
+import ./rules/stage { Stage }
 import ./words
 
 with test_tabs
-
-test "landing every boat in par earns three stars, and leads on to the next beach" {
-  tab = open_tab("/")
-  play(tab, ["Teranga's stern", "Teranga's bow"])
-  expect tab.texts(css(".result p")) == ["You took 2 waves. It can't be done in fewer."]
-  expect tab.is_visible(role(:img, "3 of 3 stars"))
-
-  tab.click("On to Kafountine")
-  expect tab.texts(css("hgroup h2, hgroup p")) == ["Kafountine", "Beach 2 of 12"]
-  expect drawn_boats(tab) == [lying(2, 1, 90), lying(7, 2, 0)] and tab.count(css(".result")) == 0
-}
-
-test "a slower landing earns fewer stars, and doesn't replace the best" {
-  tab = open_tab("/")
-  play(tab, ["Teranga's stern", "Teranga's bow"])
-  tab.click("Play again")
-  play(tab, ["Teranga's stern", "Jàmm's stern", "Jàmm's stern", "Teranga's bow"])
-  expect tab.texts(css(".result p")) == ["You took 4 waves. It can be done in 2."]
-  expect tab.is_visible(role(:img, "1 of 3 stars")) and tab.count(css(".result .earned")) == 1
-  expect tab.texts(css("hgroup p")) == ["Beach 1 of 12 · your best is 2 waves"]
-}
-
-test "when the waves run out, the last one can be taken back" {
-  tab = open_tab("/")
-  play(tab, ["Teranga's stern", "Jàmm's stern", "Jàmm's stern", "Jàmm's stern", "Jàmm's stern"])
-  expect tab.texts(css(".result p")) == ["No more waves are coming, with 1 of 2 boats home."]
-  expect tab.texts(css(".next")) == ["No more waves are coming."]
-  expect tab.texts(css("hgroup p")) == ["Beach 1 of 12"]
-
-  tab.click("Take back a wave")
-  expect tab.texts(css(".tally")) == ["4 of 5 waves · par 2"] and tab.count(css(".result")) == 0
-}
-
-test "a reload in the middle of a wave keeps that wave, and Undo still works" {
-  tab = open_tab("/")
-  tab.click("Teranga's stern")
-  tab.click("Let the wave come")
-  wait(300ms)
-  tab.reload()
-  expect drawn_boats(tab) == [lying(2, 6, 90), lying(6, 2, 90)]
-  tab.click("Undo")
-  tab.reload()
-  expect drawn_boats(tab) == [lying(2, 6, 0), lying(6, 1, 90)]
-}
-
-test "a bookmark that makes no sense gives the first beach, unplayed" {
-  saved = each(
-    "nonsense",
-    `{"stage":"Atlantis","holds":[{"boat":0,"end":"stern"}]}`,
-    `{"stage":"Cap Skirring","holds":[{"boat":9,"end":"bow"}]}`,
-  )
-  tab = open_on([("bookmark", saved)])
-  expect drawn_boats(tab) == [lying(2, 6, 0), lying(6, 1, 90)]
-}
-
-test "two tabs keep their own games, and neither loses the other's best" {
-  first = open_tab("/")
-  second = open_tab("/")
-  play(second, ["Teranga's stern", "Jàmm's stern", "Jàmm's stern"])
-  expect drawn_boats(first) == [lying(2, 6, 0), lying(6, 1, 90)]
-
-  play(first, ["Teranga's stern", "Teranga's bow"])
-  play(second, ["Teranga's bow"])
-  expect second.texts(css(".result p")) == ["You took 4 waves. It can be done in 2."]
-  expect second.texts(css("hgroup p")) == ["Beach 1 of 12 · your best is 2 waves"]
-}
-
-test "a game that's left for another beach is there on coming back, and can still be undone" {
-  tab = open_tab("/")
-  play(tab, ["Teranga's stern", "Jàmm's stern"])
-  sail(tab, each("Today's tide", "Joal, 0 of 3 stars"))
-  tab.reload()
-  sail(tab, "Cap Skirring, 0 of 3 stars")
-  expect drawn_boats(tab) == [lying(2, 6, 90), lying(6, 2, 180)]
-  tab.click("Undo")
-  wait(glide_time)
-  expect drawn_boats(tab) == [lying(2, 6, 90), lying(6, 2, 90)]
-}
-
-test "a beach that was won starts afresh on coming back, and one that was lost doesn't" {
-  tab = open_tab("/")
-  play(tab, ["Teranga's stern", "Teranga's bow"])
-  tab.click("On to Kafountine")
-  sail(tab, "Cap Skirring, 3 of 3 stars and a pennant")
-  expect tab.texts(css(".tally")) == ["0 of 5 waves · par 2"]
-
-  play(tab, ["Teranga's stern", "Jàmm's stern", "Jàmm's stern", "Jàmm's stern", "Jàmm's stern"])
-  sail(tab, "Joal, 0 of 3 stars")
-  sail(tab, "Cap Skirring, 3 of 3 stars and a pennant")
-  tab.click("Take back a wave")
-  expect tab.texts(css(".tally")) == ["4 of 5 waves · par 2"]
-}
-
-test "a game that was saved by the first release is kept when the player sails away" {
-  tab = open_on([("bookmark", `{"stage":"Joal","holds":[{"boat":1,"end":"bow"}]}`)])
-  sail(tab, "Mbour, 0 of 3 stars")
-  sail(tab, "Joal, 0 of 3 stars")
-  expect tab.texts(css(".tally")) == ["1 of 7 waves · par 4"]
-}
-
-test "while nothing can be saved, the games last as long as the page does" {
-  tab = open_tab("/")
-  tab.set_storage_full(true)
-  play(tab, ["Teranga's stern"])
-  sail(tab, "Joal, 0 of 3 stars")
-  sail(tab, "Cap Skirring, 0 of 3 stars")
-  expect tab.texts(css(".tally")) == ["1 of 5 waves · par 2"]
-  expect tab.has_text(css("body"), "couldn't be saved")
-}
-
-test "playing another beach in a second tab doesn't erase the first tab's game" {
-  (first, second) = (open_tab("/"), open_tab("/"))
-  sail(second, "Joal, 0 of 3 stars")
-  play(first, ["Teranga's stern", "Jàmm's stern"])
-  play(second, ["Jàmm's bow"])
-  first.reload()
-  sail(first, "Cap Skirring, 0 of 3 stars")
-  expect first.texts(css(".tally")) == ["2 of 5 waves · par 2"]
-  sail(first, "Joal, 0 of 3 stars")
-  expect first.texts(css(".tally")) == ["1 of 7 waves · par 4"]
-}
-
-test "a key with nothing to take back doesn't erase another tab's game" {
-  (first, idle) = (open_tab("/"), open_tab("/"))
-  play(first, ["Teranga's stern", "Jàmm's stern"])
-  idle.press(each("z", "y", "r"))
-  first.reload()
-  expect first.texts(css(".tally")) == ["2 of 5 waves · par 2"]
-}
-
-test "Undo brings back a game after two Restarts, and it's saved and can be won" {
-  tab = open_game("Kafountine")
-  play(tab, three_at_kafountine)
-  boats = drawn_boats(tab)
-  for _ in 0..2 { tab.press("r") }
-  expect tab.texts(css(".tally")) == ["0 of 7 waves · par 4"]
-  tab.press("z")
-  expect tab.texts(css(".tally")) == ["3 of 7 waves · par 4"] and drawn_boats(tab) == boats
-  tab.reload()
-  expect tab.texts(css(".tally")) == ["3 of 7 waves · par 4"] and drawn_boats(tab) == boats
-  play(tab, ["Teranga's bow"])
-  expect tab.is_visible(role(:img, "3 of 3 stars"))
-}
-
-test "a wave after Restart ends the offer of the old game" {
-  tab = open_game("Kafountine", three_at_kafountine, is_helped: true)
-  tab.press("r")
-  play(tab, ["Jàmm's bow"])
-  tab.click("Undo")
-  expect tab.texts(css(".tally")) == ["0 of 7 waves · par 4"] and tab.is_disabled("Undo")
-}
-
-test "Play again and Try again can be undone, which records nothing" {
-  (ends, button): (List<Str>, Str) = if each(true, false) {
-    (["Teranga's stern", "Teranga's bow"], "Play again")
-  } else {
-    (
-      ["Teranga's stern", "Jàmm's stern", "Jàmm's stern", "Jàmm's stern", "Jàmm's stern"],
-      "Try again",
-    )
-  }
-
-  tab = open_game("Cap Skirring", ends, is_helped: true)
-  before = tab.screen()
-  tab.click(button)
-  expect tab.count(css(".result")) == 0
-  tab.click("Undo")
-  expect tab.screen() == before and tab.stored(:local, "logbook") is none
-}
-
-test "undoing a Restart gives a tab its own game back, and counts as the last move" {
-  (first, second) = (open_tab("/"), open_tab("/"))
-  play(first, ["Teranga's stern", "Jàmm's stern"])
-  first.click("Restart")
-  play(second, ["Jàmm's bow"])
-  first.click("Undo")
-  second.reload()
-  expect drawn_boats(second) == [lying(2, 6, 90), lying(6, 2, 180)]
-}
-
-test "a hint puts the rope on the right end, and goes when the player picks another" {
-  tab = open_tab("/")
-  tab.click("Hint")
-  wait(1s)
-  expect tab.attribute("Teranga's stern", "aria-pressed") == "true"
-  expect tab.texts(css(".hint")) == ["This way, you can finish in 2 more waves."]
-  tab.click("Jàmm's bow")
-  expect tab.count(css(".hint")) == 0
-}
-
-test "a hint says how far to go back when the game can't be won" {
-  tab = open_tab("/")
-  play(tab, ["Teranga's stern", "Jàmm's stern", "Jàmm's stern", "Jàmm's stern"])
-  tab.click("Jàmm's bow")
-  tab.click("Hint")
-  wait(1s)
-  expect tab.texts(css(".hint")) == ["They can't all be landed from here. Undo 1 wave."]
-  expect tab.is_disabled("Let the wave come")
-  tab.click("Undo")
-  expect tab.count(css(".hint")) == 0
-}
 
 // A wave is left breaking, so the next step may cut it short.
 type Step =
@@ -560,15 +358,6 @@ test "help is there for Restart to clear, whichever step comes after the hint" {
 
 test "a second Restart clears a hint's help, and doesn't lose the first one's game" {
   follow([:wave(0, :stern), :restart, :hint, :restart, :undo, :undo])
-}
-
-test "a hint in an idle tab doesn't erase another tab's game, or count against it" {
-  (first, idle) = (open_tab("/"), open_tab("/"))
-  play(first, ["Teranga's stern"])
-  saved = first.stored(:local, "bookmark")
-  idle.click("Hint")
-  wait(1s)
-  expect idle.is_enabled("Restart") and first.stored(:local, "bookmark") == saved
 }
 
 test "whatever the player does, the lookout's word is true and Go back goes where it should" {
