@@ -1,5 +1,5 @@
 import test_tabs { BrowserTab, css, open_tab, wait }
-import ./helpers { coming_strengths, drawn_boats, glide_time, lying, play }
+import ./helpers { coming_strengths, drawn_boats, glide_time, lying, play, sail }
 
 with test_tabs
 
@@ -138,8 +138,7 @@ test "each place is drawn in its boat's column, and is ticked once she's home" {
 test "on a phone, the longest tide, the board and the wave's button are all on the first screen" {
   tab = open_tab("/")
   tab.resize(375, 740)
-  tab.click("The coast")
-  tab.click("Guet Ndar, 0 of 3 stars")
+  sail(tab, "Guet Ndar, 0 of 3 stars")
   expect not tab.overflows_horizontally(css("html"))
   last_wave = tab.bounding_box(css(".forecast li:last-child"))
   button = tab.bounding_box("Let the wave come")

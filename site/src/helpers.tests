@@ -1,6 +1,7 @@
 import json
 import test_tabs { BrowserTab, css, open_blank_tab, wait }
 import ./rules/bookmark { Bookmark, Extras }
+import ./rules/solver
 import ./rules/stage { Stage }
 import ./words
 
@@ -38,6 +39,13 @@ pub fn play(tab: BrowserTab, ends: [Str]) {
     tab.click("Let the wave come")
     wait(2s)
   }
+}
+
+// The ends to hold for a win in par.
+pub fn best_way(stage: Stage) -> List<Text> {
+  puzzle = stage.puzzle()
+  holds = solver.solve(puzzle.start, puzzle.tide) else panic("the stage can't be won")
+  holds.map(words.hold)
 }
 
 // The longest that the boats may take to arrive after Undo or Redo.

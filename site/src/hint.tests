@@ -51,10 +51,7 @@ fn interrupt(tab: BrowserTab, interruption: Interruption) {
     :undo => tab.click("Undo")
     :redo => tab.click("Redo")
     :restart => tab.click("Restart")
-    :sail => {
-      tab.click("The coast")
-      tab.click("Joal, 0 of 3 stars")
-    }
+    :sail => sail(tab, "Joal, 0 of 3 stars")
     :reload => tab.reload()
   }
 }

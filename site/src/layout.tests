@@ -1,11 +1,8 @@
 // What fits on the screen. These run in Chromium.
 import json
 import test_tabs { BoundingBox, BrowserTab, becomes_true, css, open_tab, wait }
-import ./helpers { open_game, open_on, par_at_cap_skirring, play }
+import ./helpers { best_way, open_game, open_on, par_at_cap_skirring, play, sail }
 import ./rules/levels { levels }
-import ./rules/solver
-import ./rules/stage { Stage }
-import ./words
 
 with test_tabs
 
@@ -27,8 +24,7 @@ test "on a small phone, a hint is on the screen and the buttons stay where they 
   tab = open_tab("/")
   tab.resize(width, height)
   tab.set_frame_rate(4)
-  tab.click("The coast")
-  tab.click("Guet Ndar, 0 of 3 stars")
+  sail(tab, "Guet Ndar, 0 of 3 stars")
   play(tab, ["Fatou's bow", "Teranga's bow"])
   before = buttons(tab)
 
@@ -147,15 +143,9 @@ test "on any screen, the lookout's longest word takes no more room than none" {
   }
 }
 
-fn best_way(beach: Size) -> List<Text> {
-  puzzle = Stage.beach(beach).puzzle()
-  holds = solver.solve(puzzle.start, puzzle.tide) else panic("the beach can't be won")
-  holds.map(words.hold)
-}
-
 test "the buttons keep still through a whole game, whatever the forecast says" {
   set_time_limit(120s)
-  ends = best_way(11)
+  ends = best_way(:beach(11))
   tab = open_game("Guet Ndar", ends.map(end => end[..]), is_helped: true)
   var places = Map<Int, List<BoundingBox>>()
   for _ in 0..=ends.size {
@@ -171,7 +161,12 @@ test "the buttons keep still through a whole game, whatever the forecast says" {
 
 test "on a small phone, the result covers no button" {
   // The beach after Bargny has the longest name.
-  tab = open_game("Bargny", best_way(5).map(end => end[..]), is_helped: true, has_touch: true)
+  tab = open_game(
+    "Bargny",
+    best_way(:beach(5)).map(end => end[..]),
+    is_helped: true,
+    has_touch: true,
+  )
   tab.resize(360, 640)
   expect not tab.bounding_box(css(".result")).overlaps(tab.bounding_box(css(".controls")))
 }
@@ -196,7 +191,7 @@ test "on any screen, the card for a win is in view, and clear of the landed boat
   beach = each(0, 5, 11)
   tab = open_game(
     levels[beach].name,
-    best_way(beach).map(end => end[..]),
+    best_way(:beach(beach)).map(end => end[..]),
     has_touch: each(true, false),
   )
   expect tab.is_visible("Unaided!")

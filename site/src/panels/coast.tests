@@ -1,9 +1,7 @@
 import clock { FakeClock }
 import test_tabs { BrowserTab, css, open_blank_tab, open_tab, role, wait }
 import time
-import ../helpers { drawn_boats, lying, open_game, open_on, play, sail }
-import ../rules/solver
-import ../words
+import ../helpers { best_way, drawn_boats, lying, open_game, open_on, play, sail }
 
 with test_tabs
 
@@ -23,28 +21,23 @@ test "the map shows the stars that each best has earned" {
 test "choosing the beach that's being played keeps its game" {
   tab = open_tab("/")
   play(tab, ["Teranga's stern"])
-  tab.click("The coast")
-  tab.click("Cap Skirring, 0 of 3 stars")
+  sail(tab, "Cap Skirring, 0 of 3 stars")
   expect tab.texts(css(".tally")) == ["1 of 5 waves · par 2"] and tab.count(css("dialog")) == 0
 }
 
 test "leaving a big fleet in the middle of a wave leaves nothing of it behind" {
   tab = open_tab("/")
-  tab.click("The coast")
-  tab.click("Guet Ndar, 0 of 3 stars")
+  sail(tab, "Guet Ndar, 0 of 3 stars")
   tab.click("Ndèye's bow")
   if each(true, false) { tab.click("Let the wave come") }
   wait(500ms)
-  tab.click("The coast")
-  tab.click("Cap Skirring, 0 of 3 stars")
+  sail(tab, "Cap Skirring, 0 of 3 stars")
   wait(2s)
   expect drawn_boats(tab) == [lying(2, 6, 0), lying(6, 1, 90)] and tab.count(css(".knot")) == 0
 }
 
 fn play_the_best_way(tab: BrowserTab, stage: Stage) {
-  puzzle = stage.puzzle()
-  holds = solver.solve(puzzle.start, puzzle.tide) else panic("the stage can't be won")
-  for hold in holds { play(tab, [words.hold(hold)]) }
+  for end in best_way(stage) { play(tab, [end]) }
 }
 
 test "the whole coast can be played for every star, with each tide shown as it's written" {
@@ -74,8 +67,7 @@ fn shown_tide(tab: BrowserTab) -> Text {
 
 test "today's tide lasts through a reload, can be won, and is different tomorrow" {
   tab = open_tab("/")
-  tab.click("The coast")
-  tab.click("Today's tide")
+  sail(tab, "Today's tide")
   start = drawn_boats(tab)
   tab.reload()
   expect drawn_boats(tab) == start and tab.texts(css("hgroup p")) == ["The day's tide"]

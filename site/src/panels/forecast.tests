@@ -1,5 +1,5 @@
 import test_tabs { css, open_tab, role }
-import ../helpers { play, spoken_waves }
+import ../helpers { play, sail, spoken_waves }
 
 with test_tabs
 
@@ -39,8 +39,7 @@ test "a screen reader gets every wave that's to come, and none that has broken" 
 
 test "the weaker waves are drawn lower" {
   tab = open_tab("/")
-  tab.click("The coast")
-  tab.click("Joal, 0 of 3 stars")
+  sail(tab, "Joal, 0 of 3 stars")
   expect tab.attribute(css(".forecast li:first-child svg g g"), "transform") == "scale(1 0.25)"
   expect tab.attribute(css(".forecast li:last-child svg g g"), "transform") == "scale(1 0.5)"
 }

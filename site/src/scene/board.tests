@@ -1,6 +1,6 @@
 import test_tabs { BoundingBox, BrowserTab, css, open_tab, wait }
 import ../fleet
-import ../helpers { drawn_boats, lying, open_game, play }
+import ../helpers { drawn_boats, lying, open_game, play, sail }
 import ../rules/bay { Hold }
 import ../rules/boat { Boat }
 import ../rules/game { Game }
@@ -17,8 +17,7 @@ with test_tabs
 // Soumbédioune has a spit of sand, a rock and two neighbors.
 fn open_soumbedioune() -> BrowserTab {
   tab = open_tab("/")
-  tab.click("The coast")
-  tab.click("Soumbédioune, 0 of 3 stars")
+  sail(tab, "Soumbédioune, 0 of 3 stars")
   tab
 }
 
