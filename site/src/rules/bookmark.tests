@@ -1,13 +1,9 @@
-import ./boat { End }
-
-data Pick { boat: u8, end: End }
+import ./helpers { Pick }
 
 test "a game that's saved as text is read back as the same game" (number: u8, picks: List<Pick>) {
   stage = Stage.beach(number % 12)
   var game = Game(stage.puzzle())
-  for pick in picks {
-    _ = game.play(Hold { boat: pick.boat % game.bay().boats.size, end: pick.end })
-  }
+  for pick in picks { _ = game.play(pick.hold_in(game.bay())) }
 
   saved = json.decode<Bookmark>(json.encode(Bookmark { stage: stage.id(), holds: game.holds() }))
   expect saved.read_stage() == stage and saved.read_attempt().game == game
@@ -21,9 +17,7 @@ test "so are the waves ahead and the help" (
 ) {
   stage = Stage.beach(number % 12)
   var played = Attempt(stage.puzzle())
-  for pick in picks {
-    _ = played.play(Hold { boat: pick.boat % played.game.bay().boats.size, end: pick.end })
-  }
+  for pick in picks { _ = played.play(pick.hold_in(played.game.bay())) }
 
   played.undo(undone % 8)
   if is_helped { played.note_help() }

@@ -1,5 +1,5 @@
 import ./chart
-import ./helpers { bay_of, bay_with }
+import ./helpers { Turn, bay_of, bay_with }
 
 fn tide(text: Str) -> List<Wave> { chart.read_tide(text) else panic("the tide can't be read") }
 
@@ -25,19 +25,12 @@ const two_boats = """
   ...1...2.
   """
 
-data Turn { hold_second: Bool, end: End, wave: Wave }
-
 test "the answer lands the boats, and trying every hold finds none shorter" (
   lead_in: [Turn; 1],
   waves: [Wave; 5],
 ) {
   var bay = bay_of(two_boats)
-  for turn in lead_in {
-    bay = turn.wave.break_on(bay, Hold {
-      boat: if turn.hold_second { 1 } else { 0 },
-      end: turn.end,
-    }).after
-  }
+  for turn in lead_in { bay = turn.play(bay).after }
 
   holds = solve(bay, waves)
   expect holds.map(found => found.size) == fewest_waves(bay, waves)

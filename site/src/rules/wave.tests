@@ -1,6 +1,6 @@
-import ./boat { Boat, End }
+import ./boat { Boat }
 import ./grid { Square }
-import ./helpers { bay_of, bay_with, positions }
+import ./helpers { Turn, bay_of, bay_with, positions }
 
 const first_stern = Hold { boat: 0, end: :stern }
 
@@ -59,8 +59,6 @@ test "a held boat and a rock each stop the boat behind, and boats in a line move
     == ["1,2>1,3", "0,1>1,1", "4,2>5,2", "7,4>8,4", "7,5>8,5"]
 }
 
-data Turn { boat: u8, end: End, wave: Wave }
-
 const crowded = """
   ~aA~~bbB~
   ~~~~~~~~~
@@ -78,7 +76,7 @@ const crowded = """
 test "a drift matches a model in which all the boats move at once" (turns: List<Turn>) {
   var bay = bay_of(crowded)
   for turn in turns {
-    hold = Hold { boat: turn.boat % 5, end: turn.end }
+    hold = turn.pick.hold_in(bay)
     passage = turn.wave.break_on(bay, hold)
     expect passage.surged.boats == model_drift(passage.swung, hold.boat, 1, turn.wave.strength)
     expect passage.after.boats == model_drift(passage.surged, hold.boat, -1, 2)

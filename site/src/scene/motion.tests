@@ -1,9 +1,6 @@
-import ../rules/bay { Hold }
+import ../rules/helpers as rules { Turn }
 import ../rules/stage { Stage }
-import ../rules/wave { Wave }
 import ./helpers { are_apart, distance, is_near, keel, keel_of }
-
-data Turn { boat: u8, end: End, wave: Wave }
 
 const frames = 50
 
@@ -14,7 +11,7 @@ fn passages(turns: [Turn]) -> List<Passage> {
   for beach in [11, 10] {
     var bay = Stage.beach(beach).puzzle().start
     for turn in turns {
-      passage = turn.wave.break_on(bay, Hold { boat: turn.boat % bay.boats.size, end: turn.end })
+      passage = turn.play(bay)
       bay = passage.after
       played.push(passage)
     }

@@ -1,16 +1,13 @@
-import ../rules/bay { Hold }
+import ../rules/helpers as rules { Pick }
 import ../rules/stage { Stage }
 import ./helpers { are_apart, is_near, keel, keel_of }
-
-data Turn { boat: u8, end: End }
 
 // A press that leaves this many waves played, and is cut short at that percentage by the next.
 data Press { waves: u8, cut: u8 }
 
-fn played(beach: Size, turns: [Turn]) -> Attempt {
+fn played(beach: Size, picks: [Pick]) -> Attempt {
   puzzle = Stage.beach(beach).puzzle()
-  boats = puzzle.start.boats.size
-  holds = turns.map(turn => Hold { boat: turn.boat % boats, end: turn.end })
+  holds = picks.map(pick => pick.hold_in(puzzle.start))
   Attempt.replaying(puzzle, holds, [], false)
 }
 
@@ -49,17 +46,17 @@ fn watch(way: Route, from: Frame, bay: Bay, waves: Size) {
 
 // Guet Ndar is the most crowded beach, and Fass Boye has rocks and a boat of each length.
 test "however waves and glides are cut short, no boat jumps or touches anything, and all arrive" (
-  turns: [Turn; 5],
+  picks: [Pick; 5],
   wave_cut: u8,
   presses: [Press; 3],
 ) {
   for beach in [11, 10] {
-    var attempt = played(beach, turns)
+    var attempt = played(beach, picks)
     last = attempt.game.waves_used() - 1
     var drawn = in_wave(attempt.game.passages[last], last, F64(wave_cut % 101) / 100.0)
     for press in presses {
-      attempt.undo(turns.size)
-      for _ in 0..press.waves % (turns.size + 1) { attempt.redo() }
+      attempt.undo(picks.size)
+      for _ in 0..press.waves % (picks.size + 1) { attempt.redo() }
       bay = attempt.game.bay()
       if Route.plan(drawn, attempt) is some(way) {
         watch(way, drawn, bay, (drawn.leg / 2 - attempt.game.waves_used()).abs() + 1)
@@ -72,9 +69,9 @@ test "however waves and glides are cut short, no boat jumps or touches anything,
 }
 
 test "from rest, Undo and Redo move only the boats that the wave moved, and never the held end" (
-  turns: [Turn; 5],
+  picks: [Pick; 5],
 ) {
-  var after = played(10, turns)
+  var after = played(10, picks)
   for passage in after.game.passages.reversed() {
     var before = after
     before.undo(1)
