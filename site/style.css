@@ -101,7 +101,7 @@ p { margin: 0 }
   .orders { grid-area: orders; padding-top: 0.95rem; background: var(--bunting), var(--paper) }
   .notes { grid-area: notes; align-self: stretch; padding-bottom: 1.5rem }
 
-  /* The places' pennants hang 0.6 of a square below the grid's 11 rows. */
+  /* The places' markers hang 0.6 of a square below the grid's 11 rows. */
   .game .bay { justify-self: center; width: var(--board-width); margin: var(--offing) 0 calc(var(--board-width) * 0.6 / 9) }
 }
 

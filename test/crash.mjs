@@ -66,7 +66,7 @@ await withPage(async page => {
   await page.press("r", ...todays);
   await crashAfterCard(page, 6, 2);
   assert.deepEqual(
-    await page.run(() => [".earned", ".award"].map(it => document.querySelectorAll(`.today ${it}`).length)),
+    await page.run(() => [".earned", ".pennant"].map(it => document.querySelectorAll(`.today ${it}`).length)),
     [3, 1],
   );
 });

@@ -42,7 +42,7 @@ await withPage(async page => {
 
       for (let wave = 0; wave < 2; wave++) {
         await click(page, "#end-0-stern");
-        await page.waitFor(".outlook", "Holding Teranga's stern");
+        await page.waitFor(".guidance", "Holding Teranga's stern");
         await click(page, "#end-0-stern");
       }
 

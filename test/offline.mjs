@@ -71,6 +71,6 @@ await withPage(async page => {
     }).observe({ type: "longtask" });
   });
   await page.press("h");
-  await page.waitFor(".outlook", "Pick the ring");
+  await page.waitFor(".guidance", "Pick the ring");
   assert.equal(await page.text(".buttons button:enabled"), "Hint");
 });

@@ -45,7 +45,7 @@ test "a best below par is no result, and the next win replaces it" {
   expect totals(tab)[0] == "6 of 36 stars"
 }
 
-const sound_saves: List<(Text, Text)> = [
+const intact_saves: List<(Text, Text)> = [
   (
     "bookmark",
     `{"stage":"Kafountine","holds":[{"boat":0,"end":"bow"},{"boat":0,"end":"stern"}],`
@@ -74,7 +74,7 @@ fn progress(tab: BrowserTab) -> List<Text> {
     ("Today", ".today"),
   ] {
     if tab.count(css(".coast {button} .earned")) > 0 { shown.push("{name}: stars") }
-    if tab.count(css(".coast {button} .award")) > 0 { shown.push("{name}: a pennant") }
+    if tab.count(css(".coast {button} .pennant")) > 0 { shown.push("{name}: a pennant") }
   }
 
   shown
@@ -110,15 +110,15 @@ test "whichever value is damaged, the page says so, and only its own entry is lo
   (before, value, lost) = each(spots)
   junk = each("-1.5e999", `[{"a":null,"a":"\ud800"}]`)
   tab = open_on(
-    sound_saves.map(((key, text)) => (key, text.replace(before + value, before + junk)))
+    intact_saves.map(((key, text)) => (key, text.replace(before + value, before + junk)))
   )
   expect gives_notice(tab)
   expect progress(tab)
     == all_progress.filter(it => not (lost is some(name) and it.starts_with(name)))
 }
 
-test "sound saves give no notice, and lose nothing" {
-  tab = open_on(sound_saves)
+test "intact saves give no notice, and lose nothing" {
+  tab = open_on(intact_saves)
   expect not gives_notice(tab) and progress(tab) == all_progress
 }
 
@@ -159,7 +159,7 @@ test "at a beach or on a day, a best counts just if it's par or more, whatever p
   expect tab.has_text(css("hgroup p"), "your best") == (stars > 0) and not gives_notice(tab)
 }
 
-test "a win's second save is salvaged too, and either save makes up for the other" {
+test "a win's backup is salvaged too, and either save makes up for the other" {
   tab = open_on([])
   play(tab, par_at_cap_skirring)
   (area, prefix) = each((TabStorageArea.local, ""), (TabStorageArea.unsent, "spare-"))

@@ -106,7 +106,7 @@ pub fn lying(column: Int, row: Int, degrees: Int) -> Text {
 // What the result card gives, as in "3 of 3 stars, Pennant, Unaided!".
 pub fn honors(tab: BrowserTab) -> Text {
   var parts: List<Text> = [tab.name_of(css(".result .stars"))]
-  if tab.count(css(".result .award")) > 0 { parts.push(tab.name_of(css(".result .award"))) }
+  if tab.count(css(".result .pennant")) > 0 { parts.push(tab.name_of(css(".result .pennant"))) }
   (parts + tab.texts(css(".result .unaided"))).join(", ")
 }
 

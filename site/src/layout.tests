@@ -47,7 +47,7 @@ const screens: List<(Int, Int)> = [
 
 fn expect_everything_in_view(tab: BrowserTab, width: Int, height: Int) {
   parts = ".masthead, .forecast, .board, .controls [role=status], .controls button, .lookout label"
-  expect_on_screen(tab, "{parts}, .pennant, .key", width, height)
+  expect_on_screen(tab, "{parts}, .marker, .key", width, height)
   expect not tab.overflows_horizontally(css("html, .forecast, .controls, .controls button, .word"))
   expect tab.bounding_box(css(".board")).width >= 9.0 * 24.0
   expect_apart(tab, parts)
@@ -176,7 +176,7 @@ test "on any screen, the map has room for every pennant" {
   stages = json.encode(levels.map(level => level.name) + ["2027-03-01"])
   tab = open_on([("pennants", "\{\"stages\":{stages}}")], has_touch: true)
   tab.click("The coast")
-  expect tab.count(css(".coast .award")) == 13
+  expect tab.count(css(".coast .pennant")) == 13
   for (width, height) in screens {
     tab.resize(width, height)
     expect_on_screen(tab, ".coast button", width, height)

@@ -32,8 +32,8 @@ test "a hint costs the pennant until the game is begun again, and never takes on
   play(tab, par_at_cap_skirring)
   expect honors(tab) == "3 of 3 stars" and totals(tab) == ["3 of 36 stars", "1 of 12 pennants"]
   tab.click("The coast")
-  expect tab.count(css(".stop .award")) == 1
-  expect tab.count(css("[aria-label='Cap Skirring, 3 of 3 stars and a pennant'] .award")) == 1
+  expect tab.count(css(".stop .pennant")) == 1
+  expect tab.count(css("[aria-label='Cap Skirring, 3 of 3 stars and a pennant'] .pennant")) == 1
 }
 
 test "a win over par earns no pennant, even with no help" {

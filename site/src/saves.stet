@@ -23,7 +23,8 @@ const pennants_key = "pennants"
 live pennants_slot = storage.slot(pennants_key, Pennants(), from_text: Pennants.salvage)
 live pennants_check = damage.check(@pennants_slot, pennants_key)
 
-// So each has a backup in this area, which reaches the disk at once.
+// So each has a backup in this area, which reaches the disk at once. Their keys say "spare" only
+// because players already have them.
 const backup_area = StorageArea.unsent
 
 const logbook_backup_key = "spare-logbook"

@@ -93,7 +93,7 @@ fn listed(parts: [Text]) -> Text {
 
 // What a wave would do: first to the held boat, and then to any other that it would bring to the
 // sand.
-pub fn outlook(passage: Passage) -> Text {
+pub fn preview(passage: Passage) -> Text {
   var sentences: List<Text> = [swing(passage)]
   beach = passage.before.beach
   for number, boat in passage.after.boats {

@@ -4,21 +4,21 @@ import ./rules/stage { Stage }
 import ./rules/wave { Strength }
 import ./rules/helpers { bay_with }
 
-fn outlook_of(sea: Str, end: End, strength: Strength) -> Text {
-  outlook(Wave { strength, lean: :left }.break_on(bay_with(sea), Hold { boat: 0, end }))
+fn preview_of(sea: Str, end: End, strength: Strength) -> Text {
+  preview(Wave { strength, lean: :left }.break_on(bay_with(sea), Hold { boat: 0, end }))
 }
 
-test "the outlook says which end swings, and which way" {
-  expect outlook_of("~aaA~~~~~", :bow, 1) == "Her stern swings toward the beach."
-  expect outlook_of("~~~a~~~~~\n~~~A~~~~~", :stern, 1) == "Her bow swings to the left."
-  expect outlook_of("a~~~~~~~~\nA~~~~~~~~", :stern, 1) == "She has no room to swing, and stays put."
+test "the preview says which end swings, and which way" {
+  expect preview_of("~aaA~~~~~", :bow, 1) == "Her stern swings toward the beach."
+  expect preview_of("~~~a~~~~~\n~~~A~~~~~", :stern, 1) == "Her bow swings to the left."
+  expect preview_of("a~~~~~~~~\nA~~~~~~~~", :stern, 1) == "She has no room to swing, and stays put."
 }
 
-test "the outlook tells a landing from a stranding, and both from a touch" {
+test "the preview tells a landing from a stranding, and both from a touch" {
   sea = "aA~~~~~~~\n{"~~~~~~~~~\n".repeat(3)}~~~b~~c~~\n~~~b~~c~~\n~~~B~~C~~"
   swing = "Her bow swings toward the beach."
-  expect outlook_of(sea, :stern, 2) == "{swing} Jàmm comes home. Gaïndé is stranded."
-  expect outlook_of(sea, :stern, 1)
+  expect preview_of(sea, :stern, 2) == "{swing} Jàmm comes home. Gaïndé is stranded."
+  expect preview_of(sea, :stern, 1)
     == "{swing} Jàmm touches the sand, but doesn't ground. Gaïndé touches the sand, but doesn't ground."
 }
 
@@ -36,17 +36,17 @@ test "a boat's whereabouts say which way she points" {
   expect whereabouts(bay_with(sea).boats[0]).contains("pointing {way}.")
 }
 
-test "the outlook tells of a touch even when the backwash returns her to where she began" {
+test "the preview tells of a touch even when the backwash returns her to where she began" {
   sea = "aA~~~~~~~\n{"~~~~~~~~~\n".repeat(2)}~~~b~~~~~\n~~~b~~~~~\n~~~B~~~~~"
-  expect outlook_of(sea, :stern, 2)
+  expect preview_of(sea, :stern, 2)
     == "Her bow swings toward the beach. Jàmm touches the sand, but doesn't ground."
 }
 
-test "the outlook leaves out a boat that's already aground" {
+test "the preview leaves out a boat that's already aground" {
   sea = "aA~~~~~~~\n{"~~~~~~~~~\n".repeat(3)}~~~b~~c~~\n~~~b~~c~~\n~~~B~~C~~"
   (wave, hold) = (Wave { strength: 2, lean: :right }, Hold { boat: 0, end: :stern })
   landed = wave.break_on(bay_with(sea), hold).after
-  expect outlook(wave.break_on(landed, hold)) == "Her bow swings to the right."
+  expect preview(wave.break_on(landed, hold)) == "Her bow swings to the right."
 }
 
 test "a beach with a spit and a lone neighbor reads well" {

@@ -27,7 +27,7 @@ export function inspect() {
     }
   }
 
-  const things = "button:not(.handle), button > svg, input, .stars, .award, .forecast li, .result, .board";
+  const things = "button:not(.handle), button > svg, input, .stars, .pennant, .forecast li, .result, .board";
   for (const element of all(things)) {
     const name = element.ariaLabel || element.className || element.textContent;
     pieces.push({ name: `[${name}]`, element, area: box(element) });

@@ -40,7 +40,7 @@ li { height: clamp(2.4rem, (100dvh - 8rem) / 12, 3.1rem); margin: 0; padding: 3p
 
 .stop:hover { background: #fff; box-shadow: 0 1px 6px #6b442355 }
 .stop[aria-current] { background: var(--ink); color: #fff }
-.stop[aria-current] :global(.award) { color: #fff }
+.stop[aria-current] :global(.pennant) { color: #fff }
 .ordinal { width: 1.2em; font-size: 0.85rem; opacity: 0.75 }
 .stop-name { flex: 1; font: 700 clamp(0.8rem, 3.4vw + var(--growth), 1rem) var(--font-heading); white-space: nowrap }
 

@@ -129,7 +129,7 @@ test "today is the player's date at the press, and midnight doesn't disturb a ga
 }
 
 fn todays_honors(tab: BrowserTab) -> (Text, Int) {
-  (tab.name_of(css(".today .stars")), tab.count(css(".today .award")))
+  (tab.name_of(css(".today .stars")), tab.count(css(".today .pennant")))
 }
 
 test "today's stars and pennant are on its button until midnight, and outside the totals" {

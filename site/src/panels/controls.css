@@ -1,7 +1,7 @@
 .controls { display: grid; gap: 0.5rem }
 
 /* The words come last and their room is kept, so that nothing moves as they change. */
-.outlook { min-height: 6lh; font-size: 0.95rem; line-height: 1.35 }
+.guidance { min-height: 6lh; font-size: 0.95rem; line-height: 1.35 }
 
 .hint, .notice { display: block; margin-bottom: 0.25rem; padding: 0.2rem 0.5rem; border-radius: 6px; background: #ffe9a8; color: var(--ink) }
 .notice { background: #ffd9cc; outline: none }
@@ -19,11 +19,11 @@
 
 @media (max-height: 719px) {
   .controls { gap: 0.35rem }
-  .outlook { font-size: 0.85rem; line-height: 1.25 }
+  .guidance { font-size: 0.85rem; line-height: 1.25 }
 }
 
 @media (max-height: 560px) {
-  .outlook { min-height: 0 }
+  .guidance { min-height: 0 }
   .primary { min-height: 2.75rem }
 }
 
@@ -33,7 +33,7 @@
   .lookout { grid-column: 1 / -1; grid-template: "switch word back" auto / auto 1fr auto; column-gap: 0.6rem }
   .lookout label { gap: 0.25rem; font-size: 0.8125rem }
   .word { display: grid; align-items: center; font-size: 0.8125rem; font-weight: 400 }
-  .outlook { grid-column: 1 / -1; min-height: var(--words-height); font-size: clamp(0.8125rem, 3.6vw + var(--growth), 0.95rem); line-height: 1.25 }
+  .guidance { grid-column: 1 / -1; min-height: var(--words-height); font-size: clamp(0.8125rem, 3.6vw + var(--growth), 0.95rem); line-height: 1.25 }
   .hint, .notice { margin-bottom: 0.1rem; padding: 0.1rem 0.3rem }
   .primary { min-height: 2.75rem; padding-inline: 0.3rem; font-size: 0.9rem; line-height: 1.1; white-space: normal }
   .buttons { gap: 0.3rem }

@@ -27,7 +27,7 @@ pub view Controls() {
       </button>
     </div>
     <Lookout/>
-    <p class="outlook" role="status"><Status/></p>
+    <p class="guidance" role="status"><Status/></p>
   </section>
 }
 
@@ -77,7 +77,7 @@ view Status() {
   } else if session.preview is some(passage) {
     verb = if session.chosen is none { "If you hold" } else { "Holding" }
     <b>"{verb} {words.hold(passage.hold)}: "</b>
-    {words.outlook(passage)}
+    {words.preview(passage)}
   } else if session.can_choose and @hint_text is none {
     "Pick the ring on a bow or a stern, to see what the wave will do."
   }

@@ -18,7 +18,7 @@
 h2 { font-size: 1.45rem }
 .rating { display: flex; flex-wrap: wrap; justify-content: center; align-items: center; gap: 0.2rem 0.5rem; font-size: 2.6rem; line-height: 1 }
 .unaided { display: flex; align-items: center; font: 700 max(0.4em, 0.85rem) / 1 var(--font-heading) }
-.unaided :global(.award) { font-size: 1.5em }
+.unaided :global(.pennant) { font-size: 1.5em }
 .buttons { display: flex; flex-wrap: wrap; justify-content: center; gap: 0.5rem; margin-top: 0.3rem }
 button { min-height: 2.6rem; white-space: normal }
 

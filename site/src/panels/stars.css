@@ -4,5 +4,5 @@
 .earned { color: #b97a00 }
 .earned :global(svg) { fill: #ffc21a }
 
-.award { display: inline-flex; color: #8f1d14 }
-.award :global(svg) { width: 1em; height: 1em; fill: #e8392f }
+.pennant { display: inline-flex; color: #8f1d14 }
+.pennant :global(svg) { width: 1em; height: 1em; fill: #e8392f }

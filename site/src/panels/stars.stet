@@ -10,7 +10,7 @@ pub view Stars(earned: Int) {
 }
 
 pub view Pennant() {
-  <span class="award" role="img" aria-label="Pennant">
+  <span class="pennant" role="img" aria-label="Pennant">
     <Icon name={icons.flag_triangle_right}/>
   </span>
 }

@@ -3,7 +3,7 @@ import json { Json }
 import ./attempt { Attempt }
 import ./bay { Hold }
 import ./game { Game }
-import ./salvage { members, sound }
+import ./salvage { intact, members }
 import ./stage { Stage }
 
 // What's saved of a game besides the holds that were played.
@@ -31,8 +31,8 @@ pub fn Bookmark.salvage(text: Str) -> Bookmark? {
   // helped, unless it has no wave at all.
   for id, value in members(saved.get("extras")) {
     extras = members(value)
-    ahead = with_real_boats(id, sound<List<Hold>>(extras.get("ahead")) else [])
-    is_helped = sound<Bool>(extras.get("is_helped"))
+    ahead = with_real_boats(id, intact<List<Hold>>(extras.get("ahead")) else [])
+    is_helped = intact<Bool>(extras.get("is_helped"))
     if is_helped is none and ahead.is_empty() { continue }
     kept.extras[id] = Extras { ahead, is_helped: is_helped else true }
   }
@@ -42,7 +42,7 @@ pub fn Bookmark.salvage(text: Str) -> Bookmark? {
     kept.elsewhere[id] = holds
   }
 
-  if sound<Text>(saved.get("stage")) is some(id) and Stage.from_id(id) is not none {
+  if intact<Text>(saved.get("stage")) is some(id) and Stage.from_id(id) is not none {
     kept.stage = id
     if saved.get("holds") is some(holds) { kept.holds = kept.salvage_holds(id, holds) }
   }
@@ -52,7 +52,7 @@ pub fn Bookmark.salvage(text: Str) -> Bookmark? {
 
 // A game that can't be read is dropped with its extras, and one that's cut short has nothing ahead.
 fn Bookmark.salvage_holds(edit self, id: Str, saved: Str) -> List<Hold> {
-  holds = sound<List<Hold>>(saved) else {
+  holds = intact<List<Hold>>(saved) else {
     _ = @extras.swap_remove(id)
     return []
   }

@@ -58,7 +58,7 @@ test "neither spaces nor a repeated name lose a game" {
   expect Bookmark.salvage(text) == json.decode<Bookmark>(two_games)
 }
 
-test "whichever letter of a save is changed, what's salvaged is sound" {
+test "whichever letter of a save is changed, what's salvaged is intact" {
   at = each(0..two_games.size)
   text = two_games[..at] + each("", "9", "\"", "}", ",", "\\") + two_games[at + 1..]
   kept = Bookmark.salvage(text) else {

@@ -1,4 +1,4 @@
-// One attempt at a puzzle: the waves that have broken, and those that are still to come.
+// A puzzle as it stands: the waves that have broken, and those that are still to come.
 import ./bay { Bay, Hold }
 import ./wave { Passage, Wave }
 
@@ -48,7 +48,7 @@ pub fn Game.replaying(take puzzle: Puzzle, holds: [Hold]) -> Game {
   game
 }
 
-// Only the holds are saved, so this is why a reload changes nothing.
+// A game's positions aren't saved, since its holds are enough to play them all again.
 pub proof fn replaying_its_holds_gives_the_same_game(game: Game) {
   claim Game.replaying(game.puzzle, game.holds()) == game
 

@@ -1,7 +1,7 @@
 // The save of the best results, by their stages' ids.
 import json { Json }
 import ./game { Game }
-import ./salvage { members, sound_members }
+import ./salvage { intact_members, members }
 import ./stage { lowest_daily_par }
 
 // The fewest waves in which each stage has been won, and its par, which older releases didn't save.
@@ -12,8 +12,8 @@ pub fn Logbook.salvage(text: Str) -> Logbook? {
   if not salvage.is_json(text) { return none }
   saved = members(text)
   Logbook {
-    bests: sound_members<Size>(saved.get("bests")),
-    pars: sound_members<Size>(saved.get("pars")),
+    bests: intact_members<Size>(saved.get("bests")),
+    pars: intact_members<Size>(saved.get("pars")),
   }
 }
 

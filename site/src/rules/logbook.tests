@@ -1,3 +1,3 @@
-test "salvaging sound bests loses none" (logbook: Logbook) {
+test "salvaging intact bests loses none" (logbook: Logbook) {
   expect Logbook.salvage(json.encode(logbook)) == logbook
 }

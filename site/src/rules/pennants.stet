@@ -1,7 +1,7 @@
 // The stages that have been won in par without help, named by their ids.
 import json { Json }
 import ./attempt { Attempt }
-import ./salvage { sound }
+import ./salvage { intact }
 
 // These aren't in the Logbook, which a tab that's still on an older release would save without
 // them.
@@ -16,8 +16,8 @@ pub fn Pennants.new() -> Pennants {
 
 pub fn Pennants.salvage(text: Str) -> Pennants? {
   if not salvage.is_json(text) { return none }
-  stages = sound<List<json.RawJson>>(salvage.members(text).get("stages")) else []
-  Pennants { stages: stages.filter_map(id => sound<Text>(id.text())) }
+  stages = intact<List<json.RawJson>>(salvage.members(text).get("stages")) else []
+  Pennants { stages: stages.filter_map(id => intact<Text>(id.text())) }
 }
 
 pub fn Pennants.has(self, id: Str) -> Bool { @stages.has(id) }

@@ -16,12 +16,12 @@ pub fn members(object: Str?) -> Map<Text, Text> {
 }
 
 // Returns none if the value is missing or damaged.
-pub fn sound<T: Json>(value: Str?) -> T? { json.try_decode<T>(try value) }
+pub fn intact<T: Json>(value: Str?) -> T? { json.try_decode<T>(try value) }
 
-pub fn sound_members<T: Json + Owned>(object: Str?) -> Map<Text, T> {
+pub fn intact_members<T: Json + Owned>(object: Str?) -> Map<Text, T> {
   var kept = Map<Text, T>()
   for name, value in members(object) {
-    if sound<T>(value) is some(it) { kept[name] = it }
+    if intact<T>(value) is some(it) { kept[name] = it }
   }
 
   kept

@@ -31,7 +31,7 @@ spec fn is_latest(back: Int, total: Int, game: Game) -> Bool {
 }
 
 // Returns none if the game has been won, or never could be in its par.
-pub fn look(game: Game) -> Word? {
+pub fn word_for(game: Game) -> Word? {
   spec par = game.puzzle.par
   claim if result is some(:par_in_reach) { can_win_in(par, game, 0) }
   claim if result is some(:par_gone(best, back)) {
@@ -97,17 +97,17 @@ fn is_par_in_reach(game: Game) -> Bool {
 
 // A search takes time, so the word is kept with the game that it's about.
 pub type Sighting { seen: Game, word: Word? }
-  claim look(@seen) returns _ and @word == look(@seen)
+  claim word_for(@seen) returns _ and @word == word_for(@seen)
 
 pub fn Sighting.seek(take seen: Game) -> Sighting {
-  claim result.word_on(seen) == look(seen)
+  claim result.word_on(seen) == word_for(seen)
 
-  Sighting { word: look(seen), seen }
+  Sighting { word: word_for(seen), seen }
 }
 
 pub fn Sighting.word_on(self, shown: Game) -> Word? {
   // However late it comes, a word is never wrong for the game on the screen.
-  claim result is none or result == look(shown)
+  claim result is none or result == word_for(shown)
 
   if shown == @seen { @word } else { none }
 }

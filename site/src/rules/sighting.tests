@@ -7,7 +7,7 @@ const first_stern = Hold { boat: 0, end: :stern }
 const second_bow = Hold { boat: 1, end: :bow }
 
 fn word_after(beach: Size, holds: [Hold]) -> Word? {
-  look(Game.replaying(Stage.beach(beach).puzzle(), holds))
+  word_for(Game.replaying(Stage.beach(beach).puzzle(), holds))
 }
 
 test "the word is that par is in reach, that it's gone, or that the game is lost" {
@@ -35,7 +35,7 @@ test "in every game at the first beach, the word agrees with trying every way" {
   while games.pop() is some((game, earlier)) {
     if game.outcome() == :won { continue }
     (used, best) = (game.waves_used(), game.waves_used() + fewest(game.bay(), game.forecast()))
-    expect look(game)
+    expect word_for(game)
       == if best == 2 {
         Word.par_in_reach
       } else if best <= 5 {
@@ -59,10 +59,10 @@ test "going back as told reaches par in two presses at most" (number: u8, picks:
 
   if game.outcome() == :won { return }
   for _ in 0..2 {
-    if look(game)?.waves_back() is some(back) {
+    if word_for(game)?.waves_back() is some(back) {
       for _ in 0..back { game.undo() }
     }
   }
 
-  expect look(game) == :par_in_reach
+  expect word_for(game) == :par_in_reach
 }

@@ -18,7 +18,7 @@
 .filled .strip { fill-opacity: 0.45; stroke-dasharray: none }
 .filled .lane, .filled .place-name { display: none }
 .tick { fill: none; stroke-width: 7; stroke-linecap: round; stroke-linejoin: round }
-.pennant { stroke: #fffaf0; stroke-width: 3.5; stroke-linejoin: round }
+.marker { stroke: #fffaf0; stroke-width: 3.5; stroke-linejoin: round }
 .place-number { font: 800 31px var(--font-sans); text-anchor: middle }
 
 .neighbor { opacity: 0.82 }

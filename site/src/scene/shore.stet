@@ -87,7 +87,7 @@ pub view Place(number: Size, column: Int, first_dry_row: Int, is_filled: Bool) {
       stroke={@livery.color}
     />
     <text class="place-name" transform="translate(41 1078) rotate(90)">{@livery.title}</text>
-    <path class="pennant" d="M 22 1096 h 56 v 38 l -28 20 l -28 -20 z" fill={@livery.color}/>
+    <path class="marker" d="M 22 1096 h 56 v 38 l -28 20 l -28 -20 z" fill={@livery.color}/>
     if is_filled {
       <path class="tick" d="M 36 1122 l 10 10 l 18 -21" stroke={@livery.ink}/>
     } else {
