@@ -15,9 +15,3 @@ li { position: relative; display: flex; align-items: center; gap: 0.5rem; margin
 .condition { padding: 0.05rem 0.55rem; border-radius: 1em; background: #d3ecea; font-size: 0.8rem; font-weight: 600 }
 .condition[data-condition="Home"] { background: var(--good); color: #fff }
 .condition[data-condition="Stranded"] { background: var(--bad); color: #fff }
-
-@media (max-width: 799px), (orientation: portrait) {
-  h1 { font-size: 0.75rem }
-  h2 { margin-top: 0; font-size: 1.2rem }
-  hgroup p { display: none }
-}

@@ -43,13 +43,3 @@ li { height: clamp(2.4rem, (100dvh - 8rem) / 12, 3.1rem); margin: 0; padding: 3p
 .stop[aria-current] :global(.pennant) { color: #fff }
 .ordinal { width: 1.2em; font-size: 0.85rem; opacity: 0.75 }
 .stop-name { flex: 1; font: 700 clamp(0.8rem, 3.4vw + var(--growth), 1rem) var(--font-heading); white-space: nowrap }
-
-/* With larger text, a phone has a narrower map, and each beach's honors go below its name. */
-@media (360px <= width < 22.5em) {
-  header { flex-wrap: wrap }
-  .today { order: 1; width: 100% }
-  .chart { grid-template-columns: minmax(0, 1fr) max(64%, 11.5rem) }
-  li { height: 3.4rem }
-  .stop { flex-wrap: wrap; align-content: center; justify-content: end; row-gap: 0.1rem }
-  .stop-name { flex-basis: 80% }
-}

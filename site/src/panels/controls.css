@@ -16,31 +16,3 @@
 .lookout input { margin: 0 }
 .lookout button { grid-area: back; height: 2rem; min-height: 0; padding: 0 0.5rem; font-size: 0.8125rem }
 .word { grid-area: word; min-height: 2lh; color: #0a4a6b; font-size: 0.875rem; font-weight: 700; line-height: 1.2 }
-
-@media (max-height: 719px) {
-  .controls { gap: 0.35rem }
-  .guidance { font-size: 0.85rem; line-height: 1.25 }
-}
-
-@media (max-height: 560px) {
-  .guidance { min-height: 0 }
-  .primary { min-height: 2.75rem }
-}
-
-/* The buttons share one row, which leaves more of the screen for the board. */
-@media (max-width: 799px), (orientation: portrait) {
-  .controls { grid-template-columns: 1fr 1.85fr; gap: 0.2rem 0.3rem }
-  .lookout { grid-column: 1 / -1; grid-template: "switch word back" auto / auto 1fr auto; column-gap: 0.6rem }
-  .lookout label { gap: 0.25rem; font-size: 0.8125rem }
-  .word { display: grid; align-items: center; font-size: 0.8125rem; font-weight: 400 }
-  .guidance { grid-column: 1 / -1; min-height: var(--words-height); font-size: clamp(0.8125rem, 3.6vw + var(--growth), 0.95rem); line-height: 1.25 }
-  .hint, .notice { margin-bottom: 0.1rem; padding: 0.1rem 0.3rem }
-  .primary { min-height: 2.75rem; padding-inline: 0.3rem; font-size: 0.9rem; line-height: 1.1; white-space: normal }
-  .buttons { gap: 0.3rem }
-}
-
-/* With larger text, a phone has no room for that. */
-@media (360px <= width < 22.5em) {
-  .controls { grid-template-columns: 100% }
-  .lookout { grid-template: "switch back" 2rem "word word" auto / 1fr auto }
-}

@@ -25,26 +25,3 @@ svg { display: block; width: 100% }
 .crest { fill: #fff; stroke: #1597ad; stroke-width: 1 }
 .lean { fill: none; stroke: currentColor; stroke-width: 2.4; stroke-linecap: round; stroke-linejoin: round }
 text { fill: currentColor; font: 800 19px var(--font-sans); text-anchor: middle }
-
-@media (max-width: 799px), (orientation: portrait) {
-  .forecast { gap: 0.25rem }
-  h2 { font-size: 0.95rem }
-  ol { display: flex; gap: 2px }
-  li { flex: 0 1 1.75rem }
-
-  /* There's no line to spare, so the key goes between the heading and the tally. */
-  header { grid-area: 1 / 1 }
-  .key { grid-area: 1 / 1; justify-self: start; margin: 0 0 0 5.5rem }
-  .next { display: none }
-}
-
-/* With larger text, the key gets its line back, and a long tide takes two. */
-@media (360px <= width < 22.5em) {
-  header { flex-wrap: wrap; row-gap: 0 }
-  ol { flex-wrap: wrap; row-gap: 4px }
-  .key { grid-area: auto; justify-self: end; margin: 0 }
-}
-
-@media (max-height: 560px) {
-  .next { display: none }
-}

@@ -15,14 +15,3 @@ svg { width: 7.5rem; border-radius: 8px }
 .pivot { fill: var(--rope); stroke: #4a2c12; stroke-width: 4 }
 .arrow { fill: none; stroke: #fff; stroke-width: 11; stroke-linecap: round; stroke-linejoin: round }
 .arrow.back { stroke: #a5ece0 }
-
-@media (max-width: 640px), (max-width: 40em) {
-  ol { grid-template-columns: 1fr }
-  li { grid-template-columns: auto 1fr; align-items: start }
-  svg { width: 5rem }
-}
-
-@media (360px <= width < 22.5em) {
-  header { flex-wrap: nowrap }
-  li { grid-template-columns: 1fr }
-}

@@ -5,8 +5,3 @@
 /* The scenery spills out of the grid, and is the background of the whole page. */
 svg { position: absolute; width: 100%; overflow: visible; pointer-events: none }
 .moving { will-change: transform }
-
-/* In a window that's too low for the whole game, the card lies over the boats instead. */
-@media (min-width: 800px) and (orientation: landscape) and (height < 640px) {
-  .board { align-self: start }
-}
