@@ -2,7 +2,7 @@
 // Kills the browser two seconds after each kind of win, and expects every result so far to be kept.
 import assert from "node:assert/strict";
 import { setTimeout as sleep } from "node:timers/promises";
-import { withPage } from "./support/page.mjs";
+import { fullMotion, withPage } from "./support/page.mjs";
 
 // The browser is kept far from midnight, so that "today" doesn't change during the test.
 const hoursPastNoon = new Date().getUTCHours() - 12;
@@ -19,8 +19,6 @@ async function crashAfterCard(page, stars, pennants) {
 
 // Chooses a stage on the map, which has to be open, and begins its game afresh.
 async function begin(page, stop) {
-  const features = [{ name: "prefers-reduced-motion", value: "reduce" }];
-  await page.send("Emulation.setEmulatedMedia", { features });
   await page.run(stop => document.querySelector(stop).click(), stop);
   await page.press("r");
 }
@@ -40,6 +38,9 @@ async function followHints(page) {
 }
 
 await withPage(async page => {
+  // This lasts until the first crash.
+  await page.setMedia(fullMotion);
+
   // Chromium writes its first change within seconds, and then waits a minute to write another.
   await page.visit();
   await page.press("1", "w");

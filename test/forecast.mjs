@@ -33,7 +33,7 @@ function contrast(pixels) {
   return Math.max(...pixels) - Math.min(...pixels);
 }
 
-function look(wave) {
+function judge(wave) {
   // The sides are left out, since a neighbor's frame may reach them.
   const strength = contrast(wave.slice(margin, -margin).flatMap(row => row.slice(2, -2)));
   return strength < 0.35 ? "faded" : strength > 0.6 ? "clear" : "unsure";
@@ -60,7 +60,7 @@ async function expectSpent(page, spent, where) {
   await page.waitFor(".tally", `${spent} of 5`);
   const waves = await photograph(page);
   const expected = [0, 1, 2, 3, 4].map(i => i < spent ? "faded" : "clear");
-  assert.deepEqual(waves.map(look), expected, `${where}, with ${spent} spent: ${waves.map(look)}`);
+  assert.deepEqual(waves.map(judge), expected, `${where}, with ${spent} spent: ${waves.map(judge)}`);
 
   const next = spent < 5 ? [spent] : [];
   assert.deepEqual(framed(waves), next, `${where}, with ${spent} spent: [${framed(waves)}] framed`);
@@ -71,7 +71,7 @@ async function expectSpent(page, spent, where) {
 
 // Plays Cap Skirring to the end of its tide, and takes that back.
 async function checkWholeTide(page, where) {
-  await page.open("Cap Skirring", []);
+  await page.open("Cap Skirring");
   await expectSpent(page, 0, where);
   for (const [i, boat] of ["1", "2", "2", "2", "2"].entries()) {
     await page.press(boat, "w");
@@ -85,16 +85,10 @@ async function checkWholeTide(page, where) {
 
 await withPage(async page => {
   for (const [width, height] of [[1280, 800], [360, 640]]) {
-    const screen = { width, height, deviceScaleFactor: 1, mobile: false };
-    await page.send("Emulation.setDeviceMetricsOverride", screen);
+    await page.setScreen(width, height);
     for (const forced of ["none", "active"]) {
       for (const scheme of ["light", "dark"]) {
-        const features = [
-          { name: "forced-colors", value: forced },
-          { name: "prefers-color-scheme", value: scheme },
-          { name: "prefers-reduced-motion", value: "reduce" },
-        ];
-        await page.send("Emulation.setEmulatedMedia", { features });
+        await page.setMedia({ "forced-colors": forced, "prefers-color-scheme": scheme });
         await checkWholeTide(page, `${width} by ${height}, ${scheme}, forced colors ${forced}`);
       }
     }

@@ -13,9 +13,16 @@ const common = [
 // The layout changes at these widths, in ems.
 const changes = [22.5, 40, 50, 68.75];
 
-const holds = text => text.split(" ").map(
-  ([boat, end]) => ({ boat: Number(boat), end: end === "b" ? "bow" : "stern" }),
-);
+const longestPreview =
+  "Teranga's bow, Gaïndé's stern, Ndèye's bow, Ndèye's bow, Teranga's bow, Fatou's stern, "
+  + "Fatou's bow, Teranga's stern, Fatou's stern, Teranga's bow, Jàmm's bow";
+const lossAtCapSkirring =
+  "Teranga's stern, Jàmm's stern, Jàmm's stern, Jàmm's stern, Jàmm's stern";
+const parAtBargny =
+  "Jàmm's stern, Teranga's bow, Teranga's stern, Teranga's stern, Gaïndé's stern, Jàmm's bow";
+const parAtGuetNdar =
+  "Gaïndé's stern, Jàmm's bow, Ndèye's bow, Ndèye's stern, Ndèye's stern, Jàmm's stern, "
+  + "Fatou's bow, Fatou's bow, Fatou's stern, Teranga's stern, Jàmm's bow";
 
 const faults = [];
 
@@ -43,54 +50,50 @@ async function check(page, state) {
   }
 }
 
-const unhelped = stage => ({ extras: { [stage]: { is_helped: false } } });
-
 // A finger gets larger buttons than a mouse, and a mouse gets a scroll bar.
 await Promise.all([false, true].map(hasTouch => withPage(async page => {
-  const features = [{ name: "prefers-reduced-motion", value: "reduce" }];
-  await page.send("Emulation.setEmulatedMedia", { features });
   await page.send("Emulation.setTouchEmulationEnabled", { enabled: hasTouch });
   await page.send("Emulation.setScrollbarsHidden", { hidden: hasTouch });
-  const look = state => check(page, `${state} by ${hasTouch ? "touch" : "mouse"}`);
+  const checkState = state => check(page, `${state} by ${hasTouch ? "touch" : "mouse"}`);
 
-  await page.open("Guet Ndar", holds("0b 2s 4b 4b 0b 3s 3b 0s 3s 0b 1b"), { lookout: true });
+  await page.open("Guet Ndar", longestPreview, { isHelped: true, lookout: true });
   await page.press("3");
   await page.waitFor(".word", "They can't");
-  await look("the longest preview");
+  await checkState("the longest preview");
 
   const best = { logbook: { bests: { Soumbédioune: 6, Joal: "x" } } };
-  await page.open("Soumbédioune", holds("0b"), { ...unhelped("Soumbédioune"), ...best });
+  await page.open("Soumbédioune", "Teranga's bow", best);
   await page.waitFor(".word", "Off, to keep");
-  await look("the longest name and the notices");
+  await checkState("the longest name and the notices");
 
   // This end is in the first column, so its tag is at the edge of the board.
-  await page.open("Djiffer", []);
+  await page.open("Djiffer");
   await page.press("1");
-  await look("a tag");
+  await checkState("a tag");
 
-  await page.open("Cap Skirring", holds("0s 1s 1s 1s 1s"));
-  await look("a loss");
+  await page.open("Cap Skirring", lossAtCapSkirring, { isHelped: true });
+  await checkState("a loss");
 
   // Guet Ndar has a boat as far out as one can land, and Bargny has the widest button.
-  await page.open("Bargny", holds("1s 0b 0s 0s 2s 1b"), unhelped("Bargny"));
+  await page.open("Bargny", parAtBargny);
   await page.waitFor(".unaided", "Unaided!");
-  await look("Bargny's card");
-  await page.open("Guet Ndar", holds("2s 1b 4b 4s 4s 1s 3b 3b 3s 0s 1b"), unhelped("Guet Ndar"));
+  await checkState("Bargny's card");
+  await page.open("Guet Ndar", parAtGuetNdar);
   await page.waitFor(".unaided", "Unaided!");
-  await look("Guet Ndar's card");
+  await checkState("Guet Ndar's card");
 
   const stages = ["Cap Skirring", "Soumbédioune", "Guet Ndar", new Date().toLocaleDateString("sv")];
-  await page.open("2027-05-28", [], { pennants: { stages } });
+  await page.open("2027-05-28", "", { pennants: { stages } });
   await page.press("h");
   await page.waitFor(".hint", "This way");
-  await look("a day's hint");
+  await checkState("a day's hint");
   await page.press("c");
-  await look("the map");
+  await checkState("the map");
 
-  await page.open("Guet Ndar", []);
+  await page.open("Guet Ndar");
   await page.press("?");
   await page.run(() => document.querySelector("summary").click());
-  await look("the help");
+  await checkState("the help");
 })));
 
 assert.equal(faults.length, 0, `${faults.length} faults:\n${faults.join("\n")}`);

@@ -29,14 +29,11 @@ async function click(page, selector) {
 }
 
 await withPage(async page => {
-  const features = [{ name: "prefers-reduced-motion", value: "reduce" }];
-  await page.send("Emulation.setEmulatedMedia", { features });
-
   for (const fontSize of [24, 20]) {
     for (const [width, height] of [[800, 640], [900, 700], [1024, 768], [1280, 720]]) {
       const where = `${width} by ${height}, at ${fontSize}`;
       await page.setScreen(width, height, fontSize);
-      await page.open("Cap Skirring", []);
+      await page.open("Cap Skirring");
       const [board] = await boxes(page, ".board");
       assert.ok(board.right - board.left >= 9 * 24, `${where}: the squares are too small`);
 
@@ -54,13 +51,13 @@ await withPage(async page => {
   }
 
   await page.setScreen(360, 640, 20);
-  await page.open("Cap Skirring", []);
+  await page.open("Cap Skirring");
   await click(page, "#end-0-stern");
   assert.ok(!overlap(...await boxes(page, ".tally, .key")), "the key overprints the tally");
 
   // The notice of a damaged save is in view, and keys still work once it has gone.
   await page.setScreen(360, 640, 24);
-  await page.open("Cap Skirring", [], { pennants: { stages: [7] } });
+  await page.open("Cap Skirring", "", { pennants: { stages: [7] } });
   await page.run(() => new Promise(requestAnimationFrame));
   const [[notice], scrolled] = [await boxes(page, ".notice"), await page.run(() => scrollY)];
   assert.ok(scrolled <= notice.top && notice.bottom <= scrolled + 640, "the notice is out of view");

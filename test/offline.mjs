@@ -15,28 +15,23 @@ const faults = {
   "a worker that dies at work": answering(200, "text/javascript", "onmessage = () => { die() }"),
 };
 
-const hold = (boat, end) => ({ boat, end });
-
 await withPage(async page => {
-  const features = [{ name: "prefers-reduced-motion", value: "reduce" }];
-  await page.send("Emulation.setEmulatedMedia", { features });
-
   for (const [name, fault] of Object.entries(faults)) {
     console.log(`With ${name}`);
-    const open = async (stage, holds) => {
+    const open = async (...game) => {
       page.fault = null;
-      await page.open(stage, holds);
+      await page.open(...game);
       page.fault = fault;
     };
 
-    await open("Kafountine", []);
+    await open("Kafountine");
     await page.press("h");
     await page.waitFor(".hint", "This way, you can finish in 4 more waves.");
     await page.press("l");
     await page.waitFor(".word", "Par is still in reach.");
     await page.press("l");
 
-    await open("Cap Skirring", [hold(0, "bow"), hold(1, "bow")]);
+    await open("Cap Skirring", "Teranga's bow, Jàmm's bow", { isHelped: true });
     await page.press("l", "h");
     await page.waitFor(".hint", "They can't all be landed from here. Undo 1 wave.");
     await page.waitFor(".word", "They can't all be landed from here.");
@@ -50,7 +45,7 @@ await withPage(async page => {
       [["l"], ".word", "Par is still in reach.", ["l"], undefined],
       [[], ".tally", "1 of 5", [], "Unaided!"],
     ]) {
-      await open("Cap Skirring", []);
+      await open("Cap Skirring");
       await page.press("1", "w", ...asking);
       await page.waitFor(selector, answer);
       await page.press(...leaving, "1", "w");
@@ -61,7 +56,7 @@ await withPage(async page => {
 
   // A press that's made during the pause drops the search, which then isn't help.
   page.fault = null;
-  await page.open("Guet Ndar", []);
+  await page.open("Guet Ndar");
   page.fault = noNetwork;
   await page.run(() => {
     // This can only run once the pause is over.

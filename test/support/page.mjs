@@ -16,6 +16,20 @@ const contentTypes = {
   ".svg": "image/svg+xml",
 };
 
+const fleet = ["Teranga", "Jàmm", "Gaïndé", "Fatou", "Ndèye"];
+
+// Reads ends such as "Fatou's bow, Teranga's stern" as the holds that a save has.
+function readHolds(ends) {
+  return ends.split(", ").filter(Boolean).map(text => {
+    const [name, end] = text.split("'s ");
+    assert.ok(fleet.includes(name) && ["bow", "stern"].includes(end), `${text} isn't an end`);
+    return { boat: fleet.indexOf(name), end };
+  });
+}
+
+// For `setMedia`. A page opens with reduced motion, so that no script has to wait for the boats.
+export const fullMotion = { "prefers-reduced-motion": "no-preference" };
+
 export const noNetwork = response => response.destroy();
 
 // Calls `check` with a page, and then closes the browser and the server.
@@ -86,6 +100,7 @@ class Page {
     const { sessionId } = await send("Target.attachToTarget", { targetId, flatten: true });
     this.send = (method, params) => send(method, params, sessionId);
     await this.send("Page.enable");
+    await this.setMedia();
   }
 
   // Kills the browser, and opens the page again on whatever had reached the disk.
@@ -101,8 +116,9 @@ class Page {
     await this.waitFor(".tally", "");
   }
 
-  // Loads the page on a saved game. Each hold is like { boat: 0, end: "bow" }.
-  async open(stage, holds, { extras, ...otherSaves } = {}) {
+  // Loads the page on a saved game, in which each of these ends has been held in turn.
+  async open(stage, ends = "", { isHelped = false, ...otherSaves } = {}) {
+    const [holds, extras] = [readHolds(ends), { [stage]: { is_helped: isHelped } }];
     const source = Object.entries({ bookmark: { stage, holds, extras }, ...otherSaves })
       .map(([key, value]) => `localStorage.${key} = ${JSON.stringify(JSON.stringify(value))}`)
       .join(";");
@@ -112,8 +128,15 @@ class Page {
     await this.send("Page.removeScriptToEvaluateOnNewDocument", script);
   }
 
-  // `fontSize` is the browser's setting, which is usually 16.
-  async setScreen(width, height, fontSize) {
+  // Takes media features, as in { "forced-colors": "active" }.
+  async setMedia(media = {}) {
+    const features = Object.entries({ "prefers-reduced-motion": "reduce", ...media })
+      .map(([name, value]) => ({ name, value }));
+    await this.send("Emulation.setEmulatedMedia", { features });
+  }
+
+  // `fontSize` is the browser's setting.
+  async setScreen(width, height, fontSize = 16) {
     const screen = { width, height, deviceScaleFactor: 1, mobile: false };
     await this.send("Emulation.setDeviceMetricsOverride", screen);
     await this.send("Page.setFontSizes", { fontSizes: { standard: fontSize } });
@@ -142,25 +165,6 @@ class Page {
       }
       await sleep(20);
     }
-  }
-
-  // Clicks a control, and expects frames to be drawn for as long as `status` says `waiting`.
-  async expectNoPause(control, status, waiting) {
-    const gaps = await this.run(async (control, status, waiting) => {
-      document.querySelector(control).click();
-      const gaps = [];
-      do {
-        const began = performance.now();
-        await new Promise(requestAnimationFrame);
-        gaps.push(performance.now() - began);
-      } while (document.querySelector(status).textContent === waiting);
-      return gaps;
-    }, control, status, waiting);
-    assert.ok(gaps.length > 3, `only ${gaps.length} frames were drawn during the search`);
-
-    // A few frames come before and after a search that pauses the page, too.
-    const [longest, whole] = [Math.max(...gaps), gaps.reduce((sum, gap) => sum + gap)];
-    assert.ok(longest < whole * 2 / 3, `the page paused for ${longest} of the search's ${whole} ms`);
   }
 
   async press(...keys) {
