@@ -6,12 +6,10 @@ import { inspect } from "./support/layout.mjs";
 import { withPage } from "./support/page.mjs";
 
 const fontSizes = [16, 17, 20, 24];
-const common = [
-  [360, 640], [390, 844], [799, 640], [768, 1024], [800, 640], [1280, 720], [1366, 768], [1920, 1080],
-];
+const common = [[360, 640], [390, 844], [768, 1024], [1280, 720], [1366, 768], [1920, 1080]];
 
-// The layout changes at these widths, in ems.
-const changes = [22.5, 40, 50, 68.75];
+// The widths, in pixels, at which site/layouts.css changes the layout. Some are in ems there.
+const changes = fontSize => [800, 1100, ...[22.5, 40, 50].map(ems => Math.ceil(ems * fontSize))];
 
 const longestPreview =
   "Teranga's bow, Gaïndé's stern, Ndèye's bow, Ndèye's bow, Teranga's bow, Fatou's stern, "
@@ -34,8 +32,8 @@ async function check(page, state) {
 
   const usual = {};
   for (const fontSize of fontSizes) {
-    const tightest = changes.flatMap(ems => [-1, 0].map(less => Math.ceil(ems * fontSize) + less));
-    const own = tightest.filter(width => width >= 360).map(width => [width, 640]);
+    const tightest = new Set(changes(fontSize).flatMap(width => [width - 1, width]));
+    const own = [...tightest].filter(width => width >= 360).map(width => [width, 640]);
     for (const [width, height] of [...common, ...own]) {
       await page.setScreen(width, height, fontSize);
       const found = await page.run(inspect);

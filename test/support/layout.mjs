@@ -7,8 +7,8 @@ export function inspect() {
   const shows = element => element.checkVisibility({ opacityProperty: true })
     && !element.closest(".sr-only, svg *");
   const all = selector => [...scope.querySelectorAll(selector)].filter(shows);
-  const overlap = (a, b) => Math.min(a.right, b.right) - Math.max(a.left, b.left) > 0.5
-    && Math.min(a.bottom, b.bottom) - Math.max(a.top, b.top) > 0.5;
+  const overlap = (a, b, slack = 0) => Math.min(a.right, b.right) - Math.max(a.left, b.left) > slack
+    && Math.min(a.bottom, b.bottom) - Math.max(a.top, b.top) > slack;
 
   // Each line of text, without the room above and below its letters.
   const [pieces, sizes] = [[], {}];
@@ -54,7 +54,7 @@ export function inspect() {
         || !other.isText && other.element.contains(element);
       const isOnBoard = [[element, other.element], [other.element, element]]
         .some(([a, b]) => a.matches(".board") && b.closest(".result"));
-      if (!isInside && !isOnBoard && !other.element.matches(".tag") && overlap(area, other.area)) {
+      if (!isInside && !isOnBoard && !other.element.matches(".tag") && overlap(area, other.area, 0.5)) {
         faults.push(`${name} overprints ${other.name}`);
       }
     }
@@ -65,6 +65,10 @@ export function inspect() {
   }
 
   if (box(document.querySelector(".board")).width < 9 * 24) faults.push("the squares are too small");
+  for (const key of all(".key")) {
+    if (overlap(box(key), box(document.querySelector(".tally")))) faults.push("the key covers the tally");
+  }
+
   for (const card of all(".won")) {
     const boats = [...document.querySelectorAll(".board .pirogue")];
     if (boats.some(boat => overlap(box(boat), box(card)))) faults.push("the card covers a boat");
