@@ -1,5 +1,5 @@
 import test_tabs { BrowserTab, css, open_tab, wait }
-import ./helpers { coming_strengths, drawn_boats, glide_time, lying, play, sail }
+import ./helpers { coming_strengths, drawn_boats, glide_time, honors, lying, play, sail, unaided }
 
 with test_tabs
 
@@ -10,6 +10,22 @@ test "the first beach has two boats, their places and the whole tide" {
   expect coming_strengths(tab) == ["3", "4", "3", "4", "3"]
   expect tab.texts(css(".tally")) == ["0 of 5 waves · par 2"]
   expect tab.is_disabled("Let the wave come") and tab.is_disabled("Undo")
+}
+
+test "the first beach can be won just as README.md shows, by the ring or by the keys" {
+  tab = open_tab("/")
+  is_by_keys = each(true, false)
+  for preview in [
+    "Her bow swings toward the beach. Teranga comes home.",
+    "She's made fast, so the crew rests. Jàmm comes home.",
+  ] {
+    if is_by_keys { tab.press("1") } else { tab.click("Teranga's stern") }
+    expect tab.texts(css(".guidance")) == ["Holding Teranga's stern: {preview}"]
+    if is_by_keys { tab.press("w") } else { tab.click("Teranga's stern") }
+    wait(2s)
+  }
+
+  expect tab.is_visible("You took 2 waves. It can't be done in fewer.") and honors(tab) == unaided
 }
 
 test "a wave does what the forecast said" {
