@@ -44,8 +44,7 @@ live pennants_backup_check = damage.check(@pennants_backup, pennants_backup_key,
 pub live logbook = with_backup(@logbook_slot, @logbook_backup)
 pub live pennants = with_backup(@pennants_slot, @pennants_backup)
 
-// A save and its backup, which are changed together. They differ only after a crash, damage or a
-// visit to an older release.
+// A save and its backup, which are changed together. They may still differ, as after a crash.
 helper with_backup<T: Json + Copy + Owned>(save: storage.slot<T>, backup: storage.slot<T>) {
   pub live copies: List<T> = [backup.value, save.value]
 
